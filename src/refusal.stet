@@ -1,0 +1,4 @@
+// Why a request was refused. The client gets `ERR` and the case's name, and nothing has changed.
+pub type Refusal =
+  | unknown  // The line isn't a command.
+  | bad      // The command's arguments aren't valid.

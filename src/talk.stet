@@ -1,0 +1,61 @@
+// Handles one connection: it signs the client in, and then answers each line in turn.
+import error
+import net
+import tasks
+import server/auth_throttle
+import server/config
+import server/listener
+import ./engine
+import ./protocol { Request }
+import ./refusal { Refusal }
+import ./words { Name }
+
+const max_sign_in_size = 1024
+
+pub const options: listener.Options = listener.Options {
+  shutdown_timeout: 4s,
+  request_read_timeout: 60s,
+  files_per_connection: 0,
+  memory_per_connection: 4 * protocol.max_line_size,
+  limits: tasks.Limits { cpu: :per_slice(10s), memory: 4 << 20 },
+}
+
+pub fn handle_connection(edit connection: listener.Connection, tokens: config.Tokens) {
+  person = sign_in(edit connection, tokens) else return connection.send("ERR auth\n")
+  connection.send("OK {person}\n")
+  loop {
+    connection.mark_idle()
+    line = connection.read_line(protocol.max_line_size)
+    reply = respond(person, protocol.parse(line)) catch e {
+      match e {
+        // The client may be speaking some other protocol, so its later lines aren't run.
+        Refusal(:unknown) => return connection.send("ERR unknown\n")
+        Refusal(refusal) => "ERR {refusal.name}"
+        error.Error(failure) => if failure.had_no_effect() { "ERR down" } else { "ERR unsure" }
+      }
+    }
+
+    connection.send("{reply}\n")
+  }
+}
+
+fn sign_in(edit connection: listener.Connection, tokens: config.Tokens) -> Name? {
+  connection.mark_idle()
+  token = try protocol.parse_sign_in(connection.read_line(max_sign_in_size))
+  :valid(name) = auth_throttle.verify_token_text(connection.socket, token, tokens) else return none
+  Name.of(name) else panic("main has checked the names")
+}
+
+fn respond(person: Name, request: Request) -> Text {
+  match request {
+    :submit(snapshot, diff) => engine.execute(:submit(person, snapshot, diff))
+  }
+}
+
+pub fn send_goodbye(socket: net.Conn, reason: listener.EndReason) {
+  match reason {
+    :full => _ = Net.write(socket, "ERR busy\n")
+    :too_long => _ = Net.write(socket, "ERR long\n")
+    :draining | :idle | :stopped(_) | :closed | :aborted => {}
+  }
+}
