@@ -1,15 +1,144 @@
-// One change to a snapshot.
+// One change to a snapshot, and the rules of its review. Other modules can't write its fields.
 import bytes { Bytes }
-import ./words { Diff, Name, Snapshot }
+import ./refusal { Refusal }
+import ./words { Diff, Name, Reason, Snapshot }
+
+pub type Verdict = approved(Reason?) | rejected(Reason)
+
+// A review with no verdict is one that timed out.
+pub data Review { reviewer: Name, verdict: Verdict? }
+
+pub type Stage = waiting | claimed(reviewer: Name, deadline: Moment) | published | returned
 
 pub type Change {
   pub readonly author: Name,
   pub readonly snapshot: Snapshot,
   pub readonly diff: Diff,
+  pub readonly reviews: List<Review> = [],
+  pub readonly stage: Stage = :waiting,
 }
+  // Nobody reviews their own change, or reviews a change twice.
+  claim every review in @reviews { review.reviewer != @author }
+  // allow(slow-guard): a change has at most one review for each person on the team.
+  claim every i in 0..@reviews.size {
+    every j in 0..i { @reviews[i].reviewer != @reviews[j].reviewer }
+  }
+
+  // A change is never with its author, or with someone who has judged it or timed out.
+  claim if @stage is :claimed(holder, _) {
+    holder != @author and every review in @reviews { review.reviewer != holder }
+  }
+
+  // It's published exactly when it has two approvals, and returned exactly when it's rejected.
+  claim (@stage is :published) == (@reviews.count(review => review.is_approval()) >= 2)
+  claim (@stage is :returned) == @reviews.any(review => review.verdict is some(:rejected(_)))
+
+  claim every method { can_follow(old self, self) }
 
 pub Change is Bytes
 
+fn Review.is_approval(self) -> Bool {
+  claim result == (@verdict is some(:approved(_)))
+
+  @verdict is some(:approved(_))
+}
+
+// What any one step leaves alone.
+pub spec fn can_follow(before: Change, after: Change) -> Bool {
+  // What's published is what the reviewers saw, and no review is forgotten.
+  is_same_text = after.author == before.author
+    and after.snapshot == before.snapshot
+    and after.diff == before.diff
+  keeps_reviews = before.reviews.size <= after.reviews.size
+    and every i in 0..before.reviews.size { after.reviews[i] == before.reviews[i] }
+
+  is_same_text and keeps_reviews and match before.stage {
+    :waiting => after.reviews.size == before.reviews.size
+    // Only its holder can add a review, and nobody can take it from them.
+    :claimed(holder, _) => (after.stage == before.stage or after.stage is not :claimed(_, _))
+      and every i in before.reviews.size..after.reviews.size { after.reviews[i].reviewer == holder }
+    :published | :returned => after == before
+  }
+}
+
 pub fn Change.new(author: Name, snapshot: Snapshot, diff: Diff) -> Change {
+  claim result.stage is :waiting and result.reviews.is_empty()
+
   Change { author, snapshot, diff }
+}
+
+pub fn Change.approvals(self) -> Int { @reviews.count(review => review.is_approval()) }
+
+// Whether the change could be given to this reviewer now.
+pub fn Change.needs(self, reviewer: Name) -> Bool {
+  @stage is :waiting
+    and reviewer != @author
+    and not @reviews.any(review => review.reviewer == reviewer)
+}
+
+pub fn Change.give_to(edit self, reviewer: Name, deadline: Moment) {
+  claim succeeds
+    == (old @stage is :waiting
+      and reviewer != @author
+      and every review in old @reviews { review.reviewer != reviewer })
+  claim if succeeds { @stage == :claimed(reviewer, deadline) } else { self == old self }
+
+  if not @needs(reviewer) { fail Refusal.unclaimed }
+  @stage = :claimed(reviewer, deadline)
+}
+
+// Fails unless the change is with this reviewer, and they still have time.
+pub fn Change.check_held_by(self, reviewer: Name, now: Moment) {
+  if @stage is :claimed(holder, deadline) and holder == reviewer {
+    if now >= deadline { fail Refusal.expired }
+    return
+  }
+
+  review = @reviews.first_where(review => review.reviewer == reviewer) else fail Refusal.unclaimed
+  fail if review.verdict is none { Refusal.expired } else { Refusal.judged }
+}
+
+pub fn Change.judge(edit self, reviewer: Name, verdict: Verdict, now: Moment) {
+  claim succeeds
+    == (old @stage is :claimed(holder, deadline) and holder == reviewer and now < deadline)
+  claim if succeeds { @reviews == old @reviews + [Review { reviewer, verdict }] }
+  claim if fails { self == old self }
+
+  @check_held_by(reviewer, now)
+  stage: Stage = match verdict {
+    :rejected(_) => :returned
+    :approved(_) => if @approvals() == 1 { :published } else { :waiting }
+  }
+
+  @reviews.push(Review { reviewer, verdict })
+  @stage = stage
+}
+
+// Ends the claim if its deadline has come.
+pub fn Change.expire(edit self, now: Moment) {
+  claim if old @stage is :claimed(reviewer, deadline) and now >= deadline {
+    @stage is :waiting and @reviews == old @reviews + [Review { reviewer, verdict: none }]
+  } else {
+    self == old self
+  }
+
+  if @stage is :claimed(reviewer, deadline) and now >= deadline {
+    @reviews.push(Review { reviewer, verdict: none })
+    @stage = :waiting
+  }
+}
+
+// A published change has the approvals of two people, neither of whom wrote it.
+pub proof fn two_others_approved(change: Change) {
+  claim if change.stage is :published {
+    any first in change.reviews {
+      any second in change.reviews {
+        first.verdict is some(:approved(_))
+          and second.verdict is some(:approved(_))
+          and first.reviewer != second.reviewer
+          and first.reviewer != change.author
+          and second.reviewer != change.author
+      }
+    }
+  }
 }

@@ -1,4 +1,7 @@
 // Why a request was refused. The client gets `ERR` and the case's name, and nothing has changed.
 pub type Refusal =
-  | unknown  // The line isn't a command.
-  | bad      // The command's arguments aren't valid.
+  | unknown    // The line isn't a command.
+  | bad        // The command's arguments aren't valid.
+  | unclaimed  // The change isn't with this reviewer.
+  | judged     // This reviewer has already given their verdict.
+  | expired    // This reviewer's deadline has passed.

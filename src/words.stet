@@ -6,6 +6,7 @@ pub const max_diff_size = 64 << 10
 pub type Name = Text where 1 <= it.size <= 64 and it.bytes.all(byte => is_name_byte(byte))
 pub type Snapshot = Text where 1 <= it.size <= 256 and it.bytes.all(byte => byte is '!'..='~')
 pub type Diff = Text where it.size <= max_diff_size and is_readable(it)
+pub type Reason = Text where it.size <= 1024 and is_readable(it)
 
 fn is_name_byte(byte: u8) -> Bool { byte is 'a'..='z' | '0'..='9' | '.' | '_' | '-' | '@' }
 

@@ -1,0 +1,45 @@
+const start = Moment.epoch()
+const due = start + 10s
+
+fn held_by(reviewer: Name) -> Change {
+  var change = Change("ann", "web", "+a")
+  change.give_to(reviewer, due)
+  change
+}
+
+test "the second approval publishes a change" {
+  var change = held_by("bob")
+  change.judge("bob", :approved(none), start)
+  expect change.stage is :waiting
+
+  expect change.give_to(each("ann", "bob"), due) fails :unclaimed
+  expect change.judge("bob", :approved(none), start) fails :judged
+  change.give_to("cy", due)
+  change.judge("cy", :approved("fine"), start)
+  expect change.stage is :published and not change.needs("di")
+}
+
+test "a rejection returns a change, even after an approval" {
+  var change = held_by("bob")
+  change.judge("bob", :approved(none), start)
+  change.give_to("cy", due)
+  change.judge("cy", :rejected("wrong port"), start)
+  expect change.stage is :returned and not change.needs("di")
+}
+
+test "nobody else can take or judge a change that's claimed" {
+  var change = held_by("bob")
+  expect change.give_to("cy", due) fails :unclaimed
+  expect change.judge(each("ann", "cy"), :approved(none), start) fails :unclaimed
+}
+
+test "a claim ends exactly at its deadline, and its reviewer doesn't get another" {
+  var change = held_by("bob")
+  change.expire(due - 1ms)
+  change.check_held_by("bob", due - 1ms)
+  expect change.judge("bob", :approved(none), due) fails :expired
+
+  change.expire(due)
+  expect change.needs("cy") and not change.needs("bob")
+  expect change.judge("bob", :approved(none), start) fails :expired
+}
