@@ -69,6 +69,12 @@ pub fn Change.new(author: Name, snapshot: Snapshot, diff: Diff) -> Change {
 
 pub fn Change.approvals(self) -> Int { @reviews.count(review => review.is_approval()) }
 
+pub fn Change.is_pending(self) -> Bool { @stage is :waiting | :claimed(_, _) }
+
+pub fn Change.is_overdue(self, now: Moment) -> Bool {
+  @stage is :claimed(_, deadline) and now >= deadline
+}
+
 // Whether the change could be given to this reviewer now.
 pub fn Change.needs(self, reviewer: Name) -> Bool {
   @stage is :waiting

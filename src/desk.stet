@@ -1,19 +1,102 @@
-// All the changes that were ever submitted. Nothing here waits or reads the clock.
+// All the changes that were ever submitted, and who gets which. Nothing here waits or reads the
+// clock.
 import bytes { Bytes }
+import sorted { SortedSet }
 import server/state_machine
-import ./change { Change }
+import ./change { Change, Verdict, can_follow }
+import ./refusal { Refusal }
 import ./words { Diff, Name, Snapshot }
 
 // Changes are numbered from 1, in the order that they were submitted.
 pub type Id = Int where it >= 1
 
-pub type Desk { changes: List<Change> = [] }
+// A change that a reviewer could be given. It isn't new if they already have it.
+pub data Offer { reviewer: Name, id: Id, is_new: Bool }
+
+pub type Desk {
+  pub readonly changes: List<Change> = [],
+  // These two are indexes of `changes`, and aren't saved.
+  pending: SortedSet<Id> = SortedSet.new(),
+  held: Map<Name, Id> = Map(),
+}
+  // No change is removed or replaced, and each only moves on as its own rules allow.
+  claim every method {
+    old @changes.size <= @changes.size
+      and every i in 0..old @changes.size { can_follow((old @changes)[i], @changes[i]) }
+  }
 
 pub fn Desk.new() -> Desk { Desk {} }
 
+pub fn Desk.at(self, id: Id) -> read Change fails Refusal {
+  @changes.get(id - 1) else fail Refusal.missing
+}
+
 pub fn Desk.submit(edit self, author: Name, snapshot: Snapshot, diff: Diff) -> Id {
   @changes.push(Change(author, snapshot, diff))
+  _ = @pending.add(@changes.size)
   @changes.size
+}
+
+// ## Reviewing
+
+// Returns an offer for the first of `reviewers` who has work to do.
+pub fn Desk.first_offer(self, reviewers: [Name], now: Moment) -> Offer? {
+  for reviewer in reviewers {
+    if @work_for(reviewer, now) is some(id) {
+      return Offer { reviewer, id, is_new: not @held.has(reviewer) }
+    }
+  }
+
+  none
+}
+
+// A reviewer has one change at a time, so that asking again after a lost reply loses nothing.
+fn Desk.work_for(self, reviewer: Name, now: Moment) -> Id? {
+  if @held.get(reviewer) is some(id) {
+    return if @changes[id - 1].is_overdue(now) { none } else { id }
+  }
+
+  for id in @pending.iter() {
+    if @changes[id - 1].needs(reviewer) { return id }
+  }
+
+  none
+}
+
+// Gives a change to a reviewer until `deadline`. If they already have it, their deadline stays.
+pub fn Desk.give(edit self, reviewer: Name, id: Id, now: Moment, deadline: Moment) {
+  claim if succeeds {
+    id <= @changes.size and @changes[id - 1].stage is :claimed(holder, _) and holder == reviewer
+  }
+
+  claim if fails { @changes == old @changes }
+
+  @check_exists(id)
+  if @held.has(reviewer) { return @changes[id - 1].check_held_by(reviewer, now) }
+  @changes[id - 1].give_to(reviewer, deadline)
+  @held[reviewer] = id
+}
+
+pub fn Desk.judge(edit self, reviewer: Name, id: Id, verdict: Verdict, now: Moment) {
+  claim if fails { @changes == old @changes }
+
+  @check_exists(id)
+  @changes[id - 1].judge(reviewer, verdict, now)
+  @held.swap_remove(reviewer)
+  if not @changes[id - 1].is_pending() { _ = @pending.remove(id) }
+}
+
+pub fn Desk.expire_claims(edit self, now: Moment) {
+  for reviewer, id in copy @held {
+    if @changes[id - 1].is_overdue(now) {
+      @changes[id - 1].expire(now)
+      @held.swap_remove(reviewer)
+    }
+  }
+}
+
+fn Desk.check_exists(self, id: Id) {
+  if id > @changes.size { fail Refusal.missing }
 }
 
 // ## Saving
@@ -30,7 +113,11 @@ pub Desk is state_machine.InRows {
 
   fn restore(edit self, row: SavedRow) {
     match row {
-      :change(saved) => @changes.push(saved)
+      :change(saved) => {
+        @changes.push(saved)
+        if saved.is_pending() { _ = @pending.add(@changes.size) }
+        if saved.stage is :claimed(reviewer, _) { @held[reviewer] = @changes.size }
+      }
     }
   }
 }

@@ -1,0 +1,131 @@
+import random
+
+const start = Moment.epoch()
+const claim_time = 10s
+
+// Does what the server does for a reviewer who's alone in the line.
+fn Desk.ask(edit self, reviewer: Name, now: Moment) -> Id? {
+  offer = try @first_offer([reviewer], now)
+  @give(reviewer, offer.id, now, now + claim_time)
+  offer.id
+}
+
+fn Desk.reloaded(self) -> Desk {
+  var loaded = Desk.new()
+  @each_row(row => loaded.restore(row))
+  loaded
+}
+
+fn desk_of(authors: [Name]) -> Desk {
+  var desk = Desk.new()
+  for author in authors { _ = desk.submit(author, "web", "+a") }
+  desk
+}
+
+test "the first reviewer with work to do is offered the oldest change that needs them" {
+  desk = desk_of(["ann", "ann"])
+  expect desk.first_offer(["ann", "cy", "bob"], start)
+    == Offer { reviewer: "cy", id: 1, is_new: true }
+  expect desk.first_offer(["ann"], start) is none
+  expect desk.first_offer([], start) is none
+}
+
+test "asking again gives the same change, and no more time" {
+  var desk = desk_of(["ann", "ann"])
+  expect desk.ask("bob", start) == 1
+  expect desk.ask("bob", start + 9s) == 1
+  expect desk.give("bob", 2, start, start + claim_time) fails :unclaimed
+  expect desk.judge("bob", 1, :approved(none), start + 10s) fails :expired
+}
+
+test "a change that doesn't exist can't be given or judged" {
+  var desk = desk_of(["ann"])
+  expect desk.give("bob", 2, start, start + claim_time) fails :missing
+  expect desk.judge("bob", Int.max_value(), :approved(none), start) fails :missing
+}
+
+// ## A model, written from the spec
+
+type Person = ann | bob | cy | di
+type Action = submit | ask | approve | reject | wait | reload
+
+type Entry {
+  author: Person,
+  seen_by: List<Person> = [],
+  holder: Person? = none,
+  seconds_left: Int = 0,
+  approvals: Int = 0,
+  is_rejected: Bool = false,
+}
+
+fn Entry.is_open_to(self, person: Person) -> Bool {
+  @holder is none
+    and @approvals < 2
+    and not @is_rejected
+    and @author != person
+    and not @seen_by.has(person)
+}
+
+fn Entry.expect_matches(self, actual: Change, now: Moment) {
+  stage: change.Stage = if @holder is some(person) {
+    :claimed(person.name, now + 1s * @seconds_left)
+  } else if @is_rejected {
+    :returned
+  } else if @approvals == 2 {
+    :published
+  } else {
+    :waiting
+  }
+
+  expect actual.stage == stage and actual.approvals() == @approvals
+}
+
+// Each step is taken by one person, and asking and approving are the likeliest.
+test "the desk agrees with the model" (seed: u64) {
+  var rng = random.new(seed), desk = Desk.new(), model = List<Entry>(), now = start
+  actions = Action.all.map(action => action) + [:ask, :ask, :ask, :approve, :approve]
+  for _ in 0..80 {
+    person = Person.all[rng.below(Person.all.size)]
+    held = model.find_where(entry => entry.holder == person)
+    action = actions[rng.below(actions.size)]
+    match action {
+      :submit => {
+        model.push(Entry { author: person })
+        expect desk.submit(person.name, "web", "+a") == model.size
+      }
+      :ask => {
+        found = held else model.find_where(entry => entry.is_open_to(person))
+        expect desk.ask(person.name, now) == found.map(index => Id(index + 1))
+        if held is none and found is some(index) {
+          model[index].holder = person
+          model[index].seen_by.push(person)
+          model[index].seconds_left = 10
+        }
+      }
+      :approve | :reject => {
+        verdict: Verdict = if action is :approve { :approved(none) } else { :rejected("no") }
+        for index, edit entry in model {
+          if index != held {
+            expect desk.judge(person.name, index + 1, verdict, now) fails _
+            continue
+          }
+
+          desk.judge(person.name, index + 1, verdict, now)
+          entry.holder = none
+          if action is :approve { entry.approvals += 1 } else { entry.is_rejected = true }
+        }
+      }
+      :wait => {
+        now += 5s
+        desk.expire_claims(now)
+        for edit entry in model {
+          entry.seconds_left -= 5
+          if entry.seconds_left == 0 { entry.holder = none }
+        }
+      }
+      :reload => desk = desk.reloaded()
+    }
+
+    for index, entry in model { entry.expect_matches(desk.at(index + 1), now) }
+  }
+}
