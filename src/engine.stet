@@ -2,25 +2,53 @@
 import bytes { Bytes }
 import error
 import server/state_machine
-import ./desk { Desk }
+import ./change { Verdict }
+import ./desk { Desk, Id, Offer }
+import ./replies
 import ./refusal { Refusal }
 import ./words { Diff, Name, Snapshot }
 
-pub type Command = submit(author: Name, snapshot: Snapshot, diff: Diff)
+pub type Command =
+  | submit(author: Name, snapshot: Snapshot, diff: Diff)
+  | give(reviewer: Name, id: Id, now: Moment, deadline: Moment)
+  | judge(reviewer: Name, id: Id, verdict: Verdict, now: Moment)
+
 pub Command is Bytes
 
-pub shared port Engine = state_machine.Machine<Desk, Command, (), Text, Refusal, ()>
+pub type Query = first_offer(reviewers: List<Name>, now: Moment)
+pub type Finding = offer(Offer?)
+
+pub shared port Engine = state_machine.Machine<Desk, Command, Query, Text, Refusal, Finding>
 
 // Loads the desk from `folder`, and keeps it there for as long as `serve` runs.
 pub fn run(folder: Path, serve: concurrent fn() fails error.Error) {
-  state_machine.run(Engine, folder, Desk.new, execute: apply, look_up: (_, _) => (), serve: serve)
+  state_machine.run(Engine, folder, Desk.new, execute: apply, look_up: find, serve: serve)
 }
 
 // Returns the reply for the client, once the command is on disk.
 pub fn execute(command: Command) -> Text { state_machine.execute(Engine, command) }
 
+pub fn first_offer(reviewers: List<Name>) -> Offer? {
+  :offer(offer) = state_machine.look_up(Engine, :first_offer(reviewers, Clock.now()))
+  offer
+}
+
 fn apply(edit state: Desk, command: Command) -> Text fails Refusal {
   match command {
     :submit(author, snapshot, diff) => "OK {state.submit(author, snapshot, diff)}"
+    :give(reviewer, id, now, deadline) => {
+      state.give(reviewer, id, now, deadline)
+      replies.work(id, state.at(id))
+    }
+    :judge(reviewer, id, verdict, now) => {
+      state.judge(reviewer, id, verdict, now)
+      "OK {replies.stage_word(state.at(id).stage)}"
+    }
+  }
+}
+
+fn find(state: Desk, query: Query) -> Finding {
+  match query {
+    :first_offer(reviewers, now) => :offer(state.first_offer(reviewers, now))
   }
 }

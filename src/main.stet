@@ -1,4 +1,4 @@
-// TOKENS=name:token,… desk --listen HOST:PORT [--data DIR]
+// TOKENS=name:token,… desk --listen HOST:PORT [--data DIR] [--claim-time 15m]
 //
 // A desk where two reviewers check each change to a configuration snapshot before it's published.
 import cli
@@ -8,12 +8,16 @@ import server/config
 import server/listener
 import server/state_machine
 import ./engine { Engine }
+import ./line { Line }
 import ./talk
 import ./words { Name }
 
+type ClaimTime = Duration where 1s <= it <= 24h * 365, "must be from a second to a year"
+
 data Options is cli.Cli {
-  listen: net.Address,  // where clients connect
-  data: cli.File?,      // the folder that holds the changes (data by default)
+  listen: net.Address,          // where clients connect
+  data: cli.File?,              // the folder that holds the changes (data by default)
+  claim_time: ClaimTime = 15m,  // how long a reviewer has to judge a change
 }
 
 fn read_tokens() -> config.Tokens {
@@ -25,14 +29,15 @@ fn read_tokens() -> config.Tokens {
   tokens
 }
 
-fn serve(address: net.Address, tokens: config.Tokens) {
+fn serve(address: net.Address, settings: talk.Settings) {
   has_listened = listener.serve(
     address.host,
     address.port,
     talk.options,
     port => Console.line("listening on {address.line_with_port(port)}"),
-    connection => talk.handle_connection(edit connection, tokens),
+    connection => talk.handle_connection(edit connection, settings),
     talk.send_goodbye,
+    background: line.usher,
   )
   if not has_listened { fail config.exit_error(1, "couldn't listen") }
 }
@@ -40,7 +45,9 @@ fn serve(address: net.Address, tokens: config.Tokens) {
 fn main() {
   system.private_file_modes()  // so that this machine's other users can't read what it saves
   options = cli.read<Options>("desk")
-  tokens = read_tokens()
+  settings = talk.Settings { tokens: read_tokens(), claim_time: options.claim_time }
   folder: Path = options.data?.path() else "data"
-  with Engine = state_machine.new() { engine.run(folder, () => serve(options.listen, tokens)) }
+  with Engine = state_machine.new(), Line = line.new() {
+    engine.run(folder, () => serve(options.listen, settings))
+  }
 }

@@ -1,5 +1,6 @@
 // These tests run the real main on a simulated network, disk and clock.
-import server/scenarios { checkpoint, close, power_loss, send_sigterm, start, write_bytes }
+import time
+import server/scenarios { checkpoint, close, power_loss, send_sigterm, start, wait, write_bytes }
 
 with scenarios
 
@@ -10,7 +11,8 @@ fn token_of(person: Str) -> Text { "{person}-0123456789abcdef" }
 // Runs `scenario` with each of the team signed in, on a connection that has their name.
 fn with_server(scenario: fn()) {
   tokens = team.map(person => "{person}:{token_of(person)}").join(",")
-  scenarios.run(main, settings: ["TOKENS={tokens}", "--listen", "127.0.0.1:8090"], () => {
+  settings: List<Str> = ["TOKENS={tokens}", "--listen", "127.0.0.1:8090", "--claim-time", "1m"]
+  scenarios.run(main, settings: settings, () => {
     for person in team { connect(person, person) }
     scenario()
   })
@@ -32,6 +34,13 @@ fn connect(connection: Str, person: Str) {
 fn send(connection: Str, line: Str) -> Text {
   write_bytes(connection, "{line}\n", 1s).bytes().utf8_lossy().trim_end()
 }
+
+fn receive(connection: Str) -> Text {
+  write_bytes(connection, "", 1s).bytes().utf8_lossy().trim_end()
+}
+
+// Returns the number of the change that a reply gives to a reviewer.
+fn id_in(reply: Str) -> Int? { (try reply.strip_prefix("CHANGE ")).cut(' ').0.to_int() }
 
 test "submissions are numbered, and are kept through a power failure and a shutdown" {
   with_server(() => {
@@ -72,5 +81,105 @@ test "the server won't start if one person could have two spellings" {
     since = checkpoint()
     start(["TOKENS=ann:{token_of("ann")},Ann:{token_of("Ann")}", "--listen", "127.0.0.1:8090"])
     expect since.exit_codes() == [2]
+  })
+}
+
+// ## Waiting for work
+
+test "a reviewer blocks until there's a change, and gets it with their deadline" {
+  with_server(() => {
+    expect send("bob", each("NEXT", "NEXT {Int.max_value()}")) == ""
+    wait(5m)
+    submitted_at = Moment.from_ms(checkpoint().at)
+    expect send("ann", "SUBMIT prod/web  -port 80 +port 443") == "OK 1"
+
+    (deadline, diff) = receive("bob").trim_prefix("CHANGE 1 prod/web ann ").cut(' ')
+    expect diff == " -port 80 +port 443"
+    expect time.parse(deadline) is some(moment) and 1m <= moment - submitted_at < 1m + 100ms
+  })
+}
+
+test "reviewers are served in arrival order, and an author who's passed over keeps their place" {
+  with_server(() => {
+    for person in ["ann", "di", "bob", "cy"] { expect send(person, "NEXT") == "" }
+    connect("ann-submits", "ann")
+    connect("di-submits", "di")
+
+    expect send("ann-submits", "SUBMIT web +a") == "OK 1"
+    expect team.map(person => id_in(receive(person))) == [none, none, none, 1]
+    expect send("di-submits", "SUBMIT web +b") == "OK 2"
+    expect team.map(person => id_in(receive(person))) == [2, none, none, none]
+    expect send("di-submits", "SUBMIT web +c") == "OK 3"
+    expect team.map(person => id_in(receive(person))) == [none, 3, none, none]
+  })
+}
+
+test "a wait that times out, hangs up or is stopped takes nothing, then or later" {
+  with_server(() => {
+    connect("leaver", "cy")
+    expect send("leaver", "NEXT") == ""
+    close("leaver")
+    expect send("bob", "NEXT 2") == ""
+    wait(1s)
+    expect receive("bob") == "NONE"
+    expect send("ann", "SUBMIT web +a") == "OK 1"
+
+    expect send("ann", "NEXT") == ""
+    since = checkpoint()
+    send_sigterm()
+
+    // server/waiters looks once a second for a shutdown.
+    expect since.exit_codes() == [0] and checkpoint().at - since.at < 1200
+    expect receive("ann") == "NONE"
+
+    restart()
+    expect id_in(send("di", "NEXT")) == 1
+  })
+}
+
+test "a claim outlasts its connection and the server, and asking again gives the same reply" {
+  with_server(() => {
+    for id in 1..=2 { expect send("ann", "SUBMIT web +a") == "OK {id}" }
+    reply = send("bob", "NEXT")
+    expect id_in(reply) == 1
+
+    if each(false, true) { power_loss() }
+    restart()
+    expect id_in(send("cy", "NEXT")) == 2
+    expect send("di", "NEXT") == ""
+    expect send("bob", "NEXT") == reply
+  })
+}
+
+// ## Verdicts
+
+test "a second reviewer's approval publishes a change, and the first can't give both" {
+  with_server(() => {
+    expect send("ann", "SUBMIT web +a") == "OK 1"
+    expect id_in(send("bob", "NEXT")) == 1
+    for person in ["ann", "cy"] { expect send(person, "APPROVE 1") == "ERR unclaimed" }
+
+    connect("bob-again", "bob")
+    expect send("bob", "APPROVE 1") == "OK waiting"
+    expect send("bob-again", "APPROVE 1") == "ERR judged"
+    expect send("bob-again", "NEXT") == ""
+
+    expect id_in(send("cy", "NEXT")) == 1
+    expect send("cy", "APPROVE 2") == "ERR missing"
+    expect send("cy", "APPROVE 1 fine by me") == "OK published"
+    expect send("di", "NEXT") == "" and receive("bob-again") == ""
+  })
+}
+
+test "an approval passes a change to the next in line, and a rejection doesn't" {
+  with_server(() => {
+    expect send("ann", "SUBMIT web +a") == "OK 1"
+    expect id_in(send("bob", "NEXT")) == 1
+    for person in ["cy", "di"] { expect send(person, "NEXT") == "" }
+
+    expect send("bob", "APPROVE 1") == "OK waiting"
+    expect id_in(receive("cy")) == 1
+    expect send("cy", "REJECT 1 wrong port") == "OK returned"
+    expect receive("di") == ""
   })
 }

@@ -1,10 +1,15 @@
 // Reads a client's line. README.md describes the protocol.
+import ./change { Verdict }
+import ./desk { Id }
 import ./refusal { Refusal }
-import ./words { Diff, Snapshot }
+import ./words { Diff, Reason, Snapshot }
 
 pub const max_line_size = words.max_diff_size + 1024
 
-pub type Request = submit(snapshot: Snapshot, diff: Diff)
+pub type Request =
+  | submit(snapshot: Snapshot, diff: Diff)
+  | next(timeout: Duration)
+  | judge(id: Id, verdict: Verdict)
 
 // Returns the token in a connection's first line.
 pub fn parse_sign_in(line: [u8]) -> Text? { try (try line.utf8()).strip_prefix("AUTH ") }
@@ -13,6 +18,9 @@ pub fn parse(line: [u8]) -> Request fails Refusal {
   (verb, arguments) = first_word(line.utf8() else fail Refusal.unknown)
   request = match verb {
     "SUBMIT" => parse_submit(arguments)
+    "NEXT" => parse_next(arguments)
+    "APPROVE" => parse_approve(arguments)
+    "REJECT" => parse_reject(arguments)
     else => fail Refusal.unknown
   }
 
@@ -23,6 +31,25 @@ fn parse_submit(arguments: Str) -> Request? {
   (snapshot, diff) = first_word(arguments)
   :submit(try Snapshot.of(snapshot), try Diff.of(diff))
 }
+
+fn parse_next(arguments: Str) -> Request? {
+  if arguments.is_empty() { return :next(forever) }
+  seconds = try arguments.parse_digits(10)
+  if seconds >= 1 { :next(Duration.from_seconds(seconds)) } else { none }
+}
+
+fn parse_approve(arguments: Str) -> Request? {
+  (id, reason) = first_word(arguments)
+  if reason.is_blank() { return :judge(try parse_id(id), :approved(none)) }
+  :judge(try parse_id(id), :approved(try Reason.of(reason)))
+}
+
+fn parse_reject(arguments: Str) -> Request? {
+  (id, reason) = first_word(arguments)
+  :judge(try parse_id(id), :rejected(try Reason.of(reason)))
+}
+
+fn parse_id(word: Str) -> Id? { Id.of(try word.parse_digits(10)) }
 
 // Only one space is dropped, since a diff may begin with more.
 fn first_word(text: Str) -> (Str, Str) {

@@ -6,11 +6,14 @@ import server/auth_throttle
 import server/config
 import server/listener
 import ./engine
+import ./line
 import ./protocol { Request }
 import ./refusal { Refusal }
 import ./words { Name }
 
 const max_sign_in_size = 1024
+
+pub data Settings { tokens: config.Tokens, claim_time: Duration }
 
 pub const options: listener.Options = listener.Options {
   shutdown_timeout: 4s,
@@ -20,18 +23,22 @@ pub const options: listener.Options = listener.Options {
   limits: tasks.Limits { cpu: :per_slice(10s), memory: 4 << 20 },
 }
 
-pub fn handle_connection(edit connection: listener.Connection, tokens: config.Tokens) {
-  person = sign_in(edit connection, tokens) else return connection.send("ERR auth\n")
+pub fn handle_connection(edit connection: listener.Connection, settings: Settings) {
+  person = sign_in(edit connection, settings.tokens) else return connection.send("ERR auth\n")
   connection.send("OK {person}\n")
+
+  // A reviewer is silent while they read a change. TCP keepalive drops a dead connection.
+  connection.idle_timeout = forever
   loop {
     connection.mark_idle()
-    line = connection.read_line(protocol.max_line_size)
-    reply = respond(person, protocol.parse(line)) catch e {
+    text = connection.read_line(protocol.max_line_size)
+    reply = respond(edit connection, person, protocol.parse(text), settings) catch e {
       match e {
         // The client may be speaking some other protocol, so its later lines aren't run.
         Refusal(:unknown) => return connection.send("ERR unknown\n")
         Refusal(refusal) => "ERR {refusal.name}"
         error.Error(failure) => if failure.had_no_effect() { "ERR down" } else { "ERR unsure" }
+        listener.EndReason(reason) => fail reason
       }
     }
 
@@ -46,9 +53,17 @@ fn sign_in(edit connection: listener.Connection, tokens: config.Tokens) -> Name?
   Name.of(name) else panic("main has checked the names")
 }
 
-fn respond(person: Name, request: Request) -> Text {
+fn respond(
+  edit connection: listener.Connection,
+  person: Name,
+  request: Request,
+  settings: Settings,
+) -> Text {
   match request {
     :submit(snapshot, diff) => engine.execute(:submit(person, snapshot, diff))
+    :next(timeout) =>
+      line.wait_for_change(edit connection, person, timeout, settings.claim_time) else "NONE"
+    :judge(id, verdict) => engine.execute(:judge(person, id, verdict, Clock.now()))
   }
 }
 

@@ -1,0 +1,162 @@
+// The line of reviewers who are waiting for a change.
+//
+// Reviewers want different changes, so the one at the front can't simply go first. Each wait has a
+// key of its own in `Waiters`, and the *usher* gives the *turn* to the earliest one that has work
+// to do. There's one turn at a time, and a wait that doesn't have it can't touch any change.
+import error
+import tasks
+import server/listener
+import server/state_machine
+import server/waiters
+import ./desk { Offer }
+import ./engine
+import ./words { Name }
+
+const line_changed = tasks.Notify.new()
+
+// One wait. A reviewer may have several, on different connections.
+pub type Ticket = distinct Int
+
+pub data Place { ticket: Ticket, reviewer: Name }
+data Turn { ticket: Ticket, offer: Offer }
+
+pub shared port Line = State {
+  join,
+  leave,
+  places,
+  give_turn,
+  end_turn,
+  has_turn_out,
+  offer,
+  answer,
+}
+
+pub type State {
+  tickets_issued: Int = 0,
+  arrivals: List<Place> = [],
+  turn: Turn? = none,
+  waiting: waiters.Waiters = waiters.Waiters.new(),
+}
+
+pub fn new() -> State { State {} }
+
+fn key_of(ticket: Ticket) -> Text { "{Int(ticket)}" }
+
+// However a wait ends, even in a panic, this gives up its place and its turn.
+unique type Visit { ticket: Ticket } cleanup Line.leave(ticket)
+
+fn State.join(edit self, reviewer: Name) -> Visit {
+  @tickets_issued += 1
+  ticket = Ticket(@tickets_issued)
+  @arrivals.push(Place { ticket, reviewer })
+  line_changed.wake_all()
+  Visit { ticket }
+}
+
+fn State.leave(edit self, ticket: Ticket) {
+  @arrivals.retain(place => place.ticket != ticket)
+  @end_turn(ticket)
+}
+
+fn State.places(self) -> List<Place> { @arrivals }
+
+// Returns false if that wait has ended.
+fn State.give_turn(edit self, ticket: Ticket, offer: Offer) -> Bool {
+  if not @arrivals.any(place => place.ticket == ticket) { return false }
+  @turn = Turn { ticket, offer }
+  @waiting.wake(key_of(ticket), 1)
+  true
+}
+
+fn State.end_turn(edit self, ticket: Ticket) {
+  if @turn?.ticket == ticket {
+    @turn = none
+    line_changed.wake_all()
+  }
+}
+
+fn State.has_turn_out(self) -> Bool { @turn is not none }
+
+fn State.offer(self, ticket: Ticket) -> Offer? {
+  if @turn is some(turn) and turn.ticket == ticket { turn.offer } else { none }
+}
+
+fn State.answer(edit self, ticket: Ticket, query: waiters.Query) -> waiters.Reply {
+  has_turn = @offer(ticket) is not none
+  @waiting.answer(query, _ => if has_turn { 1 } else { 0 })
+}
+
+// ## The usher
+
+// Gives out turns until it's canceled.
+pub fn usher() {
+  while not tasks.is_canceled() {
+    // The watches begin first, so that a change during the look-up isn't missed.
+    state_machine.on_change().watch(desk_watch => line_changed.watch(line_watch => {
+      has_work = offer_turn() catch _ {
+        _ = tasks.sleep(1s)  // The disk is failing, which the engine logs.
+        return
+      }
+
+      if not has_work {
+        _ = tasks.race(() => desk_watch.wait(), () => line_watch.wait())
+      }
+    }))
+  }
+}
+
+// Gives one turn, and waits for it to end. Returns false if nobody in the line has work to do.
+fn offer_turn() -> Bool {
+  places = Line.places()
+  if places.is_empty() { return false }
+  offer = engine.first_offer(Set.of(places.map(place => place.reviewer)).keys()) else return false
+  place = places.first_where(place => place.reviewer == offer.reviewer)
+    else panic("the offer is for one of those reviewers")
+  if Line.give_turn(place.ticket, offer) {
+    _ = line_changed.wait_until(test: () => not Line.has_turn_out())
+  }
+
+  true
+}
+
+// ## Waiting
+
+type Attempt = claimed(reply: Text) | failed(error.Error)
+
+// Waits in line, and claims a change for `claim_time`. Returns the reply that carries it, or none
+// if `timeout` passes or the server stops first.
+pub fn wait_for_change(
+  edit connection: listener.Connection,
+  reviewer: Name,
+  timeout: Duration,
+  claim_time: Duration,
+) -> Text? {
+  connection.flush()  // A client that isn't reading mustn't hold up the line.
+  visit = Line.join(reviewer)
+  attempt = try waiters.wait_in_queue(
+    edit connection,
+    [key_of(visit.ticket)],
+    timeout,
+    waiters.WaitOptions {},
+    query => Line.answer(visit.ticket, query),
+    _ => use_turn(visit.ticket, claim_time),
+  )
+
+  match attempt {
+    :claimed(reply) => reply
+    :failed(failure) => fail failure
+  }
+}
+
+// Returns none if the offer no longer stands, and the reviewer then keeps their place.
+fn use_turn(ticket: Ticket, claim_time: Duration) -> Attempt? {
+  offer = try Line.offer(ticket)
+  now = Clock.now()
+  reply = engine.execute(:give(offer.reviewer, offer.id, now, now + claim_time)) catch e {
+    if e is error.Error(failure) { return :failed(failure) }
+    Line.end_turn(ticket)
+    return none
+  }
+
+  :claimed(reply)
+}
