@@ -86,6 +86,10 @@ pub fn Desk.judge(edit self, reviewer: Name, id: Id, verdict: Verdict, now: Mome
   if not @changes[id - 1].is_pending() { _ = @pending.remove(id) }
 }
 
+pub fn Desk.has_overdue_claim(self, now: Moment) -> Bool {
+  @held.any((_, id) => @changes[id - 1].is_overdue(now))
+}
+
 pub fn Desk.expire_claims(edit self, now: Moment) {
   for reviewer, id in copy @held {
     if @changes[id - 1].is_overdue(now) {

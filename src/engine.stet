@@ -1,6 +1,7 @@
 // Runs commands on the Desk one at a time, and logs each before its caller gets the reply.
 import bytes { Bytes }
 import error
+import tasks
 import server/state_machine
 import ./change { Verdict }
 import ./desk { Desk, Id, Offer }
@@ -12,6 +13,7 @@ pub type Command =
   | submit(author: Name, snapshot: Snapshot, diff: Diff)
   | give(reviewer: Name, id: Id, now: Moment, deadline: Moment)
   | judge(reviewer: Name, id: Id, verdict: Verdict, now: Moment)
+  | expire_claims(now: Moment)
 
 pub Command is Bytes
 
@@ -22,7 +24,15 @@ pub shared port Engine = state_machine.Machine<Desk, Command, Query, Text, Refus
 
 // Loads the desk from `folder`, and keeps it there for as long as `serve` runs.
 pub fn run(folder: Path, serve: concurrent fn() fails error.Error) {
-  state_machine.run(Engine, folder, Desk.new, execute: apply, look_up: find, serve: serve)
+  state_machine.run(
+    Engine,
+    folder,
+    Desk.new,
+    execute: apply,
+    look_up: find,
+    serve: serve,
+    precheck: precheck,
+  )
 }
 
 // Returns the reply for the client, once the command is on disk.
@@ -31,6 +41,20 @@ pub fn execute(command: Command) -> Text { state_machine.execute(Engine, command
 pub fn first_offer(reviewers: List<Name>) -> Offer? {
   :offer(offer) = state_machine.look_up(Engine, :first_offer(reviewers, Clock.now()))
   offer
+}
+
+// Passes on the changes of reviewers who have gone quiet, until it's canceled. A late verdict is
+// refused whether or not this has run.
+pub fn expire_claims() {
+  while tasks.sleep(1s) is :woke {
+    // Either nothing is due, or it couldn't be saved and the next round tries again.
+    _ = execute(:expire_claims(Clock.now())) catch _ { continue }
+  }
+}
+
+// Keeps a round with nothing due out of the log.
+fn precheck(state: Desk, command: Command) fails Refusal {
+  if command is :expire_claims(now) and not state.has_overdue_claim(now) { fail Refusal.missing }
 }
 
 fn apply(edit state: Desk, command: Command) -> Text fails Refusal {
@@ -43,6 +67,10 @@ fn apply(edit state: Desk, command: Command) -> Text fails Refusal {
     :judge(reviewer, id, verdict, now) => {
       state.judge(reviewer, id, verdict, now)
       "OK {replies.stage_word(state.at(id).stage)}"
+    }
+    :expire_claims(now) => {
+      state.expire_claims(now)
+      "OK"
     }
   }
 }

@@ -1,6 +1,8 @@
 // These tests run the real main on a simulated network, disk and clock.
 import time
-import server/scenarios { checkpoint, close, power_loss, send_sigterm, start, wait, write_bytes }
+import server/scenarios {
+  checkpoint, close, power_loss, send_sigterm, set_disk_fault, start, wait, write_bytes,
+}
 
 with scenarios
 
@@ -181,5 +183,51 @@ test "an approval passes a change to the next in line, and a rejection doesn't" 
     expect id_in(receive("cy")) == 1
     expect send("cy", "REJECT 1 wrong port") == "OK returned"
     expect receive("di") == ""
+  })
+}
+
+// ## Deadlines
+
+test "a reviewer who goes quiet loses the change to the next, and never gets it again" {
+  with_server(() => {
+    expect send("ann", "SUBMIT web +a") == "OK 1"
+    expect id_in(send("bob", "NEXT")) == 1
+    expect send("cy", "NEXT") == ""
+    wait(57s)
+    expect receive("cy") == ""
+    wait(2s)
+    expect id_in(receive("cy")) == 1
+
+    expect send("bob", "APPROVE 1") == "ERR expired"
+    expect send("cy", "APPROVE 1") == "OK waiting"
+    restart()
+    expect send("bob", "NEXT") == ""
+    expect id_in(send("di", "NEXT")) == 1
+  })
+}
+
+test "a deadline passes while the server is down" {
+  with_server(() => {
+    for id in 1..=2 { expect send("ann", "SUBMIT web +a") == "OK {id}" }
+    expect id_in(send("bob", "NEXT")) == 1
+    power_loss()
+    wait(2m)
+    restart()
+    expect id_in(send("bob", "NEXT")) == 2
+    expect send("bob", "APPROVE 1") == "ERR expired"
+    expect id_in(send("cy", "NEXT")) == 1
+  })
+}
+
+test "an idle server writes nothing, and keeps a silent reviewer's connection" {
+  with_server(() => {
+    set_disk_fault(:full, optional: true)
+    since = checkpoint()
+    wait(5m)
+    expect since.log_lines() == []
+    expect send("bob", "NEXT") == ""
+    set_disk_fault(:ok)
+    expect send("ann", "SUBMIT web +a") == "OK 1"
+    expect id_in(receive("bob")) == 1
   })
 }
