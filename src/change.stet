@@ -93,6 +93,16 @@ pub fn Change.give_to(edit self, reviewer: Name, deadline: Moment) {
   @stage = :claimed(reviewer, deadline)
 }
 
+// Undoes `give_to` for a reviewer who was never sent the change, so it doesn't count as a review.
+pub fn Change.take_back(edit self, reviewer: Name) {
+  claim succeeds == (old @stage is :claimed(holder, _) and holder == reviewer)
+  claim if succeeds { @stage is :waiting and @reviews == old @reviews } else { self == old self }
+
+  :claimed(holder, _) = @stage else fail Refusal.unclaimed
+  if holder != reviewer { fail Refusal.unclaimed }
+  @stage = :waiting
+}
+
 // Fails unless the change is with this reviewer, and they still have time.
 pub fn Change.check_held_by(self, reviewer: Name, now: Moment) {
   if @stage is :claimed(holder, deadline) and holder == reviewer {

@@ -43,3 +43,10 @@ test "a claim ends exactly at its deadline, and its reviewer doesn't get another
   expect change.needs("cy") and not change.needs("bob")
   expect change.judge("bob", :approved(none), start) fails :expired
 }
+
+test "a change that's taken back is exactly as it was" {
+  var change = held_by("bob")
+  expect change.take_back("cy") fails :unclaimed
+  change.take_back("bob")
+  expect change == Change("ann", "web", "+a")
+}

@@ -77,6 +77,14 @@ pub fn Desk.give(edit self, reviewer: Name, id: Id, now: Moment, deadline: Momen
   @held[reviewer] = id
 }
 
+pub fn Desk.take_back(edit self, reviewer: Name, id: Id) {
+  claim if fails { @changes == old @changes }
+
+  @check_exists(id)
+  @changes[id - 1].take_back(reviewer)
+  @held.swap_remove(reviewer)
+}
+
 pub fn Desk.judge(edit self, reviewer: Name, id: Id, verdict: Verdict, now: Moment) {
   claim if fails { @changes == old @changes }
 

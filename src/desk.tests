@@ -47,7 +47,7 @@ test "a change that doesn't exist can't be given or judged" {
 // ## A model, written from the spec
 
 type Person = ann | bob | cy | di
-type Action = submit | ask | approve | reject | wait | reload
+type Action = submit | ask | ask_and_leave | approve | reject | wait | reload
 
 type Entry {
   author: Person,
@@ -101,6 +101,9 @@ test "the desk agrees with the model" (seed: u64) {
           model[index].seen_by.push(person)
           model[index].seconds_left = 10
         }
+      }
+      :ask_and_leave => if held is none and desk.ask(person.name, now) is some(id) {
+        desk.take_back(person.name, id)
       }
       :approve | :reject => {
         verdict: Verdict = if action is :approve { :approved(none) } else { :rejected("no") }

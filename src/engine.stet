@@ -12,6 +12,7 @@ import ./words { Diff, Name, Snapshot }
 pub type Command =
   | submit(author: Name, snapshot: Snapshot, diff: Diff)
   | give(reviewer: Name, id: Id, now: Moment, deadline: Moment)
+  | take_back(reviewer: Name, id: Id)
   | judge(reviewer: Name, id: Id, verdict: Verdict, now: Moment)
   | expire_claims(now: Moment)
 
@@ -63,6 +64,10 @@ fn apply(edit state: Desk, command: Command) -> Text fails Refusal {
     :give(reviewer, id, now, deadline) => {
       state.give(reviewer, id, now, deadline)
       replies.work(id, state.at(id))
+    }
+    :take_back(reviewer, id) => {
+      state.take_back(reviewer, id)
+      "OK"
     }
     :judge(reviewer, id, verdict, now) => {
       state.judge(reviewer, id, verdict, now)

@@ -142,9 +142,18 @@ pub fn wait_for_change(
     _ => use_turn(visit.ticket, claim_time),
   )
 
+  // The turn lasts until this returns, so nobody can be sent a change that's about to be taken
+  // back.
   match attempt {
-    :claimed(reply) => reply
-    :failed(failure) => fail failure
+    :claimed(reply) => {
+      if not has_hung_up(edit connection) { return reply }
+      undo_turn(visit.ticket)
+      fail listener.EndReason.closed
+    }
+    :failed(failure) => {
+      if not failure.had_no_effect() { undo_turn(visit.ticket) }
+      fail failure
+    }
   }
 }
 
@@ -159,4 +168,21 @@ fn use_turn(ticket: Ticket, claim_time: Duration) -> Attempt? {
   }
 
   :claimed(reply)
+}
+
+// Saving a claim takes time, and the reviewer may have left meanwhile.
+fn has_hung_up(edit connection: listener.Connection) -> Bool {
+  (connection.wait_for(line_changed, 0s, () => false) is :peer_closed) catch _ { true }
+}
+
+// Takes back a claim that this turn made and didn't send. One from an earlier turn stays, since
+// the reviewer may have seen that change.
+fn undo_turn(ticket: Ticket) {
+  offer = Line.offer(ticket) else panic("a turn that claims a change lasts until its wait ends")
+  if not offer.is_new { return }
+  _ = as_cleanup(() => engine.execute(:take_back(offer.reviewer, offer.id))) catch e {
+    // A refusal means that there's no claim to take back.
+    if e is error.Error(failure) { Log.line("couldn't take back change {offer.id}: {failure}") }
+    return
+  }
 }

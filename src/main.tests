@@ -231,3 +231,75 @@ test "an idle server writes nothing, and keeps a silent reviewer's connection" {
     expect id_in(receive("bob")) == 1
   })
 }
+
+// ## Leaving at the last moment
+
+// Asks for a change, and hangs up while the claim is being saved.
+fn ask_and_leave(person: Str) {
+  connect("leaver", person)
+  set_disk_fault(:slow(3s))
+  expect send("leaver", "NEXT") == ""
+  close("leaver")
+}
+
+test "a reviewer who hangs up as their claim is saved leaves the change as it was" {
+  with_server(() => {
+    expect send("ann", "SUBMIT web +a") == "OK 1"
+    ask_and_leave("bob")
+    expect send("cy", "NEXT") == ""
+    set_disk_fault(:ok)
+    wait(5s)
+    expect id_in(receive("cy")) == 1
+
+    expect send("cy", "APPROVE 1") == "OK waiting"
+    expect id_in(send("bob", "NEXT")) == 1
+  })
+}
+
+test "hanging up doesn't release a change that the reviewer had already been sent" {
+  with_server(() => {
+    expect send("ann", "SUBMIT web +a") == "OK 1"
+    expect id_in(send("bob", "NEXT")) == 1
+    ask_and_leave("bob")
+    set_disk_fault(:ok)
+    wait(5s)
+    expect send("cy", "NEXT") == ""
+    expect send("bob", "APPROVE 1") == "OK waiting"
+  })
+}
+
+test "a reviewer who reconnects as their claim is taken back keeps what they're then sent" {
+  with_server(() => {
+    expect send("ann", "SUBMIT web +a") == "OK 1"
+    ask_and_leave("bob")
+    for person in ["bob", "cy"] { expect send(person, "NEXT") == "" }
+    set_disk_fault(:ok)
+    wait(5s)
+    expect id_in(receive("bob")) == 1 and receive("cy") == ""
+    expect send("bob", "APPROVE 1") == "OK waiting"
+  })
+}
+
+test "a claim that can't be saved isn't sent, and leaves the change as it was" {
+  with_server(() => {
+    expect send("ann", "SUBMIT web +a") == "OK 1"
+    set_disk_fault(:full)
+    expect write_bytes("bob", "NEXT\n", 1m).bytes() == "ERR down\n"
+    set_disk_fault(:ok)
+    wait(5s)
+    expect id_in(send("cy", "NEXT")) == 1
+  })
+}
+
+test "a shutdown that cuts off a slow claim leaves the change as it was" {
+  with_server(() => {
+    expect send("ann", "SUBMIT web +a") == "OK 1"
+    set_disk_fault(:slow(each(2s, 5s, 7s)))
+    expect send("bob", "NEXT") == ""
+    send_sigterm()
+    was_sent = id_in(receive("bob")) == 1
+    set_disk_fault(:ok)
+    restart()
+    expect (id_in(send("cy", "NEXT")) == 1) != was_sent
+  })
+}
