@@ -10,6 +10,9 @@ import ./words { Diff, Name, Snapshot }
 // Changes are numbered from 1, in the order that they were submitted.
 pub type Id = Int where it >= 1
 
+// The last number that a client has seen in a listing, or 0 to start from the beginning.
+pub type Cursor = Int where it >= 0
+
 // A change that a reviewer could be given. It isn't new if they already have it.
 pub data Offer { reviewer: Name, id: Id, is_new: Bool }
 
@@ -35,6 +38,17 @@ pub fn Desk.submit(edit self, author: Name, snapshot: Snapshot, diff: Diff) -> I
   @changes.push(Change(author, snapshot, diff))
   _ = @pending.add(@changes.size)
   @changes.size
+}
+
+// Returns up to `limit` of an author's changes, oldest first, skipping ids up to `after`.
+pub fn Desk.changes_by(self, author: Name, after: Cursor, limit: Size) -> List<Id> {
+  var ids = List<Id>()
+  for index in after..@changes.size {
+    if ids.size == limit { break }
+    if @changes[index].author == author { ids.push(index + 1) }
+  }
+
+  ids
 }
 
 // ## Reviewing

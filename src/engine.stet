@@ -4,7 +4,7 @@ import error
 import tasks
 import server/state_machine
 import ./change { Verdict }
-import ./desk { Desk, Id, Offer }
+import ./desk { Cursor, Desk, Id, Offer }
 import ./replies
 import ./refusal { Refusal }
 import ./words { Diff, Name, Snapshot }
@@ -18,8 +18,14 @@ pub type Command =
 
 pub Command is Bytes
 
-pub type Query = first_offer(reviewers: List<Name>, now: Moment)
-pub type Finding = offer(Offer?)
+// What a client can ask to see.
+pub type Question = list(after: Cursor)
+
+pub type Query =
+  | ask(person: Name, question: Question)
+  | first_offer(reviewers: List<Name>, now: Moment)
+
+pub type Finding = reply(Text) | offer(Offer?)
 
 pub shared port Engine = state_machine.Machine<Desk, Command, Query, Text, Refusal, Finding>
 
@@ -39,8 +45,15 @@ pub fn run(folder: Path, serve: concurrent fn() fails error.Error) {
 // Returns the reply for the client, once the command is on disk.
 pub fn execute(command: Command) -> Text { state_machine.execute(Engine, command) }
 
+pub fn ask(person: Name, question: Question) -> Text {
+  :reply(reply) =
+    state_machine.look_up(Engine, :ask(person, question)) else panic("a question gets a reply")
+  reply
+}
+
 pub fn first_offer(reviewers: List<Name>) -> Offer? {
   :offer(offer) = state_machine.look_up(Engine, :first_offer(reviewers, Clock.now()))
+    else panic("this query finds an offer")
   offer
 }
 
@@ -82,6 +95,7 @@ fn apply(edit state: Desk, command: Command) -> Text fails Refusal {
 
 fn find(state: Desk, query: Query) -> Finding {
   match query {
+    :ask(person, :list(after)) => :reply(replies.list(state, person, after))
     :first_offer(reviewers, now) => :offer(state.first_offer(reviewers, now))
   }
 }

@@ -303,3 +303,36 @@ test "a shutdown that cuts off a slow claim leaves the change as it was" {
     expect (id_in(send("cy", "NEXT")) == 1) != was_sent
   })
 }
+
+// ## Listings
+
+// Has a reviewer ask for work, get change `id`, and answer with `verdict`.
+fn review(person: Str, id: Int, verdict: Str, reason: Str = "") {
+  expect id_in(send(person, "NEXT")) == id
+  expect send(person, "{verdict} {id} {reason}").starts_with("OK ")
+}
+
+test "an author sees where each of their own changes stands" {
+  with_server(() => {
+    for id in 1..=5 { expect send("ann", "SUBMIT s{id} +a") == "OK {id}" }
+    expect send("di", "SUBMIT other +a") == "OK 6"
+    for person in ["bob", "cy"] { review(person, 1, "APPROVE") }
+    review("bob", 2, "REJECT", "wrong port")
+    for id in 3..=4 { review("bob", id, "APPROVE") }
+    expect id_in(send("cy", "NEXT")) == 3
+
+    expect send("ann", "LIST").lines() == [
+      "OK 5",
+      "1 s1 published 2",
+      "2 s2 returned 0 bob wrong port",
+      "3 s3 claimed 1 cy",
+      "4 s4 waiting 1",
+      "5 s5 waiting 0",
+    ]
+    expect send("di", "LIST") == "OK 1\n6 other waiting 0"
+    expect send("bob", "LIST") == "OK 0"
+    expect send("ann", "LIST 4") == "OK 1\n5 s5 waiting 0"
+    expect send("ann", "LIST {Int.max_value()}") == "OK 0"
+    expect send("ann", "LIST -1") == "ERR bad"
+  })
+}

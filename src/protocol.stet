@@ -1,6 +1,7 @@
 // Reads a client's line. README.md describes the protocol.
 import ./change { Verdict }
-import ./desk { Id }
+import ./desk { Cursor, Id }
+import ./engine { Question }
 import ./refusal { Refusal }
 import ./words { Diff, Reason, Snapshot }
 
@@ -10,6 +11,7 @@ pub type Request =
   | submit(snapshot: Snapshot, diff: Diff)
   | next(timeout: Duration)
   | judge(id: Id, verdict: Verdict)
+  | ask(Question)
 
 // Returns the token in a connection's first line.
 pub fn parse_sign_in(line: [u8]) -> Text? { try (try line.utf8()).strip_prefix("AUTH ") }
@@ -21,6 +23,7 @@ pub fn parse(line: [u8]) -> Request fails Refusal {
     "NEXT" => parse_next(arguments)
     "APPROVE" => parse_approve(arguments)
     "REJECT" => parse_reject(arguments)
+    "LIST" => parse_cursor(arguments).map(after => Request.ask(:list(after)))
     else => fail Refusal.unknown
   }
 
@@ -50,6 +53,10 @@ fn parse_reject(arguments: Str) -> Request? {
 }
 
 fn parse_id(word: Str) -> Id? { Id.of(try word.parse_digits(10)) }
+
+fn parse_cursor(word: Str) -> Cursor? {
+  if word.is_empty() { 0 } else { Cursor.of(try word.parse_digits(10)) }
+}
 
 // Only one space is dropped, since a diff may begin with more.
 fn first_word(text: Str) -> (Str, Str) {

@@ -64,6 +64,7 @@ fn respond(
     :next(timeout) =>
       line.wait_for_change(edit connection, person, timeout, settings.claim_time) else "NONE"
     :judge(id, verdict) => engine.execute(:judge(person, id, verdict, Clock.now()))
+    :ask(question) => engine.ask(person, question)
   }
 }
 

@@ -1,0 +1,11 @@
+test "an author's changes are listed 100 at a time" {
+  var state = Desk.new()
+  for _ in 0..101 {
+    _ = state.submit("ann", "web", "+a")
+    _ = state.submit("bob", "web", "+b")
+  }
+
+  first_page = list(state, "ann", 0)
+  expect first_page.starts_with("OK 100\n1 web") and first_page.ends_with("\n199 web waiting 0")
+  expect list(state, "ann", 199) == "OK 1\n201 web waiting 0"
+}
