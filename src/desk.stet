@@ -18,10 +18,14 @@ pub data Offer { reviewer: Name, id: Id, is_new: Bool }
 
 pub type Desk {
   pub readonly changes: List<Change> = [],
+  pub readonly published: List<Id> = [],  // In the order of their second approvals.
   // These two are indexes of `changes`, and aren't saved.
   pending: SortedSet<Id> = SortedSet.new(),
   held: Map<Name, Id> = Map(),
 }
+  // Only a published change is listed as one.
+  claim every id in @published { id <= @changes.size and @changes[id - 1].stage is :published }
+
   // No change is removed or replaced, and each only moves on as its own rules allow.
   claim every method {
     old @changes.size <= @changes.size
@@ -106,6 +110,7 @@ pub fn Desk.judge(edit self, reviewer: Name, id: Id, verdict: Verdict, now: Mome
   @changes[id - 1].judge(reviewer, verdict, now)
   @held.swap_remove(reviewer)
   if not @changes[id - 1].is_pending() { _ = @pending.remove(id) }
+  if @changes[id - 1].stage is :published { @published.push(id) }
 }
 
 pub fn Desk.has_overdue_claim(self, now: Moment) -> Bool {
@@ -127,7 +132,7 @@ fn Desk.check_exists(self, id: Id) {
 
 // ## Saving
 
-pub type SavedRow = change(Change)
+pub type SavedRow = change(Change) | publication(Id)
 pub SavedRow is Bytes
 
 pub Desk is state_machine.InRows {
@@ -135,6 +140,7 @@ pub Desk is state_machine.InRows {
 
   fn each_row(self, save: fn(take SavedRow)) {
     for saved in @changes { save(:change(saved)) }
+    for id in @published { save(:publication(id)) }
   }
 
   fn restore(edit self, row: SavedRow) {
@@ -143,6 +149,10 @@ pub Desk is state_machine.InRows {
         @changes.push(saved)
         if saved.is_pending() { _ = @pending.add(@changes.size) }
         if saved.stage is :claimed(reviewer, _) { @held[reviewer] = @changes.size }
+      }
+      :publication(id) => {
+        if @changes[id - 1].stage is not :published { panic("only published ids are saved") }
+        @published.push(id)
       }
     }
   }

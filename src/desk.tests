@@ -83,6 +83,7 @@ fn Entry.expect_matches(self, actual: Change, now: Moment) {
 // Each step is taken by one person, and asking and approving are the likeliest.
 test "the desk agrees with the model" (seed: u64) {
   var rng = random.new(seed), desk = Desk.new(), model = List<Entry>(), now = start
+  var published = List<Id>()
   actions = Action.all.map(action => action) + [:ask, :ask, :ask, :approve, :approve]
   for _ in 0..80 {
     person = Person.all[rng.below(Person.all.size)]
@@ -116,6 +117,7 @@ test "the desk agrees with the model" (seed: u64) {
           desk.judge(person.name, index + 1, verdict, now)
           entry.holder = none
           if action is :approve { entry.approvals += 1 } else { entry.is_rejected = true }
+          if entry.approvals == 2 { published.push(index + 1) }
         }
       }
       :wait => {
@@ -130,5 +132,6 @@ test "the desk agrees with the model" (seed: u64) {
     }
 
     for index, entry in model { entry.expect_matches(desk.at(index + 1), now) }
+    expect desk.published == published
   }
 }

@@ -19,7 +19,7 @@ pub type Command =
 pub Command is Bytes
 
 // What a client can ask to see.
-pub type Question = list(after: Cursor)
+pub type Question = list(after: Cursor) | show(id: Id) | published(after: Cursor)
 
 pub type Query =
   | ask(person: Name, question: Question)
@@ -96,6 +96,8 @@ fn apply(edit state: Desk, command: Command) -> Text fails Refusal {
 fn find(state: Desk, query: Query) -> Finding {
   match query {
     :ask(person, :list(after)) => :reply(replies.list(state, person, after))
+    :ask(person, :show(id)) => :reply(replies.show(state, person, id))
+    :ask(_, :published(after)) => :reply(replies.published(state, after))
     :first_offer(reviewers, now) => :offer(state.first_offer(reviewers, now))
   }
 }

@@ -336,3 +336,45 @@ test "an author sees where each of their own changes stands" {
     expect send("ann", "LIST -1") == "ERR bad"
   })
 }
+
+test "anyone can read what's published, in the order of the second approvals" {
+  with_server(() => {
+    for id in 1..=3 { expect send("ann", "SUBMIT s{id} +{id}") == "OK {id}" }
+    for id in 1..=3 { review("bob", id, "APPROVE") }
+    expect id_in(send("cy", "NEXT")) == 1
+    review("di", 2, "APPROVE", "checked it")
+    expect send("cy", "APPROVE 1") == "OK published"
+
+    restart()
+    expect send("di", "PUBLISHED") == "OK 2\n1 2 s2\n2 1 s1"
+    expect send("di", "PUBLISHED 1") == "OK 1\n2 1 s1"
+    expect send("di", "PUBLISHED {each(2, Int.max_value())}") == "OK 0"
+    expect send("cy", "SHOW 2").lines() == [
+      "OK 5",
+      "2 s2 published 2",
+      "author ann",
+      "diff +2",
+      "approved bob",
+      "approved di checked it",
+    ]
+    for id in 3..=4 { expect send("bob", "SHOW {id}") == "ERR missing" }
+  })
+}
+
+test "a rejected change comes back to its author alone, with its diff and its reviews" {
+  with_server(() => {
+    expect send("ann", "SUBMIT web +a") == "OK 1"
+    expect id_in(send("bob", "NEXT")) == 1
+    wait(62s)
+    review("cy", 1, "REJECT", "no")
+    expect send("ann", "SHOW 1").lines() == [
+      "OK 5",
+      "1 web returned 0 cy no",
+      "author ann",
+      "diff +a",
+      "timed-out bob",
+      "rejected cy no",
+    ]
+    expect send("cy", "SHOW 1") == "ERR missing"
+  })
+}

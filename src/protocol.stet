@@ -24,6 +24,8 @@ pub fn parse(line: [u8]) -> Request fails Refusal {
     "APPROVE" => parse_approve(arguments)
     "REJECT" => parse_reject(arguments)
     "LIST" => parse_cursor(arguments).map(after => Request.ask(:list(after)))
+    "SHOW" => parse_id(arguments).map(id => Request.ask(:show(id)))
+    "PUBLISHED" => parse_cursor(arguments).map(after => Request.ask(:published(after)))
     else => fail Refusal.unknown
   }
 

@@ -1,5 +1,5 @@
 // Writes the replies that describe changes. README.md describes the protocol.
-import ./change { Change, Stage }
+import ./change { Change, Review, Stage }
 import ./desk { Cursor, Desk, Id }
 import ./words { Name }
 
@@ -22,6 +22,37 @@ pub fn work(id: Id, claimed: Change) -> Text {
 
 pub fn list(state: Desk, author: Name, after: Cursor) -> Text {
   listing(state.changes_by(author, after, page_size).map(id => standing(id, state.changes[id - 1])))
+}
+
+pub fn published(state: Desk, after: Cursor) -> Text {
+  if after >= state.published.size { return listing([]) }
+  var lines = List<Text>()
+  for index, id in state.published[after..].first_items(page_size) {
+    lines.push("{after + index + 1} {id} {state.changes[id - 1].snapshot}")
+  }
+
+  listing(lines)
+}
+
+// Until it's published, only its author can look a change up. Reviewers get it from NEXT alone.
+pub fn show(state: Desk, person: Name, id: Id) -> Text {
+  claim result == "ERR missing"
+    or (id <= state.changes.size
+      and (state.changes[id - 1].author == person or state.changes[id - 1].stage is :published))
+
+  shown = state.changes.get(id - 1) else return "ERR missing"
+  if shown.author != person and shown.stage is not :published { return "ERR missing" }
+  header: List<Text> = [standing(id, shown), "author {shown.author}", "diff {shown.diff}"]
+  listing(header + shown.reviews.map(review => describe(review)))
+}
+
+fn describe(review: Review) -> Text {
+  verdict = review.verdict else return "timed-out {review.reviewer}"
+  match verdict {
+    :approved(none) => "approved {review.reviewer}"
+    :approved(some(reason)) => "approved {review.reviewer} {reason}"
+    :rejected(reason) => "rejected {review.reviewer} {reason}"
+  }
 }
 
 fn standing(id: Id, listed: Change) -> Text {

@@ -9,3 +9,18 @@ test "an author's changes are listed 100 at a time" {
   expect first_page.starts_with("OK 100\n1 web") and first_page.ends_with("\n199 web waiting 0")
   expect list(state, "ann", 199) == "OK 1\n201 web waiting 0"
 }
+
+test "published changes are listed 100 at a time" {
+  var state = Desk.new()
+  now = Moment.epoch()
+  for _ in 0..101 {
+    id = state.submit("ann", "web", "+a")
+    for reviewer in ["bob", "cy"] {
+      state.give(reviewer, id, now, now + 1s)
+      state.judge(reviewer, id, :approved(none), now)
+    }
+  }
+
+  expect published(state, 0).ends_with("\n100 100 web")
+  expect published(state, 100) == "OK 1\n101 101 web"
+}
