@@ -7,6 +7,9 @@ import ./change { Change, Verdict, can_follow }
 import ./refusal { Refusal }
 import ./words { Diff, Name, Snapshot }
 
+// So that one runaway script can't fill the server, or bury everyone else's changes.
+const max_pending_per_author = 1000
+
 // Changes are numbered from 1, in the order that they were submitted.
 pub type Id = Int where it >= 1
 
@@ -39,9 +42,21 @@ pub fn Desk.at(self, id: Id) -> read Change fails Refusal {
 }
 
 pub fn Desk.submit(edit self, author: Name, snapshot: Snapshot, diff: Diff) -> Id {
+  claim if fails { @changes == old @changes }
+
+  if @pending_count(author) >= max_pending_per_author { fail Refusal.quota }
   @changes.push(Change(author, snapshot, diff))
   _ = @pending.add(@changes.size)
   @changes.size
+}
+
+fn Desk.pending_count(self, author: Name) -> Int {
+  var count = 0
+  for id in @pending.iter() {
+    if @changes[id - 1].author == author { count += 1 }
+  }
+
+  count
 }
 
 // Returns up to `limit` of an author's changes, oldest first, skipping ids up to `after`.

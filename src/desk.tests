@@ -44,6 +44,16 @@ test "a change that doesn't exist can't be given or judged" {
   expect desk.judge("bob", Int.max_value(), :approved(none), start) fails :missing
 }
 
+test "an author may have 1,000 pending changes, and a decided one makes room" {
+  var desk = desk_of(List.filled(1000, Name("ann")))
+  expect desk.ask("bob", start) == 1
+  expect desk.submit("ann", "web", "+a") fails :quota
+  expect desk.submit("bob", "web", "+a") == 1001
+
+  desk.judge("bob", 1, :rejected("no"), start)
+  expect desk.submit("ann", "web", "+a") == 1002
+}
+
 // ## A model, written from the spec
 
 type Person = ann | bob | cy | di

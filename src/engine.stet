@@ -35,12 +35,16 @@ pub fn run(folder: Path, serve: concurrent fn() fails error.Error) {
     Engine,
     folder,
     Desk.new,
+    state_machine.Config<Command> { may_grow: is_submission },
     execute: apply,
     look_up: find,
     serve: serve,
     precheck: precheck,
   )
 }
+
+// When memory is short, only submissions are refused, so that pending changes can still be judged.
+fn is_submission(command: Command) -> Bool { command is :submit(_, _, _) }
 
 // Returns the reply for the client, once the command is on disk.
 pub fn execute(command: Command) -> Text { state_machine.execute(Engine, command) }

@@ -2,6 +2,7 @@
 pub type Refusal =
   | unknown    // The line isn't a command.
   | bad        // The command's arguments aren't valid.
+  | quota      // The author has too many pending changes.
   | missing    // There's no such change.
   | unclaimed  // The change isn't with this reviewer.
   | judged     // This reviewer has already given their verdict.
