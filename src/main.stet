@@ -43,7 +43,7 @@ fn serve(address: net.Address, settings: talk.Settings) {
   if not has_listened { fail config.exit_error(1, "couldn't listen") }
 }
 
-fn main() {
+pub fn main() {
   system.private_file_modes()  // so that this machine's other users can't read what it saves
   options = cli.read<Options>("desk")
   settings = talk.Settings { tokens: read_tokens(), claim_time: options.claim_time }
