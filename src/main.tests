@@ -1,4 +1,5 @@
 // These tests run the real main on a simulated network, disk and clock.
+import tasks
 import time
 import server/scenarios {
   checkpoint, close, power_loss, send_sigterm, set_disk_fault, start, wait, write_bytes,
@@ -376,5 +377,86 @@ test "a rejected change comes back to its author alone, with its diff and its re
       "rejected cy no",
     ]
     expect send("cy", "SHOW 1") == "ERR missing"
+  })
+}
+
+// ## Races and failures
+
+test "when reviewers ask at once, exactly one gets the change" {
+  with_server(() => {
+    requests = [("ann", "SUBMIT web +a"), ("bob", "NEXT"), ("cy", "NEXT"), ("di", "NEXT")]
+    replies = simulate(only: [], () => tasks.map(requests, ((person, text)) => send(person, text)))
+    expect replies[0] == "OK 1"
+    expect replies[1..].filter(reply => reply != "").map(reply => id_in(reply)) == [1]
+  })
+}
+
+test "a reviewer who approves on two connections at once counts once" {
+  with_server(() => {
+    expect send("ann", "SUBMIT web +a") == "OK 1"
+    connect("bob-again", "bob")
+    simulate(only: [], () => {
+      expect tasks.map(["bob", "bob-again"], name => id_in(send(name, "NEXT"))) == [1, 1]
+      verdicts = tasks.map(["bob", "bob-again"], name => send(name, "APPROVE 1"))
+      expect verdicts.sorted() == ["ERR judged", "OK waiting"]
+    })
+
+    expect send("ann", "LIST") == "OK 1\n1 web waiting 1"
+  })
+}
+
+test "a reviewer whose offer goes stale keeps their place in the line" {
+  with_server(() => {
+    expect send("ann", "SUBMIT web +a") == "OK 1"
+    expect id_in(send("bob", "NEXT")) == 1
+    connect("bob-again", "bob")
+
+    // While the disk holds up the offer of the change that he has, Bob rejects it.
+    set_disk_fault(:slow(10s))
+    expect send("cy", "APPROVE 1") == ""
+    for person in ["bob-again", "di"] { expect send(person, "NEXT") == "" }
+    expect send("bob", "REJECT 1 no") == ""
+    set_disk_fault(:ok)
+    wait(10s)
+
+    expect send("ann", "SUBMIT web +b") == "OK 2"
+    expect id_in(receive("bob-again")) == 2 and receive("di") == ""
+  })
+}
+
+test "whatever fails, a confirmed submission is kept, and one that was refused isn't" {
+  with_server(() => {
+    reply = simulate(() => send("ann", "SUBMIT web +a"))
+    power_loss()
+    restart()
+    listed = send("ann", "LIST")
+    was_kept = listed == "OK 1\n1 web waiting 0" and reply != "ERR down"
+    expect was_kept or (listed == "OK 0" and reply != "OK 1")
+  })
+}
+
+test "whatever fails, a change that was sent stays with its reviewer, and a verdict is kept" {
+  with_server(() => {
+    expect send("ann", "SUBMIT web +a") == "OK 1"
+    review("bob", 1, "APPROVE")
+    (work, verdict) = simulate(() => (send("cy", "NEXT"), send("cy", "APPROVE 1")))
+    power_loss()
+    restart()
+
+    reviews = send("ann", "SHOW 1").lines()
+    expect reviews.has("approved bob")
+    is_published = send("di", "PUBLISHED") == "OK 1\n1 1 web"
+    expect is_published == reviews.has("approved cy")
+    if verdict == "OK published" { expect is_published }
+    if id_in(work) == 1 and not is_published {
+      expect reviews[1] == "1 web claimed 1 cy" or reviews.has("timed-out cy")
+    }
+
+    // The desk still works, so the change can be finished.
+    if not is_published {
+      wait(62s)
+      review("di", 1, "APPROVE")
+      expect send("di", "PUBLISHED") == "OK 1\n1 1 web"
+    }
   })
 }

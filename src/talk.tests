@@ -61,20 +61,21 @@ fn Race.hear(edit self, event: PeerEvent, text: Str) -> List<Step> {
 
 // Checks that this reviewer may have this change, and picks what they do with it.
 fn Race.review(edit self, event: PeerEvent, id: Int, author: Str) -> List<Step> {
+  reviewer = event.peer.cut('/').0
   edit sighting = @changes.get_or_insert(id, Sighting { author })
-  expect event.peer != author
+  expect reviewer != author
   expect sighting.approvals < 2 and not sighting.is_rejected
 
   // The flake never answers, so he's sent his change again whenever he asks while it's still his.
-  if event.peer == flake and sighting.seen_by.has(flake) { return [] }
-  expect sighting.seen_by.add(event.peer)
+  if reviewer == flake and sighting.seen_by.has(flake) { return [] }
+  expect sighting.seen_by.add(reviewer)
   expect event.at_ms >= sighting.held_until_ms
 
   // The claim began before the change was sent, by up to the time that it takes to save it.
   sighting.held_until_ms = event.at_ms + claim_ms - 100
-  if event.peer == flake { return [] }
+  if reviewer == flake { return [] }
 
-  edit expected = @expected_replies.get_or_insert(event.peer, Deque())
+  edit expected = @expected_replies.get_or_insert(reviewer, Deque())
   choice = @rng.below(6)
   if choice == 0 {
     expected.push_back("ERR expired")
@@ -102,13 +103,12 @@ fn cast(edit rng: random.Rng) -> List<Client> {
     clients.push(Client { name: "{person}-submits", steps: submissions })
   }
 
-  var visits = List<Step>()
   for visit in 0..6 {
-    visits += arrive(if visit == 0 { 495 } else { 0 }, flake, "NEXT\n")
-    visits.push(Step { after_ms: 1 + rng.below(8), action: :close })
+    hang_up = Step { after_ms: 1 + rng.below(8), action: :close }
+    steps = arrive(495 + 5 * visit, flake, "NEXT\n") + [hang_up]
+    clients.push(Client { name: "{flake}/{visit}", steps })
   }
 
-  clients.push(Client { name: flake, steps: visits })
   clients.push(Client { name: "reader", steps: arrive(59_000, "ann", "PUBLISHED\n") })
   clients
 }
