@@ -1,0 +1,105 @@
+#!/usr/bin/env python3
+"""Runs the built server on real sockets, with the largest lines, a full quota and many reviewers."""
+import os
+import socket
+import subprocess
+from concurrent.futures import ThreadPoolExecutor
+
+PORT = int(os.environ["PORT"])
+QUOTA = 1000
+REVIEWERS = [f"reviewer{n}" for n in range(50)]
+SNAPSHOT = "s" * 256
+DIFF = "+" * 65536
+REASON = "r" * 1024
+
+
+def token_of(person):
+    return f"{person}-0123456789abcdef"
+
+
+def start():
+    tokens = ",".join(f"{person}:{token_of(person)}" for person in ["ann"] + REVIEWERS)
+    server = subprocess.Popen(
+        [os.environ["PROGRAM"], "--listen", f"127.0.0.1:{PORT}", "--data", "saved"],
+        env={**os.environ, "TOKENS": tokens},
+        stdout=subprocess.PIPE,
+    )
+    assert server.stdout.readline().startswith(b"listening")
+    return server
+
+
+class Client:
+    def __init__(self, person):
+        with socket.create_connection(("127.0.0.1", PORT), timeout=60) as connection:
+            self.file = connection.makefile("rw")
+        assert self.ask(f"AUTH {token_of(person)}") == f"OK {person}"
+
+    def send(self, line):
+        self.file.write(line + "\n")
+        self.file.flush()
+
+    def receive(self):
+        return self.file.readline().rstrip("\n")
+
+    def ask(self, line):
+        self.send(line)
+        return self.receive()
+
+    def listing(self, line):
+        return [self.receive() for _ in range(int(self.ask(line).removeprefix("OK ")))]
+
+    def all_pages(self, verb):
+        rows = []
+        while page := self.listing(f"{verb} {rows[-1][0] if rows else 0}"):
+            rows += [line.split() for line in page]
+        return rows
+
+
+def approve_all(person):
+    """Returns (id, reviewer, reply) for each change that this reviewer approved."""
+    client, approvals = Client(person), []
+    while (reply := client.ask("NEXT 2")) != "NONE":
+        _, change, snapshot, author, _, diff = reply.split(" ")
+        assert (snapshot, author, diff) == (SNAPSHOT, "ann", DIFF)
+        approvals.append((int(change), person, client.ask(f"APPROVE {change} {REASON}")))
+    return approvals
+
+
+def check_reviews():
+    # These reviewers are first in line, and must leave no trace.
+    for person in REVIEWERS:
+        leaver = Client(person)
+        leaver.send("NEXT")
+        leaver.file.close()
+
+    author = Client("ann")
+    for change in range(1, QUOTA + 1):
+        assert author.ask(f"SUBMIT {SNAPSHOT} {DIFF}") == f"OK {change}"
+    assert author.ask("SUBMIT web +a") == "ERR quota"
+    assert [row[2:] for row in author.all_pages("LIST")] == [["waiting", "0"]] * QUOTA
+
+    with ThreadPoolExecutor(len(REVIEWERS)) as pool:
+        approvals = sum(pool.map(approve_all, REVIEWERS), [])
+    assert len({(change, person) for change, person, _ in approvals}) == len(approvals) == 2 * QUOTA
+    for reply in ["OK waiting", "OK published"]:
+        assert sorted(change for change, _, got in approvals if got == reply) == [*range(1, QUOTA + 1)]
+
+
+def check_published():
+    reader = Client(REVIEWERS[0])
+    assert sorted(int(row[1]) for row in reader.all_pages("PUBLISHED")) == [*range(1, QUOTA + 1)]
+    assert f"diff {DIFF}" in reader.listing(f"SHOW {QUOTA}")
+
+
+server = start()
+try:
+    check_reviews()
+    server.kill()
+    server.wait()
+
+    server = start()
+    check_published()
+    server.terminate()
+    assert server.wait(30) == 0
+finally:
+    server.kill()
