@@ -3,7 +3,7 @@
 import bytes { Bytes }
 import sorted { SortedSet }
 import server/state_machine
-import ./change { Change, Verdict, can_follow }
+import ./change { Change, Review, Verdict, can_follow }
 import ./refusal { Refusal }
 import ./words { Diff, Name, Snapshot }
 
@@ -119,6 +119,16 @@ pub fn Desk.take_back(edit self, reviewer: Name, id: Id) {
 }
 
 pub fn Desk.judge(edit self, reviewer: Name, id: Id, verdict: Verdict, now: Moment) {
+  claim succeeds
+    == (id <= old @changes.size
+      and (old @changes)[id - 1].stage is :claimed(holder, deadline)
+      and holder == reviewer
+      and now < deadline)
+  claim if succeeds {
+    @changes[id - 1].reviews == (old @changes)[id - 1].reviews + [Review { reviewer, verdict }]
+  }
+
+  claim if succeeds and @changes[id - 1].stage is :published { @published == old @published + [id] }
   claim if fails { @changes == old @changes }
 
   @check_exists(id)
