@@ -24,8 +24,7 @@ pub const options: listener.Options = listener.Options {
 }
 
 pub fn handle_connection(edit connection: listener.Connection, settings: Settings) {
-  person = sign_in(edit connection, settings.tokens) else return connection.send("ERR auth\n")
-  connection.send("OK {person}\n")
+  person = sign_in(edit connection, settings.tokens) else return
 
   // A reviewer is silent while they read a change. TCP keepalive drops a dead connection.
   connection.idle_timeout = forever
@@ -46,11 +45,25 @@ pub fn handle_connection(edit connection: listener.Connection, settings: Setting
   }
 }
 
+// Reads and answers the connection's first line.
 fn sign_in(edit connection: listener.Connection, tokens: config.Tokens) -> Name? {
   connection.mark_idle()
-  token = try protocol.parse_sign_in(connection.read_line(max_sign_in_size))
-  :valid(name) = auth_throttle.verify_token_text(connection.socket, token, tokens) else return none
-  Name.of(name) else panic("main has checked the names")
+  text = connection.read_line(max_sign_in_size)
+  outcome: auth_throttle.Outcome<Text> = match protocol.parse_sign_in(text) {
+    some(token) => auth_throttle.verify_token_text(connection.socket, token, tokens)
+    none => :invalid
+  }
+
+  match outcome {
+    :valid(name) => {
+      connection.send("OK {name}\n")
+      return Name.of(name) else panic("main has checked the names")
+    }
+    :invalid => connection.send("ERR auth\n")
+    :try_later => connection.send("ERR busy\n")
+  }
+
+  none
 }
 
 fn respond(

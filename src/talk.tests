@@ -143,3 +143,30 @@ test "however reviewers race, stall and hang up, each change gets a fair review"
     }
   }
 }
+
+test "a public address that keeps guessing tokens is told to come back later" {
+  guessers = List.filled_by(40, i => Client {
+    name: "guesser/{i}",
+    steps: [
+      Step { after_ms: 500 + 20 * i, action: :set_source("8.8.8.8") },
+      Step { action: :dial(port) },
+      test_peers.send(0, "AUTH guess-{i}\n"),
+    ],
+  })
+
+  var replies = List<Text>()
+  _ = with_peers(
+    2s,
+    [],
+    guessers,
+    (_, received) => {
+      reply = test_peers.read_line(edit received) else return []
+      replies.push(reply.utf8_lossy())
+      [Step { action: :close }]
+    },
+    () => main.main(),
+  )
+
+  expect replies.map(reply => reply[..])
+    == List.filled(30, "ERR auth") + List.filled(10, "ERR busy")
+}
