@@ -20,3 +20,18 @@
 5. If my wait ends without a change, for any reason, every pending change is as it was.
 6. A change goes to whoever has waited longest among those who may review it.
 7. A submission, a claim or a verdict that the server confirmed survives a crash.
+
+## Other rules
+- A reviewer has one change at a time. Until they judge it or it times out, `NEXT` on any of their
+  connections gives them that change again, with the same deadline.
+- Otherwise a reviewer gets the oldest change that needs them.
+- A reviewer who's passed over, because a change is theirs or they've judged it, keeps their place.
+- A claim belongs to a person and not to a connection, so hanging up doesn't release it.
+- A client that closes its sending side during `NEXT` counts as having hung up.
+- Deadlines go by the date, so they pass while the server is down. A late verdict is refused at
+  once, and the change is passed on within about a second.
+- One rejection is final, even after an approval. Submitting again makes a new change, which anyone
+  but its author may review.
+- A name is 1 to 64 of a-z, 0-9 and `. _ - @`. Several tokens with one name are one person.
+- A client has a minute to sign in, and a minute to finish any line that it has begun. Once signed
+  in, it may stay silent for as long as it likes.

@@ -1,3 +1,90 @@
 # Two Reviewer Snapshot Desk
 
 A TCP server where two people check each change to a configuration snapshot before it's published.
+Authors submit changes, and reviewers block until one needs them. A second approval publishes a
+change, a rejection returns it to its author, and a reviewer who goes quiet loses it to another.
+
+## Running it
+
+    stet build
+    TOKENS=ann:ann-0123456789abcdef,bob:bob-0123456789abcdef,cy:cy-0123456789abcdef \
+      tmp/main --listen 127.0.0.1:7000 --data data --claim-time 15m
+
+`TOKENS` gives each person's name and token, and everyone may both submit and review. For real use,
+make each token from 16 random bytes. There's no TLS, so listen only on a network that you trust.
+`--claim-time` is how long a reviewer has to judge a change. `--data` and `--claim-time` are shown
+with their defaults. Stop the server with SIGTERM before you start a newer build on its data.
+
+Here are three connections, made with a tool such as `nc 127.0.0.1 7000`:
+
+    ann> AUTH ann-0123456789abcdef
+         OK ann
+    bob> AUTH bob-0123456789abcdef
+         OK bob
+     cy> AUTH cy-0123456789abcdef
+         OK cy
+    ann> SUBMIT prod/web -port=80 +port=443
+         OK 1
+    bob> NEXT
+         CHANGE 1 prod/web ann 2027-01-07T10:15:00.250113Z -port=80 +port=443
+    bob> APPROVE 1
+         OK waiting
+     cy> NEXT
+         CHANGE 1 prod/web ann 2027-01-07T10:15:09.881504Z -port=80 +port=443
+     cy> APPROVE 1 checked the certificate
+         OK published
+    ann> LIST
+         OK 1
+         1 prod/web published 2
+
+## The protocol
+
+A request is one line of UTF-8, with single spaces between its parts. A listing is `OK n` and then
+n lines.
+
+| Request | Reply |
+|-|-|
+| `AUTH token` | `OK name`. This has to be the first line. |
+| `SUBMIT snapshot diff` | `OK id` |
+| `NEXT [seconds]` | Blocks, and then `CHANGE id snapshot author deadline diff`. It's `NONE` if the seconds (1 or more) run out, or the server stops. |
+| `APPROVE id [reason]` | `OK waiting` or `OK published` |
+| `REJECT id reason` | `OK returned` |
+| `LIST [after-id]` | Lists up to 100 of your changes, as `id snapshot stage approvals`. The stage is `waiting`, `claimed`, `published` or `returned`. A claimed one adds its reviewer, and a returned one its reviewer and reason. |
+| `SHOW id` | For a change that's yours or published, lists its `LIST` line, `author name`, `diff text`, and then each review as `approved name [reason]`, `rejected name reason` or `timed-out name`. |
+| `PUBLISHED [after-position]` | Lists up to 100 changes in the order that they were published, as `position id snapshot`. |
+
+A snapshot's name is up to 256 visible ASCII characters, a diff is up to 64 KiB, and a reason is up
+to 1 KiB. A diff is opaque, so escape its line breaks however your team likes. Diffs and reasons
+can't hold control characters other than tab, or marks that change the direction of text.
+
+| `ERR` | Meaning |
+|-|-|
+| `bad` | The arguments aren't valid. |
+| `missing` | There's no such change, or it isn't yours to see. |
+| `unclaimed`, `judged`, `expired` | The change isn't with you, you've already judged it, or your deadline has passed. |
+| `quota` | You already have 1,000 pending changes. |
+| `down` | The disk is failing, or it or memory is full. Nothing was done. |
+| `unsure` | The request may or may not have been saved. Check `LIST` before you submit again. `NEXT` and verdicts are safe to repeat. |
+| `auth`, `unknown`, `long`, `busy` | The token is wrong, the line isn't a command or is too long, or there are too many connections or wrong tokens. The server then closes the connection. |
+
+Every change is kept, in memory as well as on disk. When memory is short, submissions are refused
+and reviews go on.
+
+## What's proved
+
+These are proved of the stored changes (src/change.stet and src/desk.stet):
+- A change is published exactly when two different people approved it, neither of them its author,
+  and nobody rejected it. The list of published changes holds no others.
+- A change is never with its author, or with someone whose verdict or timeout it records, and no
+  such record is ever removed.
+- A change has at most one reviewer, and never passes straight from one to another. A verdict is
+  accepted exactly when it's that reviewer's and comes before their deadline.
+- A change's author, snapshot and diff never change, nor does a published or returned change.
+- Taking back a claim that wasn't sent leaves that change waiting, with the reviews that it had.
+
+The rest is only tested, against a model, with racing clients, under simulated crashes and disk
+faults, and on the built server. That includes:
+- that a wait which ends without a change takes nothing, and that only unsent claims are taken back
+- arrival order, finding a reviewer's next change, and recording a timeout when its deadline passes
+- sign-in, reading requests and writing replies
+- that whatever was confirmed survives a crash
