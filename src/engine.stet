@@ -1,7 +1,6 @@
 // Runs commands on the Desk one at a time, and logs each before its caller gets the reply.
 import bytes { Bytes }
 import error
-import tasks
 import server/state_machine
 import ./change { Verdict }
 import ./desk { Cursor, Desk, Id, Offer }
@@ -59,15 +58,6 @@ pub fn first_offer(reviewers: List<Name>) -> Offer? {
   :offer(offer) = state_machine.look_up(Engine, :first_offer(reviewers, Clock.now()))
     else panic("this query finds an offer")
   offer
-}
-
-// Passes on the changes of reviewers who have gone quiet, until it's canceled. A late verdict is
-// refused whether or not this has run.
-pub fn expire_claims() {
-  while tasks.sleep(1s) is :woke {
-    // Either nothing is due, or it couldn't be saved and the next round tries again.
-    _ = execute(:expire_claims(Clock.now())) catch _ { continue }
-  }
 }
 
 // Keeps a round with nothing due out of the log.

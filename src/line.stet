@@ -20,16 +20,7 @@ pub type Ticket = distinct Int
 pub data Place { ticket: Ticket, reviewer: Name }
 data Turn { ticket: Ticket, offer: Offer }
 
-pub shared port Line = State {
-  join,
-  leave,
-  places,
-  give_turn,
-  end_turn,
-  has_turn_out,
-  offer,
-  answer,
-}
+pub shared port Line = State { join, leave, places, give_turn, end_turn, whose_turn, offer, answer }
 
 pub type State {
   tickets_issued: Int = 0,
@@ -75,7 +66,7 @@ fn State.end_turn(edit self, ticket: Ticket) {
   }
 }
 
-fn State.has_turn_out(self) -> Bool { @turn is not none }
+fn State.whose_turn(self) -> Ticket? { @turn?.ticket }
 
 fn State.offer(self, ticket: Ticket) -> Offer? {
   if @turn is some(turn) and turn.ticket == ticket { turn.offer } else { none }
@@ -113,10 +104,26 @@ fn offer_turn() -> Bool {
   place = places.first_where(place => place.reviewer == offer.reviewer)
     else panic("the offer is for one of those reviewers")
   if Line.give_turn(place.ticket, offer) {
-    _ = line_changed.wait_until(test: () => not Line.has_turn_out())
+    _ = line_changed.wait_until(test: () => Line.whose_turn() is none)
   }
 
   true
+}
+
+// Passes on the changes of reviewers who have gone quiet, until it's canceled. A late verdict is
+// refused whether or not this has run.
+pub fn expire_claims() {
+  while tasks.sleep(1s) is :woke {
+    // The claim of a turn that's out hasn't been sent and may be taken back, so it mustn't be
+    // recorded as a timeout. The time is read first, so that no later turn's claim is due.
+    now = Clock.now()
+    if Line.whose_turn() is some(ticket) {
+      if not line_changed.wait_until(test: () => Line.whose_turn() != ticket) { return }
+    }
+
+    // Either nothing is due, or it couldn't be saved and the next round tries again.
+    _ = engine.execute(:expire_claims(now)) catch _ { continue }
+  }
 }
 
 // ## Waiting

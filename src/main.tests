@@ -2,7 +2,7 @@
 import tasks
 import time
 import server/scenarios {
-  checkpoint, close, power_loss, send_sigterm, set_disk_fault, start, wait, write_bytes,
+  checkpoint, close, move_clock, power_loss, send_sigterm, set_disk_fault, start, wait, write_bytes,
 }
 
 with scenarios
@@ -12,9 +12,15 @@ const team: List<Text> = ["ann", "bob", "cy", "di"]
 fn token_of(person: Str) -> Text { "{person}-0123456789abcdef" }
 
 // Runs `scenario` with each of the team signed in, on a connection that has their name.
-fn with_server(scenario: fn()) {
+fn with_server(claim_time: Duration = 1m, scenario: fn()) {
   tokens = team.map(person => "{person}:{token_of(person)}").join(",")
-  settings: List<Str> = ["TOKENS={tokens}", "--listen", "127.0.0.1:8090", "--claim-time", "1m"]
+  settings: List<Str> = [
+    "TOKENS={tokens}",
+    "--listen",
+    "127.0.0.1:8090",
+    "--claim-time",
+    "{claim_time}",
+  ]
   scenarios.run(main, settings: settings, () => {
     for person in team { connect(person, person) }
     scenario()
@@ -254,6 +260,55 @@ test "a reviewer who hangs up as their claim is saved leaves the change as it wa
 
     expect send("cy", "APPROVE 1") == "OK waiting"
     expect id_in(send("bob", "NEXT")) == 1
+  })
+}
+
+test "a claim that was never sent isn't a timeout, even if its deadline passes as it's saved" {
+  with_server(claim_time: 1s, () => {
+    expect send("ann", "SUBMIT web +a") == "OK 1"
+    connect("leaver", "bob")
+
+    // The verdicts are refused, but they keep the disk busy, so the claim waits behind a slow sync.
+    wait(each(0ms, 250ms, 500ms, 750ms))
+    set_disk_fault(:slow(100ms))
+    for (name, line) in [("cy", "APPROVE 1"), ("leaver", "NEXT"), ("di", "APPROVE 1")] {
+      expect write_bytes(name, "{line}\n", 10ms).bytes() == ""
+    }
+
+    set_disk_fault(:slow(5s))
+    wait(each(1s, 6s))
+    expect receive("leaver") == ""
+    close("leaver")
+    wait(10s)
+    set_disk_fault(:ok)
+    wait(10s)
+    expect send("ann", "SHOW 1") == "OK 3\n1 web waiting 0\nauthor ann\ndiff +a"
+  })
+}
+
+test "a claim that was never sent isn't a timeout, even if the date jumps as it's saved" {
+  with_server(() => {
+    expect send("ann", "SUBMIT web +a") == "OK 1"
+    connect("leaver", "bob")
+    set_disk_fault(:slow(3s))
+    expect write_bytes("leaver", "NEXT\n", 10ms).bytes() == ""
+    close("leaver")
+    move_clock(1h)
+    set_disk_fault(:ok)
+    wait(10s)
+    expect send("ann", "SHOW 1") == "OK 3\n1 web waiting 0\nauthor ann\ndiff +a"
+    expect id_in(send("bob", "NEXT")) == 1
+  })
+}
+
+test "a wait that runs out as its claim is saved is still sent that change" {
+  with_server(() => {
+    expect send("ann", "SUBMIT web +a") == "OK 1"
+    set_disk_fault(:slow(5s))
+    expect send("bob", "NEXT 1") == ""
+    set_disk_fault(:ok)
+    wait(5s)
+    expect id_in(receive("bob")) == 1
   })
 }
 
