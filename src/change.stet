@@ -71,6 +71,10 @@ pub fn Change.approvals(self) -> Int { @reviews.count(review => review.is_approv
 
 pub fn Change.is_pending(self) -> Bool { @stage is :waiting | :claimed(_, _) }
 
+pub spec fn Change.is_with(self, reviewer: Name) -> Bool {
+  @stage is :claimed(holder, _) and holder == reviewer
+}
+
 pub fn Change.is_overdue(self, now: Moment) -> Bool {
   @stage is :claimed(_, deadline) and now >= deadline
 }

@@ -1,7 +1,7 @@
 // All the changes that were ever submitted, and who gets which. Nothing here waits or reads the
 // clock.
 import bytes { Bytes }
-import sorted { SortedSet }
+import sorted { SortedMap }
 import server/state_machine
 import ./change { Change, Review, Verdict, can_follow }
 import ./refusal { Refusal }
@@ -22,12 +22,29 @@ pub data Offer { reviewer: Name, id: Id, is_new: Bool }
 pub type Desk {
   pub readonly changes: List<Change> = [],
   pub readonly published: List<Id> = [],  // In the order of their second approvals.
-  // These two are indexes of `changes`, and aren't saved.
-  pending: SortedSet<Id> = SortedSet.new(),
+  // These two are indexes of `changes`, and aren't saved. A SortedSet would do for the first, but
+  // proofs can't use one.
+  pending: SortedMap<Id, ()> = SortedMap.new(),
   held: Map<Name, Id> = Map(),
 }
   // Only a published change is listed as one.
   claim every id in @published { id <= @changes.size and @changes[id - 1].stage is :published }
+
+  // `pending` has exactly the changes that are waiting or claimed.
+  claim @pending.is_valid()
+  claim every entry in @pending.entries() {
+    entry.key <= @changes.size and @changes[entry.key - 1].stage is :waiting | :claimed(_, _)
+  }
+
+  claim every i in 0..@changes.size {
+    if @changes[i].stage is :waiting | :claimed(_, _) { @pending.has(i + 1) }
+  }
+
+  // `held` has exactly the claims, so nobody has two changes at once.
+  claim every reviewer, id in @held { id <= @changes.size and @changes[id - 1].is_with(reviewer) }
+  claim every i in 0..@changes.size {
+    if @changes[i].stage is :claimed(holder, _) { @held.get(holder) == i + 1 }
+  }
 
   // No change is removed or replaced, and each only moves on as its own rules allow.
   claim every method {
@@ -46,14 +63,14 @@ pub fn Desk.submit(edit self, author: Name, snapshot: Snapshot, diff: Diff) -> I
 
   if @pending_count(author) >= max_pending_per_author { fail Refusal.quota }
   @changes.push(Change(author, snapshot, diff))
-  _ = @pending.add(@changes.size)
+  _ = @pending.put(@changes.size, ())
   @changes.size
 }
 
 fn Desk.pending_count(self, author: Name) -> Int {
   var count = 0
-  for id in @pending.iter() {
-    if @changes[id - 1].author == author { count += 1 }
+  for entry in @pending.iter() {
+    if @changes[entry.key - 1].author == author { count += 1 }
   }
 
   count
@@ -89,8 +106,8 @@ fn Desk.work_for(self, reviewer: Name, now: Moment) -> Id? {
     return if @changes[id - 1].is_overdue(now) { none } else { id }
   }
 
-  for id in @pending.iter() {
-    if @changes[id - 1].needs(reviewer) { return id }
+  for entry in @pending.iter() {
+    if @changes[entry.key - 1].needs(reviewer) { return entry.key }
   }
 
   none
@@ -172,8 +189,11 @@ pub Desk is state_machine.InRows {
     match row {
       :change(saved) => {
         @changes.push(saved)
-        if saved.is_pending() { _ = @pending.add(@changes.size) }
-        if saved.stage is :claimed(reviewer, _) { @held[reviewer] = @changes.size }
+        if saved.is_pending() { _ = @pending.put(@changes.size, ()) }
+        if saved.stage is :claimed(reviewer, _) {
+          if @held.has(reviewer) { panic("a reviewer has only one change") }
+          @held[reviewer] = @changes.size
+        }
       }
       :publication(id) => {
         if @changes[id - 1].stage is not :published { panic("only published ids are saved") }

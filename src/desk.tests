@@ -1,4 +1,6 @@
 import random
+import sim
+import tasks
 
 const start = Moment.epoch()
 const claim_time = 10s
@@ -144,4 +146,25 @@ test "the desk agrees with the model" (seed: u64) {
     for index, entry in model { entry.expect_matches(desk.at(index + 1), now) }
     expect desk.published == published
   }
+}
+
+// ## Restoring
+
+// Returns false if the desk panics, as it should rather than run on rows that break its rules.
+fn can_restore(rows: [SavedRow]) -> Bool {
+  tasks.isolated(() => {
+    var loaded = Desk.new()
+    for row in rows { loaded.restore(row) }
+    true
+  }) catch _ {
+    false
+  }
+}
+
+test "saved rows that give one reviewer two changes are refused" {
+  sim.allow_panics(1)
+  var desk = desk_of(["ann", "ann"])
+  expect desk.ask("bob", start) == 1 and desk.ask("cy", start) == 2
+  expect can_restore([:change(desk.at(1)), :change(desk.at(2))])
+  expect not can_restore([:change(desk.at(1)), :change(desk.at(1))])
 }
