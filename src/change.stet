@@ -62,6 +62,7 @@ pub spec fn can_follow(before: Change, after: Change) -> Bool {
 }
 
 pub fn Change.new(author: Name, snapshot: Snapshot, diff: Diff) -> Change {
+  claim result.author == author and result.snapshot == snapshot and result.diff == diff
   claim result.stage is :waiting and result.reviews.is_empty()
 
   Change { author, snapshot, diff }
@@ -69,7 +70,11 @@ pub fn Change.new(author: Name, snapshot: Snapshot, diff: Diff) -> Change {
 
 pub fn Change.approvals(self) -> Int { @reviews.count(review => review.is_approval()) }
 
-pub fn Change.is_pending(self) -> Bool { @stage is :waiting | :claimed(_, _) }
+pub fn Change.is_pending(self) -> Bool {
+  claim result == (@stage is not :published and @stage is not :returned)
+
+  @stage is :waiting | :claimed(_, _)
+}
 
 pub spec fn Change.is_with(self, reviewer: Name) -> Bool {
   @stage is :claimed(holder, _) and holder == reviewer

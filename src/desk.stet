@@ -1,5 +1,7 @@
 // All the changes that were ever submitted, and who gets which. Nothing here waits or reads the
 // clock.
+part desk_lemmas
+
 import bytes { Bytes }
 import sorted { SortedMap }
 import server/state_machine
@@ -59,7 +61,12 @@ pub fn Desk.at(self, id: Id) -> read Change fails Refusal {
 }
 
 pub fn Desk.submit(edit self, author: Name, snapshot: Snapshot, diff: Diff) -> Id {
-  claim if fails { @changes == old @changes }
+  claim succeeds == (old @changes.count(each => each.is_pending() and each.author == author) < 1000)
+  claim if succeeds {
+    @changes == old @changes + [Change(author, snapshot, diff)] and result == @changes.size
+  }
+
+  claim if fails { identical(self, old self) }
 
   if @pending_count(author) >= max_pending_per_author { fail Refusal.quota }
   @changes.push(Change(author, snapshot, diff))
@@ -68,11 +75,18 @@ pub fn Desk.submit(edit self, author: Name, snapshot: Snapshot, diff: Diff) -> I
 }
 
 fn Desk.pending_count(self, author: Name) -> Int {
+  claim result == @changes.count(each => each.is_pending() and each.author == author)
+
   var count = 0
   for entry in @pending.iter() {
+    invariant count + _rest.entries().count(each => @changes.get(each.key - 1)?.author == author)
+      == @pending.entries().count(each => @changes.get(each.key - 1)?.author == author)
+
     if @changes[entry.key - 1].author == author { count += 1 }
   }
 
+  proof @pending.is_ascending_when_valid()
+  proof index_counts_alike(@changes, @pending.entries(), author)
   count
 }
 
