@@ -103,6 +103,27 @@ pub fn Desk.changes_by(self, author: Name, after: Cursor, limit: Size) -> List<I
 
 // ## Reviewing
 
+pub spec fn Desk.is_free(self, reviewer: Name) -> Bool {
+  every each in @changes { not each.is_with(reviewer) }
+}
+
+// A reviewer may be given the change that they have, or if they have none, one that needs them.
+pub spec fn Desk.can_give(self, reviewer: Name, id: Id, now: Moment) -> Bool {
+  id <= @changes.size and match @changes[id - 1].stage {
+    :claimed(holder, deadline) => holder == reviewer and now < deadline
+    :waiting => @is_free(reviewer)
+      and reviewer != @changes[id - 1].author
+      and every review in @changes[id - 1].reviews { review.reviewer != reviewer }
+    :published | :returned => false
+  }
+}
+
+pub spec fn differs_only_at(id: Id, before: [Change], after: [Change]) -> Bool {
+  id <= before.size
+    and after.size == before.size
+    and every i in 0..before.size { i == id - 1 or after[i] == before[i] }
+}
+
 // Returns an offer for the first of `reviewers` who has work to do.
 pub fn Desk.first_offer(self, reviewers: [Name], now: Moment) -> Offer? {
   for reviewer in reviewers {
@@ -129,11 +150,17 @@ fn Desk.work_for(self, reviewer: Name, now: Moment) -> Id? {
 
 // Gives a change to a reviewer until `deadline`. If they already have it, their deadline stays.
 pub fn Desk.give(edit self, reviewer: Name, id: Id, now: Moment, deadline: Moment) {
+  claim succeeds == (old self).can_give(reviewer, id, now)
+  claim if succeeds and (old self).is_free(reviewer) {
+    differs_only_at(id, old @changes, @changes)
+      and @changes[id - 1].stage == :claimed(reviewer, deadline)
+  } else {
+    identical(self, old self)
+  }
+
   claim if succeeds {
     id <= @changes.size and @changes[id - 1].stage is :claimed(holder, _) and holder == reviewer
   }
-
-  claim if fails { @changes == old @changes }
 
   @check_exists(id)
   if @held.has(reviewer) { return @changes[id - 1].check_held_by(reviewer, now) }
@@ -142,11 +169,36 @@ pub fn Desk.give(edit self, reviewer: Name, id: Id, now: Moment, deadline: Momen
 }
 
 pub fn Desk.take_back(edit self, reviewer: Name, id: Id) {
-  claim if fails { @changes == old @changes }
+  claim succeeds == (id <= old @changes.size and (old @changes)[id - 1].is_with(reviewer))
+  claim if succeeds {
+    differs_only_at(id, old @changes, @changes)
+      and @changes[id - 1].stage is :waiting
+      and @changes[id - 1].reviews == (old @changes)[id - 1].reviews
+  }
+
+  claim if fails { identical(self, old self) }
 
   @check_exists(id)
   @changes[id - 1].take_back(reviewer)
   @held.swap_remove(reviewer)
+}
+
+// A new claim can always be taken back, and every change is then exactly as it was. This is only
+// here to be proved.
+pub fn taking_back_undoes_giving(
+  desk: Desk,
+  reviewer: Name,
+  id: Id,
+  now: Moment,
+  deadline: Moment,
+) -> Bool {
+  claim succeeds and result
+
+  if desk.held.has(reviewer) { return true }
+  var later = copy desk
+  later.give(reviewer, id, now, deadline) catch _ { return later.changes == desk.changes }
+  later.take_back(reviewer, id)
+  later.changes == desk.changes and later.published == desk.published
 }
 
 pub fn Desk.judge(edit self, reviewer: Name, id: Id, verdict: Verdict, now: Moment) {
@@ -160,7 +212,8 @@ pub fn Desk.judge(edit self, reviewer: Name, id: Id, verdict: Verdict, now: Mome
   }
 
   claim if succeeds and @changes[id - 1].stage is :published { @published == old @published + [id] }
-  claim if fails { @changes == old @changes }
+  claim if succeeds { differs_only_at(id, old @changes, @changes) }
+  claim if fails { identical(self, old self) }
 
   @check_exists(id)
   @changes[id - 1].judge(reviewer, verdict, now)
