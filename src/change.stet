@@ -34,6 +34,7 @@ pub type Change {
   claim (@stage is :returned) == @reviews.any(review => review.verdict is some(:rejected(_)))
 
   claim every method { can_follow(old self, self) }
+  claim every method except [take_back] { remembers_holder(old self, self) }
 
 pub Change is Bytes
 
@@ -58,6 +59,25 @@ pub spec fn can_follow(before: Change, after: Change) -> Bool {
     :claimed(holder, _) => (after.stage == before.stage or after.stage is not :claimed(_, _))
       and every i in before.reviews.size..after.reviews.size { after.reviews[i].reviewer == holder }
     :published | :returned => after == before
+  }
+}
+
+// Whoever had the change still has it, or is on its record and so can never have it again.
+pub spec fn remembers_holder(before: Change, after: Change) -> Bool {
+  if before.stage is :claimed(holder, _) {
+    after.stage == before.stage or any review in after.reviews { review.reviewer == holder }
+  } else {
+    true
+  }
+}
+
+// A claim whose deadline has come is recorded as a timeout, and nothing else is touched.
+pub spec fn is_expiry_at(now: Moment, before: Change, after: Change) -> Bool {
+  if before.stage is :claimed(reviewer, deadline) and now >= deadline {
+    after.stage is :waiting
+      and after.reviews == before.reviews + [Review { reviewer, verdict: none }]
+  } else {
+    after == before
   }
 }
 
@@ -141,11 +161,7 @@ pub fn Change.judge(edit self, reviewer: Name, verdict: Verdict, now: Moment) {
 
 // Ends the claim if its deadline has come.
 pub fn Change.expire(edit self, now: Moment) {
-  claim if old @stage is :claimed(reviewer, deadline) and now >= deadline {
-    @stage is :waiting and @reviews == old @reviews + [Review { reviewer, verdict: none }]
-  } else {
-    self == old self
-  }
+  claim is_expiry_at(now, old self, self)
 
   if @stage is :claimed(reviewer, deadline) and now >= deadline {
     @reviews.push(Review { reviewer, verdict: none })

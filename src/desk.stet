@@ -5,7 +5,7 @@ part desk_lemmas
 import bytes { Bytes }
 import sorted { SortedMap }
 import server/state_machine
-import ./change { Change, Review, Verdict, can_follow }
+import ./change { Change, Review, Verdict, can_follow, is_expiry_at, remembers_holder }
 import ./refusal { Refusal }
 import ./words { Diff, Name, Snapshot }
 
@@ -52,6 +52,11 @@ pub type Desk {
   claim every method {
     old @changes.size <= @changes.size
       and every i in 0..old @changes.size { can_follow((old @changes)[i], @changes[i]) }
+  }
+
+  // Only taking a claim back can end it without a verdict or a timeout on the record.
+  claim every method except [take_back] {
+    every i in 0..old @changes.size { remembers_holder((old @changes)[i], @changes[i]) }
   }
 
 pub fn Desk.new() -> Desk { Desk {} }
@@ -223,11 +228,26 @@ pub fn Desk.judge(edit self, reviewer: Name, id: Id, verdict: Verdict, now: Mome
 }
 
 pub fn Desk.has_overdue_claim(self, now: Moment) -> Bool {
+  claim result == any each in @changes { each.stage is :claimed(_, deadline) and now >= deadline }
+
   @held.any((_, id) => @changes[id - 1].is_overdue(now))
 }
 
 pub fn Desk.expire_claims(edit self, now: Moment) {
-  for reviewer, id in copy @held {
+  claim @changes.size == old @changes.size
+    and every i in 0..@changes.size { is_expiry_at(now, (old @changes)[i], @changes[i]) }
+
+  holders = copy @held
+  for reviewer, id in holders {
+    // The proof is slow without this: a change is untouched until its holder is reached.
+    invariant @changes.size == old @changes.size and every i in 0..@changes.size {
+      if (old @changes)[i].stage is :claimed(holder, _) and not _rest.has(holder) {
+        is_expiry_at(now, (old @changes)[i], @changes[i])
+      } else {
+        identical(@changes[i], (old @changes)[i])
+      }
+    }
+
     if @changes[id - 1].is_overdue(now) {
       @changes[id - 1].expire(now)
       @held.swap_remove(reviewer)
