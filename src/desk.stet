@@ -28,9 +28,27 @@ pub type Desk {
   // proofs can't use one.
   pending: SortedMap<Id, ()> = SortedMap.new(),
   held: Map<Name, Id> = Map(),
+  // Empty, except during a restore: the published changes whose `publication` row is still to come.
+  unlisted: Set<Id> = Set(),
 }
   // Only a published change is listed as one.
   claim every id in @published { id <= @changes.size and @changes[id - 1].stage is :published }
+
+  // Each published change is listed exactly once, and keeps its position.
+  claim every i in 0..@published.size {
+    every j in 0..i { @published[i] != @published[j] }
+  }
+
+  claim every i in 0..@changes.size {
+    if @changes[i].stage is :published { @published.has(i + 1) != @unlisted.has(i + 1) }
+  }
+
+  claim every id in @unlisted { id <= @changes.size and @changes[id - 1].stage is :published }
+  claim every method except [restore] { identical(@unlisted, old @unlisted) }
+  claim every method {
+    old @published.size <= @published.size
+      and every i in 0..old @published.size { @published[i] == (old @published)[i] }
+  }
 
   // `pending` has exactly the changes that are waiting or claimed.
   claim @pending.is_valid()
@@ -59,7 +77,21 @@ pub type Desk {
     every i in 0..old @changes.size { remembers_holder((old @changes)[i], @changes[i]) }
   }
 
-pub fn Desk.new() -> Desk { Desk {} }
+pub fn Desk.new() -> Desk {
+  claim result.changes.is_empty() and result.is_whole()
+
+  Desk {}
+}
+
+// True unless the desk is partway through a restore.
+pub spec fn Desk.is_whole(self) -> Bool { @unlisted.is_empty() }
+
+pub proof fn lists_what_is_published(desk: Desk, id: Id) {
+  require desk.is_whole()
+
+  claim desk.published.count(listed => listed == id)
+    == Int(desk.changes.get(id - 1)?.stage is some(:published))
+}
 
 pub fn Desk.at(self, id: Id) -> read Change fails Refusal {
   @changes.get(id - 1) else fail Refusal.missing
@@ -277,15 +309,61 @@ pub Desk is state_machine.InRows {
       :change(saved) => {
         @changes.push(saved)
         if saved.is_pending() { _ = @pending.put(@changes.size, ()) }
+        if saved.stage is :published { @unlisted.add(@changes.size) }
         if saved.stage is :claimed(reviewer, _) {
           if @held.has(reviewer) { panic("a reviewer has only one change") }
           @held[reviewer] = @changes.size
         }
       }
       :publication(id) => {
-        if @changes[id - 1].stage is not :published { panic("only published ids are saved") }
+        if not @unlisted.has(id) { panic("only published ids are saved, and each once") }
+        @unlisted.swap_remove(id)
+        if @unlisted.is_empty() { @unlisted = Set() }  // This frees its room.
         @published.push(id)
       }
     }
   }
+}
+
+// Restoring a desk's rows gives the same desk, since its indexes follow from its changes. This is
+// only here to be proved and tested.
+pub fn Desk.reloaded(self) -> Desk {
+  require @changes.size < 4_000_000_000  // A Map or a Set holds few more.
+
+  claim if @is_whole() {
+    result.is_whole() and result.changes == @changes and result.published == @published
+  }
+
+  claim never panics
+
+  var loaded = Desk.new()
+  spec var rows = 0
+  @each_row(row => {
+    invariant if rows <= @changes.size {
+      loaded.changes == @changes[..rows] and loaded.published.is_empty()
+    } else {
+      loaded.changes == @changes and loaded.published == @published[..rows - @changes.size]
+    }
+
+    invariant loaded.pending.size <= loaded.changes.size
+      and loaded.held.size <= loaded.changes.size
+      and loaded.unlisted.size <= loaded.changes.size
+
+    prove if row is :change(saved) { rows < @changes.size and saved == @changes[rows] }
+    prove if row is :change(saved) and saved.stage is :claimed(reviewer, _) {
+      @held.get(reviewer) == rows + 1 and not loaded.held.has(reviewer)
+    }
+
+    prove if row is :publication(id) {
+      rows >= @changes.size
+        and id == @published[rows - @changes.size]
+        and not loaded.published.has(id)
+        and loaded.unlisted.has(id)
+    }
+
+    loaded.restore(row)
+    spec rows += 1
+  })
+
+  loaded
 }

@@ -12,12 +12,6 @@ fn Desk.ask(edit self, reviewer: Name, now: Moment) -> Id? {
   offer.id
 }
 
-fn Desk.reloaded(self) -> Desk {
-  var loaded = Desk.new()
-  @each_row(row => loaded.restore(row))
-  loaded
-}
-
 fn desk_of(authors: [Name]) -> Desk {
   var desk = Desk.new()
   for author in authors { _ = desk.submit(author, "web", "+a") }
@@ -167,4 +161,17 @@ test "saved rows that give one reviewer two changes are refused" {
   expect desk.ask("bob", start) == 1 and desk.ask("cy", start) == 2
   expect can_restore([:change(desk.at(1)), :change(desk.at(2))])
   expect not can_restore([:change(desk.at(1)), :change(desk.at(1))])
+}
+
+test "saved rows that list a change twice, or list one that isn't published, are refused" {
+  sim.allow_panics(1)
+  var desk = desk_of(["ann", "ann"])
+  for reviewer in ["bob", "cy"] {
+    expect desk.ask(reviewer, start) == 1
+    desk.judge(reviewer, 1, :approved(none), start)
+  }
+
+  rows: List<SavedRow> = [:change(desk.at(1)), :change(desk.at(2)), :publication(1)]
+  expect can_restore(rows)
+  expect not can_restore(rows + [:publication(each(1, 2, 3))])
 }
