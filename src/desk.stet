@@ -155,6 +155,14 @@ pub spec fn Desk.can_give(self, reviewer: Name, id: Id, now: Moment) -> Bool {
   }
 }
 
+pub spec fn Desk.has_work_for(self, reviewer: Name, now: Moment) -> Bool {
+  any i in 0..@changes.size { @can_give(reviewer, i + 1, now) }
+}
+
+pub spec fn Desk.is_oldest_for(self, reviewer: Name, id: Id, now: Moment) -> Bool {
+  @can_give(reviewer, id, now) and every i in 0..id - 1 { not @can_give(reviewer, i + 1, now) }
+}
+
 pub spec fn differs_only_at(id: Id, before: [Change], after: [Change]) -> Bool {
   id <= before.size
     and after.size == before.size
@@ -163,6 +171,19 @@ pub spec fn differs_only_at(id: Id, before: [Change], after: [Change]) -> Bool {
 
 // Returns an offer for the first of `reviewers` who has work to do.
 pub fn Desk.first_offer(self, reviewers: [Name], now: Moment) -> Offer? {
+  claim (result is not none) == any reviewer in reviewers { @has_work_for(reviewer, now) }
+  claim if result is some(offer) {
+    @is_oldest_for(offer.reviewer, offer.id, now) and offer.is_new == @is_free(offer.reviewer)
+  }
+
+  // Nobody is passed over who has work to do.
+  claim if result is some(offer) {
+    any place in 0..reviewers.size {
+      reviewers[place] == offer.reviewer
+        and every ahead in reviewers[..place] { not @has_work_for(ahead, now) }
+    }
+  }
+
   for reviewer in reviewers {
     if @work_for(reviewer, now) is some(id) {
       return Offer { reviewer, id, is_new: not @held.has(reviewer) }
@@ -174,11 +195,21 @@ pub fn Desk.first_offer(self, reviewers: [Name], now: Moment) -> Offer? {
 
 // A reviewer has one change at a time, so that asking again after a lost reply loses nothing.
 fn Desk.work_for(self, reviewer: Name, now: Moment) -> Id? {
+  claim if result is some(id) { @is_oldest_for(reviewer, id, now) }
+  claim (result is not none) == @has_work_for(reviewer, now)
+
   if @held.get(reviewer) is some(id) {
     return if @changes[id - 1].is_overdue(now) { none } else { id }
   }
 
+  proof @pending.is_ascending_when_valid()
+  spec var done = 0
   for entry in @pending.iter() {
+    invariant 0 <= done <= @pending.entries().size
+      and identical(_rest.entries(), @pending.entries()[done..])
+    invariant every k in 0..done { not @can_give(reviewer, @pending.entries()[k].key, now) }
+
+    spec done += 1
     if @changes[entry.key - 1].needs(reviewer) { return entry.key }
   }
 
