@@ -34,7 +34,7 @@ pub type Desk {
   // Only a published change is listed as one.
   claim every id in @published { id <= @changes.size and @changes[id - 1].stage is :published }
 
-  // Each published change is listed exactly once, and keeps its position.
+  // Each published change is listed exactly once.
   claim every i in 0..@published.size {
     every j in 0..i { @published[i] != @published[j] }
   }
@@ -45,10 +45,6 @@ pub type Desk {
 
   claim every id in @unlisted { id <= @changes.size and @changes[id - 1].stage is :published }
   claim every method except [restore] { identical(@unlisted, old @unlisted) }
-  claim every method {
-    old @published.size <= @published.size
-      and every i in 0..old @published.size { @published[i] == (old @published)[i] }
-  }
 
   // `pending` has exactly the changes that are waiting or claimed.
   claim @pending.is_valid()
@@ -66,16 +62,24 @@ pub type Desk {
     if @changes[i].stage is :claimed(holder, _) { @held.get(holder) == i + 1 }
   }
 
-  // No change is removed or replaced, and each only moves on as its own rules allow.
-  claim every method {
-    old @changes.size <= @changes.size
-      and every i in 0..old @changes.size { can_follow((old @changes)[i], @changes[i]) }
-  }
+  claim every method { keeps_history(old self, self) }
 
   // Only taking a claim back can end it without a verdict or a timeout on the record.
-  claim every method except [take_back] {
-    every i in 0..old @changes.size { remembers_holder((old @changes)[i], @changes[i]) }
-  }
+  claim every method except [take_back] { remembers_holders(old self, self) }
+
+// No change is removed or replaced, each only moves on as its own rules allow, and a published one
+// keeps its position.
+pub spec fn keeps_history(before: Desk, after: Desk) -> Bool {
+  before.changes.size <= after.changes.size
+    and (every i in 0..before.changes.size { can_follow(before.changes[i], after.changes[i]) })
+    and before.published.size <= after.published.size
+    and every i in 0..before.published.size { after.published[i] == before.published[i] }
+}
+
+pub spec fn remembers_holders(before: Desk, after: Desk) -> Bool {
+  before.changes.size <= after.changes.size
+    and every i in 0..before.changes.size { remembers_holder(before.changes[i], after.changes[i]) }
+}
 
 pub fn Desk.new() -> Desk {
   claim result.changes.is_empty() and result.is_whole()
@@ -97,8 +101,12 @@ pub fn Desk.at(self, id: Id) -> read Change fails Refusal {
   @changes.get(id - 1) else fail Refusal.missing
 }
 
+pub spec fn Desk.can_submit(self, author: Name) -> Bool {
+  @changes.count(each => each.is_pending() and each.author == author) < 1000
+}
+
 pub fn Desk.submit(edit self, author: Name, snapshot: Snapshot, diff: Diff) -> Id {
-  claim succeeds == (old @changes.count(each => each.is_pending() and each.author == author) < 1000)
+  claim succeeds == (old self).can_submit(author)
   claim if succeeds {
     @changes == old @changes + [Change(author, snapshot, diff)] and result == @changes.size
   }
@@ -153,6 +161,13 @@ pub spec fn Desk.can_give(self, reviewer: Name, id: Id, now: Moment) -> Bool {
       and every review in @changes[id - 1].reviews { review.reviewer != reviewer }
     :published | :returned => false
   }
+}
+
+pub spec fn Desk.can_judge(self, reviewer: Name, id: Id, now: Moment) -> Bool {
+  id <= @changes.size
+    and @changes[id - 1].stage is :claimed(holder, deadline)
+    and holder == reviewer
+    and now < deadline
 }
 
 pub spec fn Desk.has_work_for(self, reviewer: Name, now: Moment) -> Bool {
@@ -270,11 +285,7 @@ pub fn taking_back_undoes_giving(
 }
 
 pub fn Desk.judge(edit self, reviewer: Name, id: Id, verdict: Verdict, now: Moment) {
-  claim succeeds
-    == (id <= old @changes.size
-      and (old @changes)[id - 1].stage is :claimed(holder, deadline)
-      and holder == reviewer
-      and now < deadline)
+  claim succeeds == (old self).can_judge(reviewer, id, now)
   claim if succeeds {
     @changes[id - 1].reviews == (old @changes)[id - 1].reviews + [Review { reviewer, verdict }]
   }

@@ -2,8 +2,8 @@
 import bytes { Bytes }
 import error
 import server/state_machine
-import ./change { Verdict }
-import ./desk { Cursor, Desk, Id, Offer }
+import ./change { Change, Review, Verdict, is_expiry_at }
+import ./desk { Cursor, Desk, Id, Offer, differs_only_at, keeps_history, remembers_holders }
 import ./replies
 import ./refusal { Refusal }
 import ./words { Diff, Name, Snapshot }
@@ -62,10 +62,26 @@ pub fn first_offer(reviewers: List<Name>) -> Offer? {
 
 // Keeps a round with nothing due out of the log.
 fn precheck(state: Desk, command: Command) fails Refusal {
+  claim fails == (command is :expire_claims(now) and not state.has_overdue_claim(now))
+
   if command is :expire_claims(now) and not state.has_overdue_claim(now) { fail Refusal.missing }
 }
 
+// Every edit of a running desk is made here, so these claims cover any command that's added.
 fn apply(edit state: Desk, command: Command) -> Text fails Refusal {
+  claim keeps_history(old state, state) and state.is_whole() == (old state).is_whole()
+  claim command is :take_back(_, _) or remembers_holders(old state, state)
+  claim succeeds == is_allowed(command, old state)
+  claim if succeeds { carries_out(command, (old state).changes, state.changes) }
+
+  // The engine doesn't roll a refused command back.
+  claim if fails { identical(state, old state) }
+
+  // A reviewer is only sent a change that's with them.
+  claim if succeeds and command is :give(reviewer, id, _, _) {
+    state.changes[id - 1].is_with(reviewer) and result == replies.work(id, state.changes[id - 1])
+  }
+
   match command {
     :submit(author, snapshot, diff) => "OK {state.submit(author, snapshot, diff)}"
     :give(reviewer, id, now, deadline) => {
@@ -84,6 +100,32 @@ fn apply(edit state: Desk, command: Command) -> Text fails Refusal {
       state.expire_claims(now)
       "OK"
     }
+  }
+}
+
+spec fn is_allowed(command: Command, state: Desk) -> Bool {
+  match command {
+    :submit(author, _, _) => state.can_submit(author)
+    :give(reviewer, id, now, _) => state.can_give(reviewer, id, now)
+    :take_back(reviewer, id) => id <= state.changes.size and state.changes[id - 1].is_with(reviewer)
+    :judge(reviewer, id, _, now) => state.can_judge(reviewer, id, now)
+    :expire_claims(_) => true
+  }
+}
+
+spec fn carries_out(command: Command, before: [Change], after: [Change]) -> Bool {
+  match command {
+    :submit(author, snapshot, diff) => after == before + [Change(author, snapshot, diff)]
+    :give(reviewer, id, _, _) =>
+      differs_only_at(id, before, after) and after[id - 1].is_with(reviewer)
+    :take_back(reviewer, id) => differs_only_at(id, before, after)
+      and before[id - 1].is_with(reviewer)
+      and after[id - 1].stage is :waiting
+      and after[id - 1].reviews == before[id - 1].reviews
+    :judge(reviewer, id, verdict, _) => differs_only_at(id, before, after)
+      and after[id - 1].reviews == before[id - 1].reviews + [Review { reviewer, verdict }]
+    :expire_claims(now) => after.size == before.size
+      and every i in 0..before.size { is_expiry_at(now, before[i], after[i]) }
   }
 }
 
