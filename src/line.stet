@@ -9,7 +9,7 @@ import server/listener
 import server/state_machine
 import server/waiters
 import ./desk { Offer }
-import ./engine
+import ./engine { Engine }
 import ./words { Name }
 
 const line_changed = tasks.Notify.new()
@@ -113,6 +113,8 @@ fn offer_turn() -> Bool {
 // Passes on the changes of reviewers who have gone quiet, until it's canceled. A late verdict is
 // refused whether or not this has run.
 pub fn expire_claims() {
+  claim before engine.execute(command) { command is :expire_claims(_) }
+
   while tasks.sleep(1s) is :woke {
     // The claim of a turn that's out hasn't been sent and may be taken back, so it mustn't be
     // recorded as a timeout. The time is read first, so that no later turn's claim is due.
@@ -138,6 +140,13 @@ pub fn wait_for_change(
   timeout: Duration,
   claim_time: Duration,
 ) -> Text? {
+  // A wait that gets a change doesn't take it back, and one that gets none has claimed nothing or
+  // tries to take it back.
+  claim if succeeds { undo_turn never called }
+  claim if succeeds and result is none { engine.execute never returned _ }
+  claim succeeds or engine.execute never returned _ or undo_turn called
+  claim never uses Engine except [use_turn, undo_turn]
+
   connection.flush()  // A client that isn't reading mustn't hold up the line.
   visit = Line.join(reviewer)
   attempt = try waiters.wait_in_queue(
@@ -166,6 +175,13 @@ pub fn wait_for_change(
 
 // Returns none if the offer no longer stands, and the reviewer then keeps their place.
 fn use_turn(ticket: Ticket, claim_time: Duration) -> Attempt? {
+  claim before engine.execute(command) {
+    last Line.offer(ticket) returned some(offer)
+      and command is :give(reviewer, id, _, _)
+      and reviewer == offer.reviewer
+      and id == offer.id
+  }
+
   offer = try Line.offer(ticket)
   now = Clock.now()
   reply = engine.execute(:give(offer.reviewer, offer.id, now, now + claim_time)) catch e {
@@ -185,6 +201,12 @@ fn has_hung_up(edit connection: listener.Connection) -> Bool {
 // Takes back a claim that this turn made and didn't send. One from an earlier turn stays, since
 // the reviewer may have seen that change.
 fn undo_turn(ticket: Ticket) {
+  claim before engine.execute(command) {
+    last Line.offer(ticket) returned some(offer)
+      and offer.is_new
+      and command == :take_back(offer.reviewer, offer.id)
+  }
+
   offer = Line.offer(ticket) else panic("a turn that claims a change lasts until its wait ends")
   if not offer.is_new { return }
   _ = as_cleanup(() => engine.execute(:take_back(offer.reviewer, offer.id))) catch e {

@@ -5,7 +5,7 @@ import tasks
 import server/auth_throttle
 import server/config
 import server/listener
-import ./engine
+import ./engine { Engine }
 import ./line
 import ./protocol { Request }
 import ./refusal { Refusal }
@@ -24,6 +24,10 @@ pub const options: listener.Options = listener.Options {
 }
 
 pub fn handle_connection(edit connection: listener.Connection, settings: Settings) {
+  // Nothing is done or read except as the person who signed in.
+  claim before respond(_, asker, _, _) { last sign_in returned some(name) and name == asker }
+  claim never uses Engine except [respond]
+
   person = sign_in(edit connection, settings.tokens) else return
 
   // A reviewer is silent while they read a change. TCP keepalive drops a dead connection.
@@ -72,6 +76,18 @@ fn respond(
   request: Request,
   settings: Settings,
 ) -> Text {
+  claim never uses Engine except [engine.ask, engine.execute, line.wait_for_change]
+  claim before engine.ask(asker, _) { asker == person }
+  claim before line.wait_for_change(_, reviewer, _, _) { reviewer == person }
+  claim before engine.execute(command) {
+    match command {
+      :submit(author, snapshot, diff) => author == person and request == :submit(snapshot, diff)
+      :judge(reviewer, id, verdict, _) => reviewer == person and request == :judge(id, verdict)
+      :give(_, _, _, _) | :take_back(_, _) => request is :next(_)
+      :expire_claims(_) => false
+    }
+  }
+
   match request {
     :submit(snapshot, diff) => engine.execute(:submit(person, snapshot, diff))
     :next(timeout) =>
