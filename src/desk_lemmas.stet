@@ -28,3 +28,22 @@ proof fn index_counts_alike(changes: [Change], index: [sorted.Entry<Id, ()>], au
     )
   }
 }
+
+proof fn full_page_stays(
+  changes: [Change],
+  author: Name,
+  after: Int,
+  limit: Int,
+  early: Int,
+  last: Int,
+) {
+  require early <= last
+  decreases last - early
+
+  spec page = ids_by(changes, author, after, limit, early)
+  claim if page.size >= limit { ids_by(changes, author, after, limit, last) == page }
+
+  if early < last {
+    full_page_stays(changes, author, after, limit, early, last - 1)
+  }
+}

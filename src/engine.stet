@@ -82,6 +82,14 @@ fn apply(edit state: Desk, command: Command) -> Text fails Refusal {
     state.changes[id - 1].is_with(reviewer) and result == replies.work(id, state.changes[id - 1])
   }
 
+  // A verdict on a change that was never theirs tells a person only that its number is in use.
+  claim if command is :judge(reviewer, id, _, _)
+      and (old state).changes.get(id - 1) is some(other)
+      and not other.is_with(reviewer)
+      and not other.reviews.any(review => review.reviewer == reviewer) {
+    fails Refusal.unclaimed
+  }
+
   match command {
     :submit(author, snapshot, diff) => "OK {state.submit(author, snapshot, diff)}"
     :give(reviewer, id, now, deadline) => {
@@ -129,7 +137,7 @@ spec fn carries_out(command: Command, before: [Change], after: [Change]) -> Bool
   }
 }
 
-fn find(state: Desk, query: Query) -> Finding {
+pub fn find(state: Desk, query: Query) -> Finding {
   match query {
     :ask(person, :list(after)) => :reply(replies.list(state, person, after))
     :ask(person, :show(id)) => :reply(replies.show(state, person, id))

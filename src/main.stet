@@ -10,6 +10,7 @@ import server/listener
 import server/state_machine
 import ./engine { Engine }
 import ./line { Line }
+import ./privacy
 import ./talk
 import ./words { Name }
 

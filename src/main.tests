@@ -435,6 +435,28 @@ test "a rejected change comes back to its author alone, with its diff and its re
   })
 }
 
+test "nothing that an outsider is sent depends on someone else's unpublished change" {
+  with_server(() => {
+    expect send("ann", "SUBMIT secret +hidden") == "OK 1"
+    match each("waiting", "claimed", "approved", "returned", "timed-out") {
+      "waiting" => {}
+      "claimed" => expect id_in(send("bob", "NEXT")) == 1
+      "approved" => review("bob", 1, "APPROVE")
+      "returned" => review("bob", 1, "REJECT", "no")
+      else => {
+        expect id_in(send("bob", "NEXT")) == 1
+        wait(62s)
+      }
+    }
+
+    expect send("di", "SUBMIT web +a") == "OK 2"
+    expect send("di", "LIST") == "OK 1\n2 web waiting 0"
+    expect send("di", "PUBLISHED") == "OK 0"
+    for id in [1, 3] { expect send("di", "SHOW {id}") == "ERR missing" }
+    for line in ["APPROVE 1", "REJECT 1 no"] { expect send("di", line) == "ERR unclaimed" }
+  })
+}
+
 // ## Races and failures
 
 test "when reviewers ask at once, exactly one gets the change" {

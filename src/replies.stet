@@ -3,7 +3,7 @@ import ./change { Change, Review, Stage }
 import ./desk { Cursor, Desk, Id }
 import ./words { Name }
 
-const page_size = 100
+pub const page_size = 100
 
 pub fn stage_word(stage: Stage) -> Str {
   match stage {
@@ -39,9 +39,17 @@ pub fn show(state: Desk, person: Name, id: Id) -> Text {
   claim result == "ERR missing"
     or (id <= state.changes.size
       and (state.changes[id - 1].author == person or state.changes[id - 1].stage is :published))
+  claim if state.changes.get(id - 1) is some(found)
+      and (found.author == person or found.stage is :published) {
+    result == details(id, found)
+  }
 
   shown = state.changes.get(id - 1) else return "ERR missing"
   if shown.author != person and shown.stage is not :published { return "ERR missing" }
+  details(id, shown)
+}
+
+fn details(id: Id, shown: Change) -> Text {
   header: List<Text> = [standing(id, shown), "author {shown.author}", "diff {shown.diff}"]
   listing(header + shown.reviews.map(review => describe(review)))
 }

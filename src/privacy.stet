@@ -1,0 +1,45 @@
+// Proves that nothing a person can ask to see depends on other people's unpublished changes.
+import ./desk { Cursor, Desk, ids_by }
+import ./engine { Question }
+import ./replies { page_size }
+import ./words { Name }
+
+// A person may see their own changes, and those that are published.
+spec fn may_see(person: Name, state: Desk, index: Int) -> Bool {
+  state.changes.get(index) is some(seen) and (seen.author == person or seen.stage is :published)
+}
+
+// The desks may differ in any change that's hidden from this person, and in how many they have.
+pub spec fn look_alike(person: Name, a: Desk, b: Desk) -> Bool {
+  identical(a.published, b.published) and every i in 0..max(a.changes.size, b.changes.size) {
+    if may_see(person, a, i) or may_see(person, b, i) {
+      i < a.changes.size and i < b.changes.size and identical(a.changes[i], b.changes[i])
+    }
+  }
+}
+
+// This covers LIST, SHOW and PUBLISHED, their refusals, and any question that's added later.
+pub proof fn answers_agree(person: Name, a: Desk, b: Desk, question: Question) {
+  require look_alike(person, a, b)
+
+  claim engine.find(a, :ask(person, question)) == engine.find(b, :ask(person, question))
+
+  match question {
+    :list(after) => {
+      same_page(person, a, b, after, max(a.changes.size, b.changes.size))
+      prove replies.list(a, person, after) == replies.list(b, person, after)
+    }
+    :show(id) => prove replies.show(a, person, id) == replies.show(b, person, id)
+    :published(after) => prove replies.published(a, after) == replies.published(b, after)
+  }
+}
+
+proof fn same_page(person: Name, a: Desk, b: Desk, after: Cursor, last: Int) {
+  require look_alike(person, a, b)
+  decreases last - after
+
+  claim ids_by(a.changes, person, after, page_size, min(last, a.changes.size))
+    == ids_by(b.changes, person, after, page_size, min(last, b.changes.size))
+
+  if last > after { same_page(person, a, b, after, last - 1) }
+}
