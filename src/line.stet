@@ -163,11 +163,16 @@ pub fn wait_for_change(
   match attempt {
     :claimed(reply) => {
       if not has_hung_up(edit connection) { return reply }
-      undo_turn(visit.ticket)
+
+      // Nobody is waiting for this reply, and no other claim could be saved meanwhile.
+      while not undo_turn(visit.ticket) {
+        if tasks.sleep(1s) is not :woke { break }
+      }
+
       fail listener.EndReason.closed
     }
     :failed(failure) => {
-      if not failure.had_no_effect() { undo_turn(visit.ticket) }
+      if not failure.had_no_effect() { _ = undo_turn(visit.ticket) }
       fail failure
     }
   }
@@ -199,8 +204,8 @@ fn has_hung_up(edit connection: listener.Connection) -> Bool {
 }
 
 // Takes back a claim that this turn made and didn't send. One from an earlier turn stays, since
-// the reviewer may have seen that change.
-fn undo_turn(ticket: Ticket) {
+// the reviewer may have seen that change. Returns false if that couldn't be saved.
+fn undo_turn(ticket: Ticket) -> Bool {
   claim before engine.execute(command) {
     last Line.offer(ticket) returned some(offer)
       and offer.is_new
@@ -208,10 +213,12 @@ fn undo_turn(ticket: Ticket) {
   }
 
   offer = Line.offer(ticket) else panic("a turn that claims a change lasts until its wait ends")
-  if not offer.is_new { return }
+  if not offer.is_new { return true }
   _ = as_cleanup(() => engine.execute(:take_back(offer.reviewer, offer.id))) catch e {
-    // A refusal means that there's no claim to take back.
-    if e is error.Error(failure) { Log.line("couldn't take back change {offer.id}: {failure}") }
-    return
+    error.Error(failure) = e else return true  // A refusal means that there's no claim.
+    Log.line("couldn't take back change {offer.id}: {failure}")
+    return false
   }
+
+  true
 }

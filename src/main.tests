@@ -312,6 +312,38 @@ test "a wait that runs out as its claim is saved is still sent that change" {
   })
 }
 
+test "a claim that was never sent is taken back once a failing disk recovers" {
+  with_server(() => {
+    expect send("ann", "SUBMIT web +a") == "OK 1"
+    ask_and_leave("bob")
+    set_disk_fault(:full)
+    wait(each(30s, 2m))
+    expect send("cy", "NEXT 1") == ""
+    expect receive("cy") == "NONE"
+    set_disk_fault(:ok)
+    wait(10s)
+    expect send("ann", "SHOW 1") == "OK 3\n1 web waiting 0\nauthor ann\ndiff +a"
+    expect id_in(send("bob", "NEXT")) == 1
+  })
+}
+
+test "a claim that can't be taken back doesn't hold up a shutdown, and then stands" {
+  with_server(() => {
+    expect send("ann", "SUBMIT web +a") == "OK 1"
+    ask_and_leave("bob")
+    set_disk_fault(:full)
+    wait(10s)
+    since = checkpoint()
+    send_sigterm()
+    expect checkpoint().at - since.at < 6000
+
+    set_disk_fault(:ok)
+    restart()
+    expect send("cy", "NEXT") == ""
+    expect id_in(send("bob", "NEXT")) == 1
+  })
+}
+
 test "hanging up doesn't release a change that the reviewer had already been sent" {
   with_server(() => {
     expect send("ann", "SUBMIT web +a") == "OK 1"
