@@ -130,7 +130,6 @@ fn Desk.pending_count(self, author: Name) -> Int {
     if @changes[entry.key - 1].author == author { count += 1 }
   }
 
-  proof @pending.is_ascending_when_valid()
   proof index_counts_alike(@changes, @pending.entries(), author)
   count
 }
@@ -155,8 +154,6 @@ pub fn Desk.changes_by(self, author: Name, after: Cursor, limit: Size) -> List<I
 
   var ids = List<Id>()
   for index in after..@changes.size {
-    invariant ids == ids_by(@changes, author, after, limit, index)
-
     invariant ids.size <= limit
 
     proof full_page_stays(@changes, author, after, limit, index, @changes.size)

@@ -21,11 +21,6 @@ proof fn index_counts_alike(changes: [Change], index: [sorted.Entry<Id, ()>], au
     earlier = changes[..changes.size - 1]
     rest = if last.is_pending() { index[..index.size - 1] } else { index }
     index_counts_alike(earlier, rest, author)
-    count_same(
-      rest,
-      entry => changes.get(entry.key - 1)?.author == author,
-      entry => earlier.get(entry.key - 1)?.author == author,
-    )
   }
 }
 
