@@ -212,6 +212,8 @@ fn undo_turn(ticket: Ticket) -> Bool {
       and command == :take_back(offer.reviewer, offer.id)
   }
 
+  claim engine.execute called or (last Line.offer(ticket) returned some(offer) and not offer.is_new)
+
   offer = Line.offer(ticket) else panic("a turn that claims a change lasts until its wait ends")
   if not offer.is_new { return true }
   _ = as_cleanup(() => engine.execute(:take_back(offer.reviewer, offer.id))) catch e {
