@@ -9,6 +9,8 @@
   is then lost, or they get `ERR unsure`, or the server crashes or is stopped before it can take an
   unsent claim back, the claim may stand. Asking again gives them that change, and otherwise it
   times out as usual.
+- **Is the number of changes private?** Ids are consecutive, so anyone who's signed in can tell how
+  many changes there are, though not what's in one that's hidden from them.
 - **Should the desk apply diffs?** The spec gives no format for them, so a diff is opaque text, and
   publishing adds the change to an ordered list. Two changes to one snapshot aren't checked for
   conflicts.
@@ -21,6 +23,8 @@
 5. If my wait ends without a change, for any reason, every pending change is as it was.
 6. A change goes to whoever has waited longest among those who may review it.
 7. A submission, a claim or a verdict that the server confirmed survives a crash.
+8. Until it's published, only a change's author and the reviewers who are given it see what's in it.
+9. Each published change is listed exactly once, and never moves from its position.
 
 ## Other rules
 - A reviewer has one change at a time. Until they judge it or it times out, `NEXT` on any of their

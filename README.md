@@ -72,19 +72,48 @@ and reviews go on.
 
 ## What's proved
 
-These are proved of the stored changes (src/change.stet and src/desk.stet):
+These are proved of the stored changes, for every command that the server runs on them
+(src/change.stet, src/desk.stet and src/engine.stet):
 - A change is published exactly when two different people approved it, neither of them its author,
-  and nobody rejected it. The list of published changes holds no others.
+  and nobody rejected it.
+- The list of published changes holds each of them exactly once, holds no others, and keeps its
+  earlier positions.
+- A submission is accepted exactly when its author has fewer than 1,000 pending changes. It's stored
+  with the author, snapshot and diff that were given, and those never change. Nor does a published
+  or returned change.
 - A change is never with its author, or with someone whose verdict or timeout it records, and no
-  such record is ever removed.
-- A change has at most one reviewer, and never passes straight from one to another. A verdict is
-  accepted exactly when it's that reviewer's and comes before their deadline.
-- A change's author, snapshot and diff never change, nor does a published or returned change.
-- Taking back a claim that wasn't sent leaves that change waiting, with the reviews that it had.
+  such record is ever removed. A claim can only end without such a record by being taken back.
+- A round of expiry records a timeout for every claim that's due, and touches nothing else.
+- A change has at most one reviewer, and never passes straight from one to another. A reviewer has
+  at most one change. A verdict is accepted exactly when it's that reviewer's and comes before their
+  deadline.
+- Giving, taking back or judging a change leaves every other change alone, and a refused command
+  changes nothing. Taking back a new claim puts every change exactly as it was.
+- Of a list of reviewers, the first who has work is offered it: the change that they hold, or else
+  the oldest that needs them. No waiting change is overlooked.
+- Restoring the rows that a desk saves gives the same changes and the same published list, for up to
+  four billion changes. All of the above then still holds.
 
-The rest is only tested, against a model, with racing clients, under simulated crashes and disk
-faults, and on the built server. That includes:
-- that a wait which ends without a change takes nothing, and that only unsent claims are taken back
-- arrival order, finding a reviewer's next change, and recording a timeout when its deadline passes
-- sign-in, reading requests and writing replies
-- that whatever was confirmed survives a crash
+These are proved of a connection (src/talk.stet, src/line.stet and src/privacy.stet):
+- Its submissions, verdicts, waits and listings are in the name of the person whom sign-in returned.
+- A wait that ends with `NONE` had no claim confirmed. If a wait fails after a claim that its offer
+  marked as new, it asks for that claim to be taken back. It takes back no other, and none if it
+  returns a change.
+- The replies to `LIST`, `SHOW` and `PUBLISHED` don't depend on anyone else's unpublished changes.
+  A verdict on someone else's change that you never had is refused as `unclaimed`, whatever its
+  stage. The proof says nothing of timing. Ids are consecutive, so the id of your own change, or
+  such a refusal, does tell how many changes there are.
+
+The proofs stop at the engine that logs and runs commands, and at the line of waiting reviewers.
+These are only tested, against a model, with racing clients, under simulated crashes and disk
+faults, and on the built server:
+- that the line is kept in arrival order, has one turn out at a time, and hands each offer to the
+  reviewer it's for
+- that a hang-up is noticed, and that an unsent claim is taken back before it can time out. NOTES.md
+  says when such a claim stands.
+- that a round of expiry runs each second, and that commands carry the right time and deadline
+- checking tokens, reading requests, and the text and paging of replies
+- that whatever was confirmed survives a crash, and that a restart is given all of the saved rows
+
+These are checked at run time, and the server stops if its saved data breaks one: each change meets
+its own rules, no reviewer has two, and only published changes are listed, none of them twice.
