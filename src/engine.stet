@@ -46,9 +46,17 @@ pub fn run(folder: Path, serve: concurrent fn() fails error.Error) {
 fn is_submission(command: Command) -> Bool { command is :submit(_, _, _) }
 
 // Returns the reply for the client, once the command is on disk.
-pub fn execute(command: Command) -> Text { state_machine.execute(Engine, command) }
+pub fn execute(command: Command) -> Text {
+  claim before state_machine.execute<Desk, Command, Query, Text>(_, sent) { sent == command }
+
+  state_machine.execute(Engine, command)
+}
 
 pub fn ask(person: Name, question: Question) -> Text {
+  claim before state_machine.look_up<Desk, Command, Query, Text, Refusal, Finding>(_, query) {
+    query == :ask(person, question)
+  }
+
   :reply(reply) =
     state_machine.look_up(Engine, :ask(person, question)) else panic("a question gets a reply")
   reply
