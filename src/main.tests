@@ -392,6 +392,17 @@ test "a shutdown that cuts off a slow claim leaves the change as it was" {
   })
 }
 
+// ## Sending ahead
+
+test "a change is sent at once, though later requests take longer than the reviewer's deadline" {
+  with_server(claim_time: 5s, () => {
+    expect send("ann", "SUBMIT web +a") == "OK 1"
+    set_disk_fault(:slow(100ms))
+    reply = write_bytes("bob", "NEXT\n" + "SUBMIT web +b\n".repeat(100), 1s)
+    expect id_in(reply.bytes().utf8_lossy()) == 1
+  })
+}
+
 // ## Listings
 
 // Has a reviewer ask for work, get change `id`, and answer with `verdict`.
