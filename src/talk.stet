@@ -28,6 +28,11 @@ pub fn handle_connection(edit connection: listener.Connection, settings: Setting
   claim before respond(_, asker, _, _) { last sign_in returned some(name) and name == asker }
   claim never uses Engine except [respond]
 
+  // No reply waits for a later request, which could take longer than a reviewer's deadline.
+  claim before respond(_, _, _, _) {
+    after listener.Connection.send(_, _) returned _ { listener.Connection.flush returned _ }
+  }
+
   person = sign_in(edit connection, settings.tokens) else return
 
   // A reviewer is silent while they read a change. TCP keepalive drops a dead connection.
