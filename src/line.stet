@@ -147,7 +147,6 @@ pub fn wait_for_change(
   claim succeeds or engine.execute never returned _ or undo_turn called
   claim never uses Engine except [use_turn, undo_turn]
 
-  connection.flush()  // A client that isn't reading mustn't hold up the line.
   visit = Line.join(reviewer)
   attempt = try waiters.wait_in_queue(
     edit connection,

@@ -38,6 +38,7 @@ pub fn handle_connection(edit connection: listener.Connection, settings: Setting
   // A reviewer is silent while they read a change. TCP keepalive drops a dead connection.
   connection.idle_timeout = forever
   loop {
+    connection.flush()
     connection.mark_idle()
     text = connection.read_line(protocol.max_line_size)
     reply = respond(edit connection, person, protocol.parse(text), settings) catch e {
