@@ -226,6 +226,19 @@ test "a deadline passes while the server is down" {
   })
 }
 
+test "a reviewer whose deadline has just passed isn't passed over for the next change" {
+  with_server(() => {
+    expect send("ann", "SUBMIT web +a") == "OK 1"
+    expect id_in(send("bob", "NEXT")) == 1
+    power_loss()
+    wait(2m)
+    restart()
+    for person in ["bob", "ann"] { expect write_bytes(person, "NEXT\n", 10ms).bytes() == "" }
+    expect send("cy", "SUBMIT web +b") == "OK 2"
+    expect id_in(receive("bob")) == 2
+  })
+}
+
 test "an idle server writes nothing, and keeps a silent reviewer's connection" {
   with_server(() => {
     set_disk_fault(:full, optional: true)
