@@ -1,4 +1,5 @@
 // These tests run the real main on a simulated network, disk and clock.
+import random
 import tasks
 import time
 import server/scenarios {
@@ -236,6 +237,42 @@ test "a reviewer whose deadline has just passed isn't passed over for the next c
     for person in ["bob", "ann"] { expect write_bytes(person, "NEXT\n", 10ms).bytes() == "" }
     expect send("cy", "SUBMIT web +b") == "OK 2"
     expect id_in(receive("bob")) == 2
+  })
+}
+
+type Past = approved | timed_out | timed_out_just_now | timed_out_while_down
+
+test "whatever their past, each change goes to the first in line who may review it" (
+  past: Past,
+  seed: u64,
+) {
+  var rng = random.new(seed), line = copy team
+  rng.shuffle(edit line)
+  second_author = team[rng.below(team.size)]
+  with_server(() => {
+    expect send("ann", "SUBMIT web +a") == "OK 1"
+    expect id_in(send("bob", "NEXT")) == 1
+    match past {
+      :approved => expect send("bob", "APPROVE 1") == "OK waiting"
+      :timed_out => wait(62s)
+      :timed_out_just_now => move_clock(1m)
+      :timed_out_while_down => {
+        power_loss()
+        move_clock(1m)
+        restart()
+      }
+    }
+
+    connect("author", second_author)
+    expect send("author", "SUBMIT web +b") == "OK 2"
+    replies = line.map(person => write_bytes(person, "NEXT\n", 10ms).bytes().utf8_lossy())
+
+    first = line.find_where(person => person != "ann" and person != "bob")
+    second = line.find_where(person => person != second_author and line.find(person) != first)
+    for place, person in line {
+      expected: Int? = if place == first { 1 } else if place == second { 2 } else { none }
+      expect id_in(replies[place] + receive(person)) == expected
+    }
   })
 }
 
