@@ -36,7 +36,8 @@
   reviewer hung up and the disk is failing, that lasts until it recovers.
 - A client that closes its sending side during `NEXT` counts as having hung up.
 - Deadlines go by the date, so they pass while the server is down. A late verdict is refused at
-  once, and the change is passed on within about a second.
+  once, and the change is passed on within about a second. No other change is given out until the
+  timeout has been saved, so on a failing disk reviewers wait.
 - One rejection is final, even after an approval. Submitting again makes a new change, which anyone
   but its author may review.
 - A name is 1 to 64 of a-z, 0-9 and `. _ - @`. Several tokens with one name are one person.

@@ -62,8 +62,8 @@ pub fn ask(person: Name, question: Question) -> Text {
   reply
 }
 
-pub fn first_offer(reviewers: List<Name>) -> Offer? {
-  :offer(offer) = state_machine.look_up(Engine, :first_offer(reviewers, Clock.now()))
+pub fn first_offer(reviewers: List<Name>, now: Moment) -> Offer? {
+  :offer(offer) = state_machine.look_up(Engine, :first_offer(reviewers, now))
     else panic("this query finds an offer")
   offer
 }

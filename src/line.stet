@@ -10,6 +10,7 @@ import server/state_machine
 import server/waiters
 import ./desk { Offer }
 import ./engine { Engine }
+import ./refusal { Refusal }
 import ./words { Name }
 
 const line_changed = tasks.Notify.new()
@@ -79,28 +80,46 @@ fn State.answer(edit self, ticket: Ticket, query: waiters.Query) -> waiters.Repl
 
 // ## The usher
 
-// Gives out turns until it's canceled.
+// Records timeouts and gives out turns, until it's canceled. It does one thing at a time, so a
+// claim can't time out during the turn that makes it.
 pub fn usher() {
+  // A reviewer with an overdue claim has no work to do, and would be passed over.
+  claim before engine.first_offer(_, now) { expire_claims(now) returned _ }
+
   while not tasks.is_canceled() {
     // The watches begin first, so that a change during the look-up isn't missed.
     state_machine.on_change().watch(desk_watch => line_changed.watch(line_watch => {
-      has_work = offer_turn() catch _ {
+      now = Clock.now()
+      has_work = {
+        expire_claims(now)
+        offer_turn(now)
+      } catch _ {
         _ = tasks.sleep(1s)  // The disk is failing, which the engine logs.
         return
       }
 
+      // Nothing wakes this for a deadline, so it looks again each second.
       if not has_work {
-        _ = tasks.race(() => desk_watch.wait(), () => line_watch.wait())
+        _ = tasks.race(() => desk_watch.wait(1s), () => line_watch.wait())
       }
     }))
   }
 }
 
+// Releases the changes of reviewers who have gone quiet. A late verdict is refused whether or not
+// this has run.
+fn expire_claims(now: Moment) {
+  claim before engine.execute(command) { command == :expire_claims(now) }
+
+  _ = engine.execute(:expire_claims(now)) catch Refusal(_) { return }  // Nothing is due.
+}
+
 // Gives one turn, and waits for it to end. Returns false if nobody in the line has work to do.
-fn offer_turn() -> Bool {
+fn offer_turn(now: Moment) -> Bool {
   places = Line.places()
   if places.is_empty() { return false }
-  offer = engine.first_offer(Set.of(places.map(place => place.reviewer)).keys()) else return false
+  reviewers = Set.of(places.map(place => place.reviewer)).keys()
+  offer = engine.first_offer(reviewers, now) else return false
   place = places.first_where(place => place.reviewer == offer.reviewer)
     else panic("the offer is for one of those reviewers")
   if Line.give_turn(place.ticket, offer) {
@@ -108,24 +127,6 @@ fn offer_turn() -> Bool {
   }
 
   true
-}
-
-// Passes on the changes of reviewers who have gone quiet, until it's canceled. A late verdict is
-// refused whether or not this has run.
-pub fn expire_claims() {
-  claim before engine.execute(command) { command is :expire_claims(_) }
-
-  while tasks.sleep(1s) is :woke {
-    // The claim of a turn that's out hasn't been sent and may be taken back, so it mustn't be
-    // recorded as a timeout. The time is read first, so that no later turn's claim is due.
-    now = Clock.now()
-    if Line.whose_turn() is some(ticket) {
-      if not line_changed.wait_until(test: () => Line.whose_turn() != ticket) { return }
-    }
-
-    // Either nothing is due, or it couldn't be saved and the next round tries again.
-    _ = engine.execute(:expire_claims(now)) catch _ { continue }
-  }
 }
 
 // ## Waiting

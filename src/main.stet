@@ -4,7 +4,6 @@
 import cli
 import net
 import system
-import tasks
 import server/config
 import server/listener
 import server/state_machine
@@ -39,7 +38,7 @@ fn serve(address: net.Address, settings: talk.Settings) {
     port => Console.line("listening on {address.line_with_port(port)}"),
     connection => talk.handle_connection(edit connection, settings),
     talk.send_goodbye,
-    background: () => { _ = tasks.all(line.usher, line.expire_claims) },
+    background: line.usher,
   )
   if not has_listened { fail config.exit_error(1, "couldn't listen") }
 }
