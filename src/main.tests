@@ -377,6 +377,19 @@ test "a claim that was never sent is taken back once a failing disk recovers" {
   })
 }
 
+test "a claim that may or may not have been saved is taken back once the disk recovers" {
+  with_server(() => {
+    expect send("ann", "SUBMIT web +a") == "OK 1"
+    set_disk_fault(:error)
+    expect write_bytes("bob", "NEXT\n", 1m).bytes() == "ERR unsure\n"
+    wait(2s)
+    set_disk_fault(:ok)
+    wait(2m)
+    expect send("ann", "SHOW 1") == "OK 3\n1 web waiting 0\nauthor ann\ndiff +a"
+    expect id_in(send("bob", "NEXT")) == 1
+  })
+}
+
 test "a claim that can't be taken back doesn't hold up a shutdown, and then stands" {
   with_server(() => {
     expect send("ann", "SUBMIT web +a") == "OK 1"
