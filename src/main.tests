@@ -390,6 +390,28 @@ test "a claim that may or may not have been saved is taken back once the disk re
   })
 }
 
+test "however the disk fails, a wait that isn't sent a change leaves it as it was" {
+  with_server(claim_time: 20s, () => {
+    expect send("ann", "SUBMIT web +a") == "OK 1"
+    connect("waiter", "bob")
+    faults: List<scenarios.DiskFault> = [:slow(3s), :full, :error]
+    set_disk_fault(each(faults))
+    var heard = write_bytes("waiter", each("NEXT\n", "NEXT 1\n"), 10ms).bytes().utf8_lossy()
+    has_left = each(false, true)
+    if has_left { close("waiter") }
+    set_disk_fault(each(faults), optional: true)
+    wait(each(5s, 30s))
+    set_disk_fault(:ok)
+    wait(30s)
+
+    if not has_left { heard += receive("waiter") }
+    reviews = if id_in(heard) == 1 { ["timed-out bob"][..] } else { [] }
+    expect send("ann", "SHOW 1").lines()[1..]
+      == ["1 web waiting 0", "author ann", "diff +a"] + reviews
+    expect id_in(send("cy", "NEXT")) == 1
+  })
+}
+
 test "a claim that can't be taken back doesn't hold up a shutdown, and then stands" {
   with_server(() => {
     expect send("ann", "SUBMIT web +a") == "OK 1"
