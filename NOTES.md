@@ -6,9 +6,8 @@
   can submit it again as a new change.
 - **When exactly does a wait end?** No server can know that a reply arrived. Here a change is the
   reviewer's once their claim is saved and their connection is still seen to be open. If the reply
-  is then lost, or they get `ERR unsure`, or the server crashes or is stopped before it can take an
-  unsent claim back, the claim may stand. Asking again gives them that change, and otherwise it
-  times out as usual.
+  is then lost, or the server crashes or is stopped before it can take an unsent claim back, the
+  claim may stand. Asking again gives them that change, and otherwise it times out as usual.
 - **Is the number of changes private?** Ids are consecutive, so anyone who's signed in can tell how
   many changes there are, though not what's in one that's hidden from them.
 - **Should the desk apply diffs?** The spec gives no format for them, so a diff is opaque text, and
@@ -32,8 +31,8 @@
 - Otherwise a reviewer gets the oldest change that needs them.
 - A reviewer who's passed over, because a change is theirs or they've judged it, keeps their place.
 - A claim belongs to a person and not to a connection, so hanging up doesn't release it.
-- While a claim is being saved or taken back, other reviewers wait and no timeout is recorded. If a
-  reviewer hung up and the disk is failing, that lasts until it recovers.
+- While a claim is being saved or taken back, other reviewers wait and no timeout is recorded. If the
+  disk is failing, a take-back is tried again until it recovers.
 - A client that closes its sending side during `NEXT` counts as having hung up.
 - Deadlines go by the date, so they pass while the server is down. A late verdict is refused at
   once, and the change is passed on within about a second. No other change is given out until the

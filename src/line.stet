@@ -3,6 +3,7 @@
 // Reviewers want different changes, so the one at the front can't simply go first. Each wait has a
 // key of its own in `Waiters`, and the *usher* gives the *turn* to the earliest one that has work
 // to do. There's one turn at a time, and a wait that doesn't have it can't touch any change.
+// Unless a turn ends by sending its new claim, the usher takes that claim back.
 import error
 import tasks
 import server/listener
@@ -21,14 +22,27 @@ pub type Ticket = distinct Int
 pub data Place { ticket: Ticket, reviewer: Name }
 data Turn { ticket: Ticket, offer: Offer }
 
-pub shared port Line = State { join, leave, places, give_turn, end_turn, whose_turn, offer, answer }
+pub shared port Line = State {
+  join,
+  leave,
+  places,
+  give_turn,
+  end_turn,
+  whose_turn,
+  offer,
+  answer,
+  unsent,
+  settle,
+}
 
 pub type State {
   tickets_issued: Int = 0,
   arrivals: List<Place> = [],
   turn: Turn? = none,
+  unsent: Offer? = none,  // A new claim that may have been saved, and that its reviewer hasn't had.
   waiting: waiters.Waiters = waiters.Waiters.new(),
 }
+  claim every method except [give_turn, settle] { @unsent == old @unsent }
 
 pub fn new() -> State { State {} }
 
@@ -54,8 +68,13 @@ fn State.places(self) -> List<Place> { @arrivals }
 
 // Returns false if that wait has ended.
 fn State.give_turn(edit self, ticket: Ticket, offer: Offer) -> Bool {
+  claim @unsent == if result and offer.is_new { some(offer) } else { old @unsent }
+
   if not @arrivals.any(place => place.ticket == ticket) { return false }
   @turn = Turn { ticket, offer }
+
+  // A claim from an earlier turn stays, since the reviewer may have seen that change.
+  if offer.is_new { @unsent = offer }
   @waiting.wake(key_of(ticket), 1)
   true
 }
@@ -73,6 +92,11 @@ fn State.offer(self, ticket: Ticket) -> Offer? {
   if @turn is some(turn) and turn.ticket == ticket { turn.offer } else { none }
 }
 
+fn State.unsent(self) -> Offer? { @unsent }
+
+// Notes that there's nothing to take back.
+fn State.settle(edit self) { @unsent = none }
+
 fn State.answer(edit self, ticket: Ticket, query: waiters.Query) -> waiters.Reply {
   has_turn = @offer(ticket) is not none
   @waiting.answer(query, _ => if has_turn { 1 } else { 0 })
@@ -80,17 +104,27 @@ fn State.answer(edit self, ticket: Ticket, query: waiters.Query) -> waiters.Repl
 
 // ## The usher
 
-// Records timeouts and gives out turns, until it's canceled. It does one thing at a time, so a
-// claim can't time out during the turn that makes it.
+// Takes back unsent claims, records timeouts and gives out turns, until it's canceled. It does one
+// thing at a time, so a claim can't time out or be offered again before it's sent or taken back.
 pub fn usher() {
+  // After a turn, nothing else is done until any unsent claim is gone.
+  claim before expire_claims(_) {
+    after offer_turn(_) returned _ { take_back_unsent returned _ }
+  }
+
+  claim before offer_turn(_) {
+    after offer_turn(_) returned _ { take_back_unsent returned _ }
+  }
+
   // A reviewer with an overdue claim has no work to do, and would be passed over.
   claim before engine.first_offer(_, now) { expire_claims(now) returned _ }
 
   while not tasks.is_canceled() {
     // The watches begin first, so that a change during the look-up isn't missed.
     state_machine.on_change().watch(desk_watch => line_changed.watch(line_watch => {
-      now = Clock.now()
       has_work = {
+        take_back_unsent()
+        now = Clock.now()
         expire_claims(now)
         offer_turn(now)
       } catch _ {
@@ -104,6 +138,32 @@ pub fn usher() {
       }
     }))
   }
+
+  // The connections have ended by now. If this fails, it's logged and the claim stands.
+  as_cleanup(() => take_back_unsent()) catch _ {}
+}
+
+fn take_back_unsent() {
+  claim before engine.execute(command) {
+    last Line.unsent() returned some(offer) and command == :take_back(offer.reviewer, offer.id)
+  }
+
+  // It only stops trying once the claim is gone.
+  claim if succeeds { Line.unsent returned none or Line.settle called }
+  claim before Line.settle() {
+    engine.execute returned _ or engine.execute failed Refusal(_)
+  }
+
+  offer = Line.unsent() else return
+  _ = engine.execute(:take_back(offer.reviewer, offer.id)) catch e {
+    // A refusal means that there's no claim.
+    if e is error.Error(failure) {
+      Log.line("couldn't take back change {offer.id}: {failure}")
+      fail failure
+    }
+  }
+
+  Line.settle()
 }
 
 // Releases the changes of reviewers who have gone quiet. A late verdict is refused whether or not
@@ -141,12 +201,15 @@ pub fn wait_for_change(
   timeout: Duration,
   claim_time: Duration,
 ) -> Text? {
-  // A wait that gets a change doesn't take it back, and one that gets none has claimed nothing or
-  // tries to take it back.
-  claim if succeeds { undo_turn never called }
+  // A wait that gets a change keeps it. One that gets none has claimed nothing, or leaves its claim
+  // for the usher to take back.
+  claim if succeeds and result is not none { Line.settle called }
   claim if succeeds and result is none { engine.execute never returned _ }
-  claim succeeds or engine.execute never returned _ or undo_turn called
-  claim never uses Engine except [use_turn, undo_turn]
+  claim succeeds
+    or Line.settle never called
+    or (last use_turn returned some(:failed(failure)) and failure.had_no_effect())
+
+  claim never uses Engine except [use_turn]
 
   visit = Line.join(reviewer)
   attempt = try waiters.wait_in_queue(
@@ -158,21 +221,14 @@ pub fn wait_for_change(
     _ => use_turn(visit.ticket, claim_time),
   )
 
-  // The turn lasts until this returns, so nobody can be sent a change that's about to be taken
-  // back.
   match attempt {
     :claimed(reply) => {
-      if not has_hung_up(edit connection) { return reply }
-
-      // Nobody is waiting for this reply, and no other claim could be saved meanwhile.
-      while not undo_turn(visit.ticket) {
-        if tasks.sleep(1s) is not :woke { break }
-      }
-
-      fail listener.EndReason.closed
+      if has_hung_up(edit connection) { fail listener.EndReason.closed }
+      Line.settle()
+      reply
     }
     :failed(failure) => {
-      if not failure.had_no_effect() { _ = undo_turn(visit.ticket) }
+      if failure.had_no_effect() { Line.settle() }
       fail failure
     }
   }
@@ -201,26 +257,4 @@ fn use_turn(ticket: Ticket, claim_time: Duration) -> Attempt? {
 // Saving a claim takes time, and the reviewer may have left meanwhile.
 fn has_hung_up(edit connection: listener.Connection) -> Bool {
   (connection.wait_for(line_changed, 0s, () => false) is :peer_closed) catch _ { true }
-}
-
-// Takes back a claim that this turn made and didn't send. One from an earlier turn stays, since
-// the reviewer may have seen that change. Returns false if that couldn't be saved.
-fn undo_turn(ticket: Ticket) -> Bool {
-  claim before engine.execute(command) {
-    last Line.offer(ticket) returned some(offer)
-      and offer.is_new
-      and command == :take_back(offer.reviewer, offer.id)
-  }
-
-  claim engine.execute called or (last Line.offer(ticket) returned some(offer) and not offer.is_new)
-
-  offer = Line.offer(ticket) else panic("a turn that claims a change lasts until its wait ends")
-  if not offer.is_new { return true }
-  _ = as_cleanup(() => engine.execute(:take_back(offer.reviewer, offer.id))) catch e {
-    error.Error(failure) = e else return true  // A refusal means that there's no claim.
-    Log.line("couldn't take back change {offer.id}: {failure}")
-    return false
-  }
-
-  true
 }

@@ -89,8 +89,8 @@ fn respond(
     match command {
       :submit(author, snapshot, diff) => author == person and request == :submit(snapshot, diff)
       :judge(reviewer, id, verdict, _) => reviewer == person and request == :judge(id, verdict)
-      :give(_, _, _, _) | :take_back(_, _) => request is :next(_)
-      :expire_claims(_) => false
+      :give(_, _, _, _) => request is :next(_)
+      :take_back(_, _) | :expire_claims(_) => false
     }
   }
 
