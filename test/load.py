@@ -3,6 +3,7 @@
 import os
 import socket
 import subprocess
+import time
 from concurrent.futures import ThreadPoolExecutor
 
 PORT = int(os.environ["PORT"])
@@ -85,6 +86,19 @@ def check_reviews():
         assert sorted(change for change, _, got in approvals if got == reply) == [*range(1, QUOTA + 1)]
 
 
+def check_hang_up(lines_ahead):
+    """A reviewer sends some of the largest lines behind a NEXT, and hangs up."""
+    leaver, author = Client(REVIEWERS[0]), Client("ann")
+    leaver.send("NEXT" + f"\nSUBMIT {SNAPSHOT} {DIFF}" * lines_ahead)
+    leaver.file.close()
+    time.sleep(0.2)
+
+    change = author.ask("SUBMIT web +a").removeprefix("OK ")
+    reviewer = Client(REVIEWERS[1])
+    assert reviewer.ask("NEXT 10").startswith(f"CHANGE {change} "), author.listing(f"SHOW {change}")
+    assert reviewer.ask(f"REJECT {change} no") == "OK returned"
+
+
 def check_published():
     reader = Client(REVIEWERS[0])
     assert sorted(int(row[1]) for row in reader.all_pages("PUBLISHED")) == [*range(1, QUOTA + 1)]
@@ -99,6 +113,7 @@ try:
 
     server = start()
     check_published()
+    check_hang_up(4)
     server.terminate()
     assert server.wait(30) == 0
 finally:
