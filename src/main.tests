@@ -488,6 +488,38 @@ test "a change is sent at once, though later requests take longer than the revie
   })
 }
 
+const largest_submission: Text = "SUBMIT {"s".repeat(256)} {"+".repeat(65_536)}\r\n"
+
+test "however much a reviewer sent ahead, hanging up leaves the change as it was" {
+  with_server(() => {
+    ahead = each("LIST\n", "x".repeat(65_536), largest_submission).repeat(each(1, 2, 4))
+    connect("leaver", "bob")
+    is_pending = each(false, true)
+    if is_pending {
+      expect send("ann", "SUBMIT web +a") == "OK 1"
+      set_disk_fault(:slow(3s))
+    }
+
+    expect write_bytes("leaver", "NEXT\n{ahead}", 1s).bytes() == ""
+    close("leaver")
+    set_disk_fault(:ok)
+    if not is_pending { expect send("ann", "SUBMIT web +a") == "OK 1" }
+    wait(5s)
+    expect send("ann", "LIST") == "OK 1\n1 web waiting 0"
+  })
+}
+
+test "a reviewer may send the largest request behind a NEXT" {
+  with_server(() => {
+    is_pending = each(false, true)
+    if is_pending { expect send("ann", "SUBMIT web +a") == "OK 1" }
+    early = write_bytes("bob", "NEXT\n{largest_submission}", 1s).bytes().utf8_lossy()
+    if not is_pending { expect send("ann", "SUBMIT web +a") == "OK 1" }
+    replies = early + receive("bob")
+    expect replies.lines() is [work, "OK 2"] and id_in(work) == 1
+  })
+}
+
 // ## Listings
 
 // Has a reviewer ask for work, get change `id`, and answer with `verdict`.
