@@ -40,7 +40,8 @@ Here are three connections, made with a tool such as `nc 127.0.0.1 7000`:
 ## The protocol
 
 A request is one line of UTF-8, with single spaces between its parts. A listing is `OK n` and then
-n lines.
+n lines. You may send requests ahead of their replies, but no more than 65 KiB behind a `NEXT`, since
+more could hide a hang-up.
 
 | Request | Reply |
 |-|-|
@@ -65,7 +66,7 @@ can't hold control characters other than tab, or marks that change the direction
 | `quota` | You already have 1,000 pending changes. |
 | `down` | The disk is failing, or it or memory is full. Nothing was done. |
 | `unsure` | The request may or may not have been saved. Check `LIST` before you submit again. `NEXT` and verdicts are safe to repeat. |
-| `auth`, `unknown`, `long`, `busy` | The token is wrong, the line isn't a command or is too long, or there are too many connections or wrong tokens. The server then closes the connection. |
+| `auth`, `unknown`, `long`, `busy` | The token is wrong, the line isn't a command or is too long, too much was sent behind a `NEXT`, or there are too many connections or wrong tokens. The server then closes the connection. |
 
 Every change is kept, in memory as well as on disk. When memory is short, submissions are refused
 and reviews go on.

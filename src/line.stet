@@ -11,6 +11,7 @@ import server/state_machine
 import server/waiters
 import ./desk { Offer }
 import ./engine { Engine }
+import ./protocol
 import ./refusal { Refusal }
 import ./words { Name }
 
@@ -223,7 +224,7 @@ pub fn wait_for_change(
 
   match attempt {
     :claimed(reply) => {
-      if has_hung_up(edit connection) { fail listener.EndReason.closed }
+      check_still_waiting(edit connection)
       Line.settle()
       reply
     }
@@ -254,7 +255,19 @@ fn use_turn(ticket: Ticket, claim_time: Duration) -> Attempt? {
   :claimed(reply)
 }
 
-// Saving a claim takes time, and the reviewer may have left meanwhile.
-fn has_hung_up(edit connection: listener.Connection) -> Bool {
-  (connection.wait_for(line_changed, 0s, () => false) is :peer_closed) catch _ { true }
+// Saving a claim takes time, and the reviewer may have left meanwhile. A hang-up only arrives after
+// all that they've sent, so this also fails if that's too much to read.
+fn check_still_waiting(edit connection: listener.Connection) {
+  while connection.buffered_size() <= protocol.max_line_size {
+    match Net.peek(connection.socket) {
+      :quiet => return
+      :has_input => {
+        connection.mark_idle()    // Otherwise the wait would count as time spent sending a request.
+        connection.fill_buffer()  // This fails at the end of their input.
+      }
+      :broken => fail listener.EndReason.aborted
+    }
+  }
+
+  fail listener.EndReason.too_long
 }

@@ -500,7 +500,10 @@ test "however much a reviewer sent ahead, hanging up leaves the change as it was
       set_disk_fault(:slow(3s))
     }
 
-    expect write_bytes("leaver", "NEXT\n{ahead}", 1s).bytes() == ""
+    // A long write lasts until the claim is saved, so that client is still there to be refused.
+    is_refused = is_pending and ahead.size > 65 << 10
+    expect write_bytes("leaver", "NEXT\n{ahead}", 1s).bytes()
+      == if is_refused { "ERR long\n" } else { "" }
     close("leaver")
     set_disk_fault(:ok)
     if not is_pending { expect send("ann", "SUBMIT web +a") == "OK 1" }
@@ -517,6 +520,24 @@ test "a reviewer may send the largest request behind a NEXT" {
     if not is_pending { expect send("ann", "SUBMIT web +a") == "OK 1" }
     replies = early + receive("bob")
     expect replies.lines() is [work, "OK 2"] and id_in(work) == 1
+  })
+}
+
+test "a request that arrives as a long wait's claim is saved is answered after it" {
+  with_server(() => {
+    request = each("LIST\n", largest_submission)
+    split = each(0, 3)
+    expect write_bytes("bob", "NEXT\n{request[..split]}", 1s).bytes() == ""
+    wait(5m)
+    set_disk_fault(:slow(2s))
+    expect send("ann", "SUBMIT web +a") == ""
+    wait(1500ms)
+    early = write_bytes("bob", request[split..], 10ms).bytes().utf8_lossy()
+    set_disk_fault(:ok)
+    wait(5s)
+    replies = early + receive("bob")
+    answer = if request == "LIST\n" { "OK 0" } else { "OK 2" }
+    expect replies.lines() is [work, last] and id_in(work) == 1 and last == answer
   })
 }
 
