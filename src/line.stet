@@ -93,10 +93,18 @@ fn State.offer(self, ticket: Ticket) -> Offer? {
   if @turn is some(turn) and turn.ticket == ticket { turn.offer } else { none }
 }
 
-fn State.unsent(self) -> Offer? { @unsent }
+fn State.unsent(self) -> Offer? {
+  claim result == @unsent
+
+  @unsent
+}
 
 // Notes that there's nothing to take back.
-fn State.settle(edit self) { @unsent = none }
+fn State.settle(edit self) {
+  claim @unsent is none
+
+  @unsent = none
+}
 
 fn State.answer(edit self, ticket: Ticket, query: waiters.Query) -> waiters.Reply {
   has_turn = @offer(ticket) is not none
