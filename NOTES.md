@@ -2,12 +2,23 @@
 
 ## Open questions
 - **What should become of a change that nobody is left to review?** A timeout counts as having
-  judged, so in a small team a change can run out of reviewers. It stays pending, and its author
-  can submit it again as a new change.
-- **When exactly does a wait end?** No server can know that a reply arrived. Here a change is the
-  reviewer's once their claim is saved and their connection is still seen to be open. If the reply
-  is then lost, or the server crashes or is stopped before it can take an unsent claim back, the
-  claim may stand. Asking again gives them that change, and otherwise it times out as usual.
+  judged, so in a team of three, one timeout is enough. The change stays pending for good, and counts
+  toward its author's 1,000. They can submit it again as a new change, but can't withdraw the old
+  one. The alternative is a command to withdraw it, or to return it once no reviewers are left.
+- **Should a reviewer have to acknowledge a change?** No server can know that a reply arrived. Here
+  a change is the reviewer's once their claim is saved and their connection is still seen to be
+  open. If the reply is then lost, as when their network has silently dropped, or the server crashes
+  or is stopped on a failing disk before it can take an unsent claim back, the claim may stand.
+  Asking again gives them that change. Otherwise it times out, and they're barred from a change that
+  they never saw, which rule 5 forbids. The alternative is to record a timeout only for a change
+  that they acknowledged. That adds a step for every client, and one who never acknowledges could be
+  given the same change again and again.
+- **Should a diff be allowed to hold invisible characters?** Zero-width spaces, soft hyphens and
+  Unicode tag characters are accepted, so two people could approve text that neither could see.
+  Refusing them would also refuse some emoji and some Persian and Indic text.
+- **Should memory be set aside for reviews?** Submissions stop at 70% of the limit, however many
+  changes are pending. With a limit of 48 MB, 15,000 pending changes and reasons of 1 KiB, reviews
+  used up the rest, and nobody could sign in. The alternative is a cap on all pending changes.
 - **Is the number of changes private?** Ids are consecutive, so anyone who's signed in can tell how
   many changes there are, though not what's in one that's hidden from them.
 - **Should the desk apply diffs?** The spec gives no format for them, so a diff is opaque text, and
@@ -31,14 +42,17 @@
 - Otherwise a reviewer gets the oldest change that needs them.
 - A reviewer who's passed over, because a change is theirs or they've judged it, keeps their place.
 - A claim belongs to a person and not to a connection, so hanging up doesn't release it.
-- While a claim is being saved or taken back, other reviewers wait and no timeout is recorded. If the
-  disk is failing, a take-back is tried again until it recovers.
+- While a claim is being saved or taken back, other reviewers wait and no timeout is recorded. If
+  the disk is failing, a take-back is tried again until it recovers.
 - A client that closes its sending side during `NEXT` counts as having hung up.
+- A client that has sent too much behind a `NEXT` is refused when a change is ready for it. Neither
+  then nor after a hang-up are the requests behind that `NEXT` run.
 - Deadlines go by the date, so they pass while the server is down. A late verdict is refused at
   once, and the change is passed on within about a second. No other change is given out until the
   timeout has been saved, so on a failing disk reviewers wait.
 - One rejection is final, even after an approval. Submitting again makes a new change, which anyone
   but its author may review.
 - A name is 1 to 64 of a-z, 0-9 and `. _ - @`. Several tokens with one name are one person.
+- A token of more than about 1,000 bytes can't be used to sign in, and gets `ERR long`.
 - A client has a minute to sign in, and a minute to finish any line that it has begun. Once signed
   in, it may stay silent for as long as it likes.

@@ -69,12 +69,13 @@ can't hold control characters other than tab, or marks that change the direction
 | `auth`, `unknown`, `long`, `busy` | The token is wrong, the line isn't a command or is too long, too much was sent behind a `NEXT`, or there are too many connections or wrong tokens. The server then closes the connection. |
 
 Every change is kept, in memory as well as on disk. When memory is short, submissions are refused
-and reviews go on.
+and reviews go on. Their reasons take memory too, up to about 2 KiB for each pending change. If that
+uses up the rest, connections are dropped until the server is restarted with more.
 
 ## What's proved
 
 These are proved of the stored changes, for every command that the server runs on them
-(src/change.stet, src/desk.stet and src/engine.stet):
+(src/change.stet, src/desk.stet and src/engine.stet). A command that gets `ERR down` isn't run.
 - A change is published exactly when two different people approved it, neither of them its author,
   and nobody rejected it.
 - The list of published changes holds each of them exactly once, holds no others, and keeps its
@@ -97,21 +98,26 @@ These are proved of the stored changes, for every command that the server runs o
 
 These are proved of a connection (src/talk.stet, src/line.stet and src/privacy.stet):
 - Its submissions, verdicts, waits and listings are in the name of the person whom sign-in returned.
-- A wait that ends with `NONE` had no claim confirmed. If a wait fails after a claim that its offer
-  marked as new, it asks for that claim to be taken back. It takes back no other, and none if it
-  returns a change.
+- Each reply is sent before the next request is run.
+- A wait that ends with `NONE` had no claim confirmed. One that fails leaves any new claim marked as
+  unsent, even if it's unsure whether that was saved. One that returns a change clears the mark.
 - The replies to `LIST`, `SHOW` and `PUBLISHED` don't depend on anyone else's unpublished changes.
   A verdict on someone else's change that you never had is refused as `unclaimed`, whatever its
   stage. The proof says nothing of timing. Ids are consecutive, so the id of your own change, or
   such a refusal, does tell how many changes there are.
+
+These are proved of the task that hands out changes (src/line.stet):
+- It takes back a claim that's marked as unsent before it records any timeout or makes another
+  offer, and it takes back no other.
+- It runs a round of expiry before each offer, so nobody is passed over for an overdue claim.
 
 The proofs stop at the engine that logs and runs commands, and at the line of waiting reviewers.
 These are only tested, against a model, with racing clients, under simulated crashes and disk
 faults, and on the built server:
 - that the line is kept in arrival order, has one turn out at a time, and hands each offer to the
   reviewer it's for
-- that a hang-up is noticed, and that an unsent claim is taken back before it can time out. NOTES.md
-  says when such a claim stands.
+- that a hang-up is noticed, and that an unsent claim is taken back at a shutdown. NOTES.md says
+  when such a claim stands.
 - that a round of expiry runs each second, and that commands carry the right time and deadline
 - checking tokens, reading requests, and the text and paging of replies
 - that whatever was confirmed survives a crash, and that a restart is given all of the saved rows
