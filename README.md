@@ -75,7 +75,7 @@ uses up the rest, connections are dropped until the server is restarted with mor
 ## What's proved
 
 These are proved of the stored changes, for every command that the server runs on them
-(src/change.stet, src/desk.stet and src/engine.stet). A command that gets `ERR down` isn't run.
+(src/change.stet, src/desk.stet and src/engine.stet). They leave out commands that get `ERR down`.
 - A change is published exactly when two different people approved it, neither of them its author,
   and nobody rejected it.
 - The list of published changes holds each of them exactly once, holds no others, and keeps its

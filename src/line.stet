@@ -179,6 +179,9 @@ fn take_back_unsent() {
 // this has run.
 fn expire_claims(now: Moment) {
   claim before engine.execute(command) { command == :expire_claims(now) }
+  claim if succeeds {
+    engine.execute returned _ or engine.execute failed Refusal(_)
+  }
 
   _ = engine.execute(:expire_claims(now)) catch Refusal(_) { return }  // Nothing is due.
 }
