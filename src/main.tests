@@ -9,21 +9,24 @@ import server/scenarios {
 with scenarios
 
 const team: List<Text> = ["ann", "bob", "cy", "di"]
+const trio: List<Text> = ["ann", "bob", "cy"]
 
 fn token_of(person: Str) -> Text { "{person}-0123456789abcdef" }
 
-// Runs `scenario` with each of the team signed in, on a connection that has their name.
-fn with_server(claim_time: Duration = 1m, scenario: fn()) {
-  tokens = team.map(person => "{person}:{token_of(person)}").join(",")
-  settings: List<Str> = [
-    "TOKENS={tokens}",
-    "--listen",
-    "127.0.0.1:8090",
-    "--claim-time",
-    "{claim_time}",
-  ]
-  scenarios.run(main, settings: settings, () => {
-    for person in team { connect(person, person) }
+// Someone who's listed twice gets a second token.
+fn settings_for(people: [Text], claim_time: Duration) -> List<Text> {
+  tokens = List.filled_by(people.size, i => {
+    "{people[i]}:{token_of(people[i])}{"x".repeat(people[..i].count(other => other == people[i]))}"
+  })
+
+  ["TOKENS={tokens.join(",")}", "--listen", "127.0.0.1:8090", "--claim-time", "{claim_time}"]
+}
+
+// Runs `scenario` with each of `people` signed in, on a connection that has their name.
+fn with_server(people: [Text] = team, claim_time: Duration = 1m, scenario: fn()) {
+  settings = settings_for(people, claim_time)
+  scenarios.run(main, settings: settings.map(setting => setting[..]), () => {
+    for person in people { connect(person, person) }
     scenario()
   })
 }
@@ -34,6 +37,13 @@ fn restart() {
     close(person)
     connect(person, person)
   }
+}
+
+// Restarts the server for a new team. All of `was` are signed in beforehand.
+fn change_team(was: [Text], people: [Text], claim_time: Duration = 1m) {
+  for person in Set.of(was) { close(person) }
+  start(settings_for(people, claim_time))
+  for person in Set.of(people) { connect(person, person) }
 }
 
 fn connect(connection: Str, person: Str) {
@@ -635,6 +645,36 @@ test "nothing that an outsider is sent depends on someone else's unpublished cha
     expect send("di", "PUBLISHED") == "OK 0"
     for id in [1, 3] { expect send("di", "SHOW {id}") == "ERR missing" }
     for line in ["APPROVE 1", "REJECT 1 no"] { expect send("di", line) == "ERR unclaimed" }
+  })
+}
+
+// ## Stuck changes
+
+// In a team of three with a claim time of 3 seconds, one timeout leaves too few reviewers.
+fn strand_a_change() {
+  expect send("ann", "SUBMIT prod/web -port=80 +port=443") == "OK 1"
+  expect send("ann", "LIST") == "OK 1\n1 prod/web waiting 0"
+  expect id_in(send("bob", "NEXT")) == 1
+  wait(5s)
+  expect send("ann", "LIST") == "OK 1\n1 prod/web stuck 0"
+  expect id_in(send("cy", "NEXT")) == 1
+  expect send("ann", "LIST") == "OK 1\n1 prod/web claimed 0 cy"
+  expect send("cy", "APPROVE 1") == "OK waiting"
+  expect send("ann", "LIST") == "OK 1\n1 prod/web stuck 1"
+}
+
+// A new person frees the stranded change, and a new token doesn't.
+fn grow_and_shrink_the_team() {
+  change_team(trio, team, 3s)
+  expect send("ann", "LIST") == "OK 1\n1 prod/web waiting 1"
+  change_team(team, trio + ["cy"], 15m)
+  expect send("ann", "LIST") == "OK 1\n1 prod/web stuck 1"
+}
+
+test "an author sees that a change is stuck, for as long as the team is too small for it" {
+  with_server(trio, 3s, () => {
+    strand_a_change()
+    grow_and_shrink_the_team()
   })
 }
 
