@@ -678,6 +678,42 @@ test "an author sees that a change is stuck, for as long as the team is too smal
   })
 }
 
+type Part = none_yet | approval | timeout
+type TokenCount = Int where 0 <= it <= 2
+
+// The team then does all that it can, which shows whether the change really was stuck.
+test "whatever its past and whoever is left, a change is stuck exactly if they can't publish it" (
+  parts: [Part; 3],
+  token_counts: [TokenCount; 4],
+) {
+  var people: List<Text> = ["ann"]
+  for i, person in ["bob", "cy", "di", "ed"] { people.grow_by(token_counts[i], person) }
+  with_server(claim_time: 5s, () => {
+    expect send("ann", "SUBMIT web +a") == "OK 1"
+    var approvals = 0
+    for i, person in team[1..] {
+      if parts[i] is :approval and approvals == 0 {
+        review(person, 1, "APPROVE")
+        approvals += 1
+      } else if parts[i] is :timeout {
+        expect id_in(send(person, "NEXT")) == 1
+        wait(7s)
+      }
+    }
+
+    change_team(team, people)
+    listed = send("ann", "LIST").lines()[1]
+    shown = send("ann", "SHOW 1").lines()[1]
+    for person in Set.of(people) {
+      if id_in(send(person, "NEXT 1")) == 1 { expect send(person, "APPROVE 1").starts_with("OK ") }
+    }
+
+    connect("reader", "ann")
+    stage = if send("reader", "PUBLISHED") == "OK 1\n1 1 web" { "waiting" } else { "stuck" }
+    expect listed == "1 web {stage} {approvals}" and shown == listed
+  })
+}
+
 // ## Races and failures
 
 test "when reviewers ask at once, exactly one gets the change" {
