@@ -35,6 +35,7 @@
 7. A submission, a claim or a verdict that the server confirmed survives a crash.
 8. Until it's published, only a change's author and the reviewers who are given it see what's in it.
 9. Each published change is listed exactly once, and never moves from its position.
+10. A waiting change shows as `stuck` exactly when the present team can't publish it.
 
 ## Other rules
 - A reviewer has one change at a time. Until they judge it or it times out, `NEXT` on any of their
@@ -52,7 +53,10 @@
   timeout has been saved, so on a failing disk reviewers wait.
 - One rejection is final, even after an approval. Submitting again makes a new change, which anyone
   but its author may review.
+- An approval still counts after its reviewer has left the team. `APPROVE` answers `OK waiting` even
+  if the change is then stuck.
 - A name is 1 to 64 of a-z, 0-9 and `. _ - @`. Several tokens with one name are one person.
-- A token of more than about 1,000 bytes can't be used to sign in, and gets `ERR long`.
+- A token of more than about 1,000 bytes can't be used to sign in, and gets `ERR long`. Its owner
+  still counts as one of the team.
 - A client has a minute to sign in, and a minute to finish any line that it has begun. Once signed
   in, it may stay silent for as long as it likes.

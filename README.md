@@ -50,9 +50,13 @@ more could hide a hang-up.
 | `NEXT [seconds]` | Blocks, and then `CHANGE id snapshot author deadline diff`. It's `NONE` if the seconds (1 or more) run out, or the server stops. |
 | `APPROVE id [reason]` | `OK waiting` or `OK published` |
 | `REJECT id reason` | `OK returned` |
-| `LIST [after-id]` | Lists up to 100 of your changes, as `id snapshot stage approvals`. The stage is `waiting`, `claimed`, `published` or `returned`. A claimed one adds its reviewer, and a returned one its reviewer and reason. |
+| `LIST [after-id]` | Lists up to 100 of your changes, as `id snapshot stage approvals`. The stage is `waiting`, `stuck`, `claimed`, `published` or `returned`. A claimed one adds its reviewer, and a returned one its reviewer and reason. |
 | `SHOW id` | For a change that's yours or published, lists its `LIST` line, `author name`, `diff text`, and then each review as `approved name [reason]`, `rejected name reason` or `timed-out name`. |
 | `PUBLISHED [after-position]` | Lists up to 100 changes in the order that they were published, as `position id snapshot`. |
+
+`LIST` and `SHOW` say `stuck` in place of `waiting` when a change's approvals, plus the people in
+`TOKENS` who may still be given it, come to fewer than two. It's still given out, and it's `waiting`
+again if the server is restarted with enough new people.
 
 A snapshot's name is up to 256 visible ASCII characters, a diff is up to 64 KiB, and a reason is up
 to 1 KiB. A diff is opaque, so escape its line breaks however your team likes. Diffs and reasons

@@ -1,7 +1,7 @@
 // One change to a snapshot, and the rules of its review. Other modules can't write its fields.
 import bytes { Bytes }
 import ./refusal { Refusal }
-import ./words { Diff, Name, Reason, Snapshot }
+import ./words { Diff, Name, Reason, Snapshot, Team }
 
 pub type Verdict = approved(Reason?) | rejected(Reason)
 
@@ -109,6 +109,44 @@ pub fn Change.needs(self, reviewer: Name) -> Bool {
   @stage is :waiting
     and reviewer != @author
     and not @reviews.any(review => review.reviewer == reviewer)
+}
+
+// Whether the change is waiting for more approvals than this team has left to give.
+pub fn Change.is_stuck(self, team: Team) -> Bool {
+  claim result == (@stage is :waiting and not @can_be_published_by(team))
+
+  if @stage is not :waiting { return false }
+  first = team.first_where(person => @needs(person)) else return true
+  prove @may_count_on(first, team)
+  prove every review in @reviews {
+    if review.is_approval() {
+      review.reviewer != first and @may_count_on(review.reviewer, team)
+    }
+  }
+
+  prove every person in team {
+    if @needs(person) { @may_count_on(person, team) }
+  }
+
+  @approvals() == 0 and not team.any(person => person != first and @needs(person))
+}
+
+// Two different people have each approved the change, or are on the team and still may.
+pub spec fn Change.can_be_published_by(self, team: Team) -> Bool {
+  any first: Name {
+    any second: Name {
+      first != second and @may_count_on(first, team) and @may_count_on(second, team)
+    }
+  }
+}
+
+spec fn Change.may_count_on(self, person: Name, team: Team) -> Bool {
+  has_approved = any review in @reviews {
+    review.reviewer == person and review.verdict is some(:approved(_))
+  }
+
+  is_new = person != @author and every review in @reviews { review.reviewer != person }
+  has_approved or (team.has(person) and is_new)
 }
 
 pub fn Change.give_to(edit self, reviewer: Name, deadline: Moment) {

@@ -6,7 +6,7 @@ import ./change { Change, Review, Verdict, is_expiry_at }
 import ./desk { Cursor, Desk, Id, Offer, differs_only_at, keeps_history, remembers_holders }
 import ./replies
 import ./refusal { Refusal }
-import ./words { Diff, Name, Snapshot }
+import ./words { Diff, Name, Snapshot, Team }
 
 pub type Command =
   | submit(author: Name, snapshot: Snapshot, diff: Diff)
@@ -29,14 +29,14 @@ pub type Finding = reply(Text) | offer(Offer?)
 pub shared port Engine = state_machine.Machine<Desk, Command, Query, Text, Refusal, Finding>
 
 // Loads the desk from `folder`, and keeps it there for as long as `serve` runs.
-pub fn run(folder: Path, serve: concurrent fn() fails error.Error) {
+pub fn run(folder: Path, team: Team, serve: concurrent fn() fails error.Error) {
   state_machine.run(
     Engine,
     folder,
     Desk.new,
     state_machine.Config<Command> { may_grow: is_submission },
     execute: apply,
-    look_up: find,
+    look_up: (state, query) => find(state, team, query),
     serve: serve,
     precheck: precheck,
   )
@@ -145,10 +145,10 @@ spec fn carries_out(command: Command, before: [Change], after: [Change]) -> Bool
   }
 }
 
-pub fn find(state: Desk, query: Query) -> Finding {
+pub fn find(state: Desk, team: Team, query: Query) -> Finding {
   match query {
-    :ask(person, :list(after)) => :reply(replies.list(state, person, after))
-    :ask(person, :show(id)) => :reply(replies.show(state, person, id))
+    :ask(person, :list(after)) => :reply(replies.list(state, team, person, after))
+    :ask(person, :show(id)) => :reply(replies.show(state, team, person, id))
     :ask(_, :published(after)) => :reply(replies.published(state, after))
     :first_offer(reviewers, now) => :offer(state.first_offer(reviewers, now))
   }

@@ -11,7 +11,7 @@ import ./engine { Engine }
 import ./line { Line }
 import ./privacy
 import ./talk
-import ./words { Name }
+import ./words { Name, Team }
 
 type ClaimTime = Duration where 1s <= it <= 24h * 365, "must be from a second to a year"
 
@@ -21,13 +21,10 @@ data Options is cli.Cli {
   claim_time: ClaimTime = 15m,  // how long a reviewer has to judge a change
 }
 
-fn read_tokens() -> config.Tokens {
-  tokens = config.tokens_from_env("TOKENS")
-  if tokens.names().any(name => Name.of(name) is none) {
-    fail config.invalid("TOKENS", "a name is 1 to 64 of a-z, 0-9 and . _ - @")
-  }
-
-  tokens
+fn team_of(tokens: config.Tokens) -> Team {
+  tokens.names().map(name => {
+    Name.of(name) else fail config.invalid("TOKENS", "a name is 1 to 64 of a-z, 0-9 and . _ - @")
+  })
 }
 
 fn serve(address: net.Address, settings: talk.Settings) {
@@ -46,9 +43,11 @@ fn serve(address: net.Address, settings: talk.Settings) {
 pub fn main() {
   system.private_file_modes()  // so that this machine's other users can't read what it saves
   options = cli.read<Options>("desk")
-  settings = talk.Settings { tokens: read_tokens(), claim_time: options.claim_time }
+  tokens = config.tokens_from_env("TOKENS")
+  team = team_of(tokens)
+  settings = talk.Settings { tokens, claim_time: options.claim_time }
   folder: Path = options.data?.path() else "data"
   with Engine = state_machine.new(), Line = line.new() {
-    engine.run(folder, () => serve(options.listen, settings))
+    engine.run(folder, team, () => serve(options.listen, settings))
   }
 }

@@ -2,7 +2,7 @@
 import ./desk { Cursor, Desk, ids_by }
 import ./engine { Question }
 import ./replies { page_size }
-import ./words { Name }
+import ./words { Name, Team }
 
 // A person may see their own changes, and those that are published.
 spec fn may_see(person: Name, state: Desk, index: Int) -> Bool {
@@ -19,17 +19,17 @@ pub spec fn look_alike(person: Name, a: Desk, b: Desk) -> Bool {
 }
 
 // This covers LIST, SHOW and PUBLISHED, their refusals, and any question that's added later.
-pub proof fn answers_agree(person: Name, a: Desk, b: Desk, question: Question) {
+pub proof fn answers_agree(person: Name, a: Desk, b: Desk, team: Team, question: Question) {
   require look_alike(person, a, b)
 
-  claim engine.find(a, :ask(person, question)) == engine.find(b, :ask(person, question))
+  claim engine.find(a, team, :ask(person, question)) == engine.find(b, team, :ask(person, question))
 
   match question {
     :list(after) => {
       same_page(person, a, b, after, max(a.changes.size, b.changes.size))
-      prove replies.list(a, person, after) == replies.list(b, person, after)
+      prove replies.list(a, team, person, after) == replies.list(b, team, person, after)
     }
-    :show(id) => prove replies.show(a, person, id) == replies.show(b, person, id)
+    :show(id) => prove replies.show(a, team, person, id) == replies.show(b, team, person, id)
     :published(after) => prove replies.published(a, after) == replies.published(b, after)
   }
 }

@@ -1,7 +1,7 @@
 // Writes the replies that describe changes. README.md describes the protocol.
 import ./change { Change, Review, Stage }
 import ./desk { Cursor, Desk, Id }
-import ./words { Name }
+import ./words { Name, Team }
 
 pub const page_size = 100
 
@@ -20,8 +20,9 @@ pub fn work(id: Id, claimed: Change) -> Text {
   "CHANGE {id} {claimed.snapshot} {claimed.author} {deadline} {claimed.diff}"
 }
 
-pub fn list(state: Desk, author: Name, after: Cursor) -> Text {
-  listing(state.changes_by(author, after, page_size).map(id => standing(id, state.changes[id - 1])))
+pub fn list(state: Desk, team: Team, author: Name, after: Cursor) -> Text {
+  ids = state.changes_by(author, after, page_size)
+  listing(ids.map(id => standing(id, state.changes[id - 1], team)))
 }
 
 pub fn published(state: Desk, after: Cursor) -> Text {
@@ -35,22 +36,22 @@ pub fn published(state: Desk, after: Cursor) -> Text {
 }
 
 // Until it's published, only its author can look a change up. Reviewers get it from NEXT alone.
-pub fn show(state: Desk, person: Name, id: Id) -> Text {
+pub fn show(state: Desk, team: Team, person: Name, id: Id) -> Text {
   claim result == "ERR missing"
     or (id <= state.changes.size
       and (state.changes[id - 1].author == person or state.changes[id - 1].stage is :published))
   claim if state.changes.get(id - 1) is some(found)
       and (found.author == person or found.stage is :published) {
-    result == details(id, found)
+    result == details(id, found, team)
   }
 
   shown = state.changes.get(id - 1) else return "ERR missing"
   if shown.author != person and shown.stage is not :published { return "ERR missing" }
-  details(id, shown)
+  details(id, shown, team)
 }
 
-fn details(id: Id, shown: Change) -> Text {
-  header: List<Text> = [standing(id, shown), "author {shown.author}", "diff {shown.diff}"]
+fn details(id: Id, shown: Change, team: Team) -> Text {
+  header: List<Text> = [standing(id, shown, team), "author {shown.author}", "diff {shown.diff}"]
   listing(header + shown.reviews.map(review => describe(review)))
 }
 
@@ -63,8 +64,15 @@ fn describe(review: Review) -> Text {
   }
 }
 
-fn standing(id: Id, listed: Change) -> Text {
-  var text = "{id} {listed.snapshot} {stage_word(listed.stage)} {listed.approvals()}"
+// A verdict's reply says `waiting` even for a stuck change, so only listings use this.
+fn listed_stage(listed: Change, team: Team) -> Str {
+  claim (result == "stuck") == (listed.stage is :waiting and not listed.can_be_published_by(team))
+
+  if listed.is_stuck(team) { "stuck" } else { stage_word(listed.stage) }
+}
+
+fn standing(id: Id, listed: Change, team: Team) -> Text {
+  var text = "{id} {listed.snapshot} {listed_stage(listed, team)} {listed.approvals()}"
   if listed.stage is :claimed(reviewer, _) { text.add(" {reviewer}") }
   for review in listed.reviews {
     if review.verdict is some(:rejected(reason)) { text.add(" {review.reviewer} {reason}") }

@@ -5,9 +5,10 @@ test "an author's changes are listed 100 at a time" {
     _ = state.submit("bob", "web", "+b")
   }
 
-  first_page = list(state, "ann", 0)
+  team: Team = ["bob", "cy"]
+  first_page = list(state, team, "ann", 0)
   expect first_page.starts_with("OK 100\n1 web") and first_page.ends_with("\n199 web waiting 0")
-  expect list(state, "ann", 199) == "OK 1\n201 web waiting 0"
+  expect list(state, team, "ann", 199) == "OK 1\n201 web waiting 0"
 }
 
 test "published changes are listed 100 at a time" {

@@ -8,6 +8,9 @@ pub type Snapshot = Text where 1 <= it.size <= 256 and it.bytes.all(byte => byte
 pub type Diff = Text where it.size <= max_diff_size and is_readable(it)
 pub type Reason = Text where it.size <= 1024 and is_readable(it)
 
+// The people who can sign in to the running server. It isn't saved.
+pub type Team = List<Name>
+
 fn is_name_byte(byte: u8) -> Bool { byte is 'a'..='z' | '0'..='9' | '.' | '_' | '-' | '@' }
 
 // With a control character or a change of direction, a diff could hide part of itself from the
