@@ -3,7 +3,8 @@ import random
 import tasks
 import time
 import server/scenarios {
-  checkpoint, close, move_clock, power_loss, send_sigterm, set_disk_fault, start, wait, write_bytes,
+  checkpoint, close, kill, move_clock, power_loss, send_sigterm, set_disk_fault, start, wait,
+  write_bytes, write_bytes_until,
 }
 
 with scenarios
@@ -31,9 +32,9 @@ fn with_server(people: [Text] = team, claim_time: Duration = 1m, scenario: fn())
   })
 }
 
-fn restart() {
+fn restart(people: [Text] = team) {
   start([])
-  for person in team {
+  for person in people {
     close(person)
     connect(person, person)
   }
@@ -671,13 +672,6 @@ fn grow_and_shrink_the_team() {
   expect send("ann", "LIST") == "OK 1\n1 prod/web stuck 1"
 }
 
-test "an author sees that a change is stuck, for as long as the team is too small for it" {
-  with_server(trio, 3s, () => {
-    strand_a_change()
-    grow_and_shrink_the_team()
-  })
-}
-
 type Part = none_yet | approval | timeout
 type TokenCount = Int where 0 <= it <= 2
 
@@ -711,6 +705,70 @@ test "whatever its past and whoever is left, a change is stuck exactly if they c
     connect("reader", "ann")
     stage = if send("reader", "PUBLISHED") == "OK 1\n1 1 web" { "waiting" } else { "stuck" }
     expect listed == "1 web {stage} {approvals}" and shown == listed
+  })
+}
+
+// ## Withdrawing
+
+fn withdraw_the_stuck_change() {
+  for _ in 0..2 { expect send("ann", "WITHDRAW 1") == "OK withdrawn" }
+  expect send("ann", "SHOW 1").lines() == [
+    "OK 5",
+    "1 prod/web withdrawn 1",
+    "author ann",
+    "diff -port=80 +port=443",
+    "timed-out bob",
+    "approved cy",
+  ]
+  expect send("cy", "SHOW 1") == "ERR missing"
+}
+
+fn withdraw_a_claimed_change() {
+  expect send("ann", "SUBMIT db +a") == "OK 2"
+  expect send("ann", "SUBMIT db +b") == "OK 3"
+  review("bob", 2, "APPROVE")
+  expect id_in(send("cy", "NEXT")) == 2
+  expect send("cy", "WITHDRAW 2") == "ERR missing"
+  expect send("ann", "WITHDRAW 2") == "OK withdrawn"
+  expect send("cy", "APPROVE 2") == "ERR withdrawn"
+  expect send("bob", "APPROVE 2") == "ERR judged"
+  expect id_in(send("cy", "NEXT")) == 3
+  expect send("cy", "PUBLISHED") == "OK 0"
+
+  kill()
+  restart(trio)
+  expect send("ann", "LIST 1") == "OK 2\n2 db withdrawn 1\n3 db claimed 0 cy"
+}
+
+fn fail_to_withdraw_a_published_change() {
+  expect send("cy", "APPROVE 3") == "OK waiting"
+  expect id_in(send("bob", "NEXT")) == 3
+  expect send("bob", "APPROVE 3") == "OK published"
+  expect send("ann", "WITHDRAW 3") == "ERR final"
+  expect send("bob", "WITHDRAW 3") == "ERR missing"
+  expect send("ann", "WITHDRAW 99") == "ERR missing"
+  for line in ["WITHDRAW", "WITHDRAW 3 now"] { expect send("ann", line) == "ERR bad" }
+}
+
+fn withdraw_from_a_full_quota() {
+  replies = write_bytes_until("ann", "SUBMIT db +c\n".repeat(1001), 1m, reply => {
+    reply.bytes().count(byte => byte == '\n') == 1001
+  })
+
+  expect replies.bytes() == List.filled_by(1000, i => "OK {i + 4}\n").join("") + "ERR quota\n"
+  expect send("ann", "WITHDRAW 4") == "OK withdrawn"
+  expect send("ann", "SUBMIT db +c") == "OK 1004"
+}
+
+// Each step carries on from the data that the last one left.
+test "an author sees that a change is stuck, and can withdraw it or any other that's pending" {
+  with_server(trio, 3s, () => {
+    strand_a_change()
+    grow_and_shrink_the_team()
+    withdraw_the_stuck_change()
+    withdraw_a_claimed_change()
+    fail_to_withdraw_a_published_change()
+    withdraw_from_a_full_quota()
   })
 }
 
