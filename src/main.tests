@@ -772,6 +772,62 @@ test "an author sees that a change is stuck, and can withdraw it or any other th
   })
 }
 
+type Standing = new | claimed | approved | claimed_again | stuck | published | returned
+
+// Submits ann's change 1, and brings it that far. If anyone then has it, it's cy.
+fn bring_to(standing: Standing) {
+  expect send("ann", "SUBMIT web +a") == "OK 1"
+  if standing is :approved | :claimed_again | :published { review("bob", 1, "APPROVE") }
+  match standing {
+    :new | :approved => {}
+    :claimed | :claimed_again => expect id_in(send("cy", "NEXT")) == 1
+    :stuck => for person in ["bob", "cy"] {
+      expect id_in(send(person, "NEXT")) == 1
+      move_clock(1m)
+    }
+    :published => review("cy", 1, "APPROVE")
+    :returned => review("cy", 1, "REJECT", "no")
+  }
+
+  wait(2s)
+}
+
+test "wherever a change stands, only its author can end it, and only while it's pending" {
+  with_server(() => {
+    standing = each(Standing.all)
+    bring_to(standing)
+    holder: Str? = if standing is :claimed | :claimed_again { "cy" } else { none }
+    others = team.filter(person => person != holder)
+    refusals = others.map(person => send(person, "APPROVE 1"))
+    shown = send("ann", "SHOW 1")
+    for person in team[1..] { expect send(person, "WITHDRAW 1") == "ERR missing" }
+    expect send("ann", "SHOW 1") == shown
+
+    is_final = standing is :published | :returned
+    for _ in 0..2 {
+      expect send("ann", "WITHDRAW 1") == if is_final { "ERR final" } else { "OK withdrawn" }
+    }
+
+    // Any old deadline passes, and the change is read back from the log or from a snapshot.
+    if each(false, true) { power_loss() }
+    move_clock(1h)
+    restart()
+    expect others.map(person => send(person, "APPROVE 1")) == refusals
+    if holder is some(person) {
+      expect send(person, each("APPROVE 1", "REJECT 1 no")) == "ERR withdrawn"
+    }
+
+    for person in team[1..] { expect send(person, "WITHDRAW 1") == "ERR missing" }
+
+    approvals = shown.count("approved")
+    listed = if is_final { shown.lines()[1] } else { "1 web withdrawn {approvals}" }
+    expect send("ann", "SHOW 1").lines() == [shown.lines()[0], listed] + shown.lines()[2..]
+    expect (send("cy", "SHOW 1") != "ERR missing") == (standing is :published)
+    expect (send("cy", "PUBLISHED") != "OK 0") == (standing is :published)
+    for person in team { expect send(person, "NEXT") == "" }
+  })
+}
+
 // ## Races and failures
 
 test "when reviewers ask at once, exactly one gets the change" {
