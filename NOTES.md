@@ -1,10 +1,6 @@
 # Notes
 
 ## Open questions
-- **What should become of a change that nobody is left to review?** A timeout counts as having
-  judged, so in a team of three, one timeout is enough. The change stays pending for good, and counts
-  toward its author's 1,000. They can submit it again as a new change, but can't withdraw the old
-  one. The alternative is a command to withdraw it, or to return it once no reviewers are left.
 - **Should a reviewer have to acknowledge a change?** No server can know that a reply arrived. Here
   a change is the reviewer's once their claim is saved and their connection is still seen to be
   open. If the reply is then lost, as when their network has silently dropped, or the server crashes
@@ -32,14 +28,16 @@
 4. A change is with at most one reviewer at any moment, and only that reviewer's verdict counts.
 5. If my wait ends without a change, for any reason, every pending change is as it was.
 6. A change goes to whoever has waited longest among those who may review it.
-7. A submission, a claim or a verdict that the server confirmed survives a crash.
+7. A submission, a claim, a verdict or a withdrawal that the server confirmed survives a crash.
 8. Until it's published, only a change's author and the reviewers who are given it see what's in it.
 9. Each published change is listed exactly once, and never moves from its position.
 10. A waiting change shows as `stuck` exactly when the present team can't publish it.
+11. Once I'm told `OK withdrawn`, that change is never claimed or published, and nobody but me can
+    withdraw it.
 
 ## Other rules
-- A reviewer has one change at a time. Until they judge it or it times out, `NEXT` on any of their
-  connections gives them that change again, with the same deadline.
+- A reviewer has one change at a time. Until it's judged, timed out or withdrawn, `NEXT` on any of
+  their connections gives them that change again, with the same deadline.
 - Otherwise a reviewer gets the oldest change that needs them.
 - A reviewer who's passed over, because a change is theirs or they've judged it, keeps their place.
 - A claim belongs to a person and not to a connection, so hanging up doesn't release it.
@@ -53,6 +51,8 @@
   timeout has been saved, so on a failing disk reviewers wait.
 - One rejection is final, even after an approval. Submitting again makes a new change, which anyone
   but its author may review.
+- A reviewer isn't told of a withdrawal until they give a verdict. That gets `ERR withdrawn` however
+  late it is, as long as their timeout hadn't been recorded before the withdrawal.
 - An approval still counts after its reviewer has left the team. `APPROVE` answers `OK waiting` even
   if the change is then stuck.
 - A name is 1 to 64 of a-z, 0-9 and `. _ - @`. Several tokens with one name are one person.

@@ -3,6 +3,7 @@
 A TCP server where two people check each change to a configuration snapshot before it's published.
 Authors submit changes, and reviewers block until one needs them. A second approval publishes a
 change, a rejection returns it to its author, and a reviewer who goes quiet loses it to another.
+Until a change is decided, its author can withdraw it.
 
 ## Running it
 
@@ -47,16 +48,20 @@ more could hide a hang-up.
 |-|-|
 | `AUTH token` | `OK name`. This has to be the first line. |
 | `SUBMIT snapshot diff` | `OK id` |
+| `WITHDRAW id` | `OK withdrawn`, for a change of yours that's pending or already withdrawn. |
 | `NEXT [seconds]` | Blocks, and then `CHANGE id snapshot author deadline diff`. It's `NONE` if the seconds (1 or more) run out, or the server stops. |
 | `APPROVE id [reason]` | `OK waiting` or `OK published` |
 | `REJECT id reason` | `OK returned` |
-| `LIST [after-id]` | Lists up to 100 of your changes, as `id snapshot stage approvals`. The stage is `waiting`, `stuck`, `claimed`, `published` or `returned`. A claimed one adds its reviewer, and a returned one its reviewer and reason. |
+| `LIST [after-id]` | Lists up to 100 of your changes, as `id snapshot stage approvals`. The stage is `waiting`, `stuck`, `claimed`, `published`, `returned` or `withdrawn`. A claimed one adds its reviewer, and a returned one its reviewer and reason. |
 | `SHOW id` | For a change that's yours or published, lists its `LIST` line, `author name`, `diff text`, and then each review as `approved name [reason]`, `rejected name reason` or `timed-out name`. |
 | `PUBLISHED [after-position]` | Lists up to 100 changes in the order that they were published, as `position id snapshot`. |
 
 `LIST` and `SHOW` say `stuck` in place of `waiting` when a change's approvals, plus the people in
 `TOKENS` who may still be given it, come to fewer than two. It's still given out, and it's `waiting`
 again if the server is restarted with enough new people.
+
+A withdrawn change keeps its reviews, stays private, and no longer counts toward your quota. A
+reviewer who has it loses it at once, with no timeout recorded.
 
 A snapshot's name is up to 256 visible ASCII characters, a diff is up to 64 KiB, and a reason is up
 to 1 KiB. A diff is opaque, so escape its line breaks however your team likes. Diffs and reasons
@@ -65,11 +70,13 @@ can't hold control characters other than tab, or marks that change the direction
 | `ERR` | Meaning |
 |-|-|
 | `bad` | The arguments aren't valid. |
-| `missing` | There's no such change, or it isn't yours to see. |
+| `missing` | There's no such change, or it isn't yours to see or withdraw. |
 | `unclaimed`, `judged`, `expired` | The change isn't with you, you've already judged it, or your deadline has passed. |
+| `withdrawn` | Its author withdrew the change while you had it. |
+| `final` | Your change is published or returned, so it can't be withdrawn. |
 | `quota` | You already have 1,000 pending changes. |
 | `down` | The disk is failing, or it or memory is full. Nothing was done. |
-| `unsure` | The request may or may not have been saved. Check `LIST` before you submit again. `NEXT` and verdicts are safe to repeat. |
+| `unsure` | The request may or may not have been saved. Check `LIST` before you submit again. `NEXT`, `WITHDRAW` and verdicts are safe to repeat. |
 | `auth`, `unknown`, `long`, `busy` | The token is wrong, the line isn't a command or is too long, too much was sent behind a `NEXT`, or there are too many connections or wrong tokens. The server then closes the connection. |
 
 Every change is kept, in memory as well as on disk. When memory is short, submissions are refused

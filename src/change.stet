@@ -8,7 +8,12 @@ pub type Verdict = approved(Reason?) | rejected(Reason)
 // A review with no verdict is one that timed out.
 pub data Review { reviewer: Name, verdict: Verdict? }
 
-pub type Stage = waiting | claimed(reviewer: Name, deadline: Moment) | published | returned
+pub type Stage =
+  | waiting
+  | claimed(reviewer: Name, deadline: Moment)
+  | published
+  | returned
+  | withdrawn(taken_from: Name?)  // The reviewer who had it then, if anyone did.
 
 pub type Change {
   pub readonly author: Name,
@@ -58,14 +63,17 @@ pub spec fn can_follow(before: Change, after: Change) -> Bool {
     // Only its holder can add a review, and nobody can take it from them.
     :claimed(holder, _) => (after.stage == before.stage or after.stage is not :claimed(_, _))
       and every i in before.reviews.size..after.reviews.size { after.reviews[i].reviewer == holder }
-    :published | :returned => after == before
+    :published | :returned | :withdrawn(_) => after == before
   }
 }
 
-// Whoever had the change still has it, or is on its record and so can never have it again.
+// Whoever had the change still has it, or is on its record and so can never have it again, or has
+// lost it to a withdrawal.
 pub spec fn remembers_holder(before: Change, after: Change) -> Bool {
   if before.stage is :claimed(holder, _) {
-    after.stage == before.stage or any review in after.reviews { review.reviewer == holder }
+    after.stage == before.stage
+      or after.stage == :withdrawn(holder)
+      or any review in after.reviews { review.reviewer == holder }
   } else {
     true
   }
@@ -81,6 +89,10 @@ pub spec fn is_expiry_at(now: Moment, before: Change, after: Change) -> Bool {
   }
 }
 
+pub spec fn is_withdrawal(before: Change, after: Change) -> Bool {
+  after.stage is :withdrawn(_) and after.reviews == before.reviews
+}
+
 pub fn Change.new(author: Name, snapshot: Snapshot, diff: Diff) -> Change {
   claim result.author == author and result.snapshot == snapshot and result.diff == diff
   claim result.stage is :waiting and result.reviews.is_empty()
@@ -91,7 +103,7 @@ pub fn Change.new(author: Name, snapshot: Snapshot, diff: Diff) -> Change {
 pub fn Change.approvals(self) -> Int { @reviews.count(review => review.is_approval()) }
 
 pub fn Change.is_pending(self) -> Bool {
-  claim result == (@stage is not :published and @stage is not :returned)
+  claim result == (@stage is not :published | :returned | :withdrawn(_))
 
   @stage is :waiting | :claimed(_, _)
 }
@@ -177,6 +189,7 @@ pub fn Change.check_held_by(self, reviewer: Name, now: Moment) {
     return
   }
 
+  if @stage == :withdrawn(reviewer) { fail Refusal.withdrawn }
   review = @reviews.first_where(review => review.reviewer == reviewer) else fail Refusal.unclaimed
   fail if review.verdict is none { Refusal.expired } else { Refusal.judged }
 }
@@ -204,6 +217,20 @@ pub fn Change.expire(edit self, now: Moment) {
   if @stage is :claimed(reviewer, deadline) and now >= deadline {
     @reviews.push(Review { reviewer, verdict: none })
     @stage = :waiting
+  }
+}
+
+// Ends a pending change for good. A reviewer who has it loses it, which doesn't count as a review.
+pub fn Change.withdraw(edit self, person: Name) {
+  claim succeeds == (person == @author and old @stage is not :published | :returned)
+  claim if succeeds { is_withdrawal(old self, self) } else { self == old self }
+
+  if person != @author { fail Refusal.missing }
+  match @stage {
+    :waiting => @stage = :withdrawn(none)
+    :claimed(holder, _) => @stage = :withdrawn(holder)
+    :withdrawn(_) => {}
+    :published | :returned => fail Refusal.final
   }
 }
 

@@ -5,7 +5,9 @@ part desk_lemmas
 import bytes { Bytes }
 import sorted { SortedMap }
 import server/state_machine
-import ./change { Change, Review, Verdict, can_follow, is_expiry_at, remembers_holder }
+import ./change {
+  Change, Review, Verdict, can_follow, is_expiry_at, is_withdrawal, remembers_holder,
+}
 import ./refusal { Refusal }
 import ./words { Diff, Name, Snapshot }
 
@@ -64,7 +66,7 @@ pub type Desk {
 
   claim every method { keeps_history(old self, self) }
 
-  // Only taking a claim back can end it without a verdict or a timeout on the record.
+  // Only taking a claim back can end it without a verdict, a timeout or a withdrawal on the record.
   claim every method except [take_back] { remembers_holders(old self, self) }
 
 // No change is removed or replaced, each only moves on as its own rules allow, and a published one
@@ -117,6 +119,28 @@ pub fn Desk.submit(edit self, author: Name, snapshot: Snapshot, diff: Diff) -> I
   @changes.push(Change(author, snapshot, diff))
   _ = @pending.put(@changes.size, ())
   @changes.size
+}
+
+pub spec fn Desk.can_withdraw(self, person: Name, id: Id) -> Bool {
+  id <= @changes.size
+    and @changes[id - 1].author == person
+    and @changes[id - 1].stage is not :published | :returned
+}
+
+pub fn Desk.withdraw(edit self, person: Name, id: Id) {
+  claim succeeds == (old self).can_withdraw(person, id)
+  claim if succeeds {
+    differs_only_at(id, old @changes, @changes)
+      and is_withdrawal((old @changes)[id - 1], @changes[id - 1])
+  }
+
+  claim if fails { identical(self, old self) }
+
+  @check_exists(id)
+  stage = copy @changes[id - 1].stage
+  @changes[id - 1].withdraw(person)
+  if stage is :claimed(holder, _) { @held.swap_remove(holder) }
+  _ = @pending.remove(id)
 }
 
 fn Desk.pending_count(self, author: Name) -> Int {
@@ -177,7 +201,7 @@ pub spec fn Desk.can_give(self, reviewer: Name, id: Id, now: Moment) -> Bool {
     :waiting => @is_free(reviewer)
       and reviewer != @changes[id - 1].author
       and every review in @changes[id - 1].reviews { review.reviewer != reviewer }
-    :published | :returned => false
+    :published | :returned | :withdrawn(_) => false
   }
 }
 

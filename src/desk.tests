@@ -53,7 +53,7 @@ test "an author may have 1,000 pending changes, and a decided one makes room" {
 // ## A model, written from the spec
 
 type Person = ann | bob | cy | di
-type Action = submit | ask | ask_and_leave | approve | reject | wait | reload
+type Action = submit | ask | ask_and_leave | approve | reject | withdraw | wait | reload
 
 type Entry {
   author: Person,
@@ -62,12 +62,15 @@ type Entry {
   seconds_left: Int = 0,
   approvals: Int = 0,
   is_rejected: Bool = false,
+  is_withdrawn: Bool = false,
+  taken_from: Person? = none,
 }
 
 fn Entry.is_open_to(self, person: Person) -> Bool {
   @holder is none
     and @approvals < 2
     and not @is_rejected
+    and not @is_withdrawn
     and @author != person
     and not @seen_by.has(person)
 }
@@ -75,6 +78,8 @@ fn Entry.is_open_to(self, person: Person) -> Bool {
 fn Entry.expect_matches(self, actual: Change, now: Moment) {
   stage: change.Stage = if @holder is some(person) {
     :claimed(person.name, now + 1s * @seconds_left)
+  } else if @is_withdrawn {
+    :withdrawn(@taken_from.map(person => Name(person.name)))
   } else if @is_rejected {
     :returned
   } else if @approvals == 2 {
@@ -116,7 +121,8 @@ test "the desk agrees with the model" (seed: u64) {
         verdict: Verdict = if action is :approve { :approved(none) } else { :rejected("no") }
         for index, edit entry in model {
           if index != held {
-            expect desk.judge(person.name, index + 1, verdict, now) fails _
+            expect desk.judge(person.name, index + 1, verdict, now) fails refusal
+              and (refusal is :withdrawn) == (entry.taken_from == person)
             continue
           }
 
@@ -124,6 +130,18 @@ test "the desk agrees with the model" (seed: u64) {
           entry.holder = none
           if action is :approve { entry.approvals += 1 } else { entry.is_rejected = true }
           if entry.approvals == 2 { published.push(index + 1) }
+        }
+      }
+      :withdraw => {
+        index = rng.below(model.size + 1)
+        if model.get(index)?.author != person {
+          expect desk.withdraw(person.name, index + 1) fails :missing
+        } else if model[index].is_rejected or model[index].approvals == 2 {
+          expect desk.withdraw(person.name, index + 1) fails :final
+        } else {
+          desk.withdraw(person.name, index + 1)
+          model[index].is_withdrawn = true
+          if model[index].holder.take() is some(holder) { model[index].taken_from = holder }
         }
       }
       :wait => {

@@ -2,7 +2,7 @@
 import bytes { Bytes }
 import error
 import server/state_machine
-import ./change { Change, Review, Verdict, is_expiry_at }
+import ./change { Change, Review, Verdict, is_expiry_at, is_withdrawal }
 import ./desk { Cursor, Desk, Id, Offer, differs_only_at, keeps_history, remembers_holders }
 import ./replies
 import ./refusal { Refusal }
@@ -14,6 +14,7 @@ pub type Command =
   | take_back(reviewer: Name, id: Id)
   | judge(reviewer: Name, id: Id, verdict: Verdict, now: Moment)
   | expire_claims(now: Moment)
+  | withdraw(person: Name, id: Id)
 
 pub Command is Bytes
 
@@ -94,8 +95,22 @@ fn apply(edit state: Desk, command: Command) -> Text fails Refusal {
   claim if command is :judge(reviewer, id, _, _)
       and (old state).changes.get(id - 1) is some(other)
       and not other.is_with(reviewer)
+      and other.stage != :withdrawn(reviewer)
       and not other.reviews.any(review => review.reviewer == reviewer) {
     fails Refusal.unclaimed
+  }
+
+  // Trying to withdraw someone else's change tells a person nothing.
+  claim if command is :withdraw(person, id) and (old state).changes.get(id - 1)?.author != person {
+    fails Refusal.missing
+  }
+
+  // A change is only ever withdrawn at its author's request.
+  claim every i in 0..state.changes.size {
+    if state.changes[i].stage is :withdrawn(_) {
+      (old state).changes.get(i)?.stage is some(:withdrawn(_))
+        or command == :withdraw(state.changes[i].author, i + 1)
+    }
   }
 
   match command {
@@ -116,6 +131,10 @@ fn apply(edit state: Desk, command: Command) -> Text fails Refusal {
       state.expire_claims(now)
       "OK"
     }
+    :withdraw(person, id) => {
+      state.withdraw(person, id)
+      "OK withdrawn"
+    }
   }
 }
 
@@ -126,6 +145,7 @@ spec fn is_allowed(command: Command, state: Desk) -> Bool {
     :take_back(reviewer, id) => id <= state.changes.size and state.changes[id - 1].is_with(reviewer)
     :judge(reviewer, id, _, now) => state.can_judge(reviewer, id, now)
     :expire_claims(_) => true
+    :withdraw(person, id) => state.can_withdraw(person, id)
   }
 }
 
@@ -142,6 +162,8 @@ spec fn carries_out(command: Command, before: [Change], after: [Change]) -> Bool
       and after[id - 1].reviews == before[id - 1].reviews + [Review { reviewer, verdict }]
     :expire_claims(now) => after.size == before.size
       and every i in 0..before.size { is_expiry_at(now, before[i], after[i]) }
+    :withdraw(_, id) =>
+      differs_only_at(id, before, after) and is_withdrawal(before[id - 1], after[id - 1])
   }
 }
 

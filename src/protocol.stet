@@ -9,6 +9,7 @@ pub const max_line_size = words.max_diff_size + 1024
 
 pub type Request =
   | submit(snapshot: Snapshot, diff: Diff)
+  | withdraw(id: Id)
   | next(timeout: Duration)
   | judge(id: Id, verdict: Verdict)
   | ask(Question)
@@ -20,6 +21,7 @@ pub fn parse(line: [u8]) -> Request fails Refusal {
   (verb, arguments) = first_word(line.utf8() else fail Refusal.unknown)
   request = match verb {
     "SUBMIT" => parse_submit(arguments)
+    "WITHDRAW" => parse_id(arguments).map(id => Request.withdraw(id))
     "NEXT" => parse_next(arguments)
     "APPROVE" => parse_approve(arguments)
     "REJECT" => parse_reject(arguments)

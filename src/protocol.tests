@@ -18,6 +18,11 @@ test "a diff may be 64 KiB and no more" {
   expect parse("SUBMIT a {"x".repeat(65_537)}") fails :bad
 }
 
+test "a withdrawal needs an id and nothing else" {
+  expect parse("WITHDRAW 7") == :withdraw(7)
+  expect parse("WITHDRAW{each("", " ", " 0", " -1", " x", " 7 now")}") fails :bad
+}
+
 test "a wait is endless, or a whole number of seconds" {
   expect parse("NEXT") == :next(forever)
   expect parse("NEXT 5") == :next(5s)

@@ -3,7 +3,9 @@ pub type Refusal =
   | unknown    // The line isn't a command.
   | bad        // The command's arguments aren't valid.
   | quota      // The author has too many pending changes.
-  | missing    // There's no such change.
+  | missing    // There's no such change, or it's someone else's to withdraw.
   | unclaimed  // The change isn't with this reviewer.
   | judged     // This reviewer has already given their verdict.
   | expired    // This reviewer's deadline has passed.
+  | withdrawn  // The author withdrew the change while this reviewer had it.
+  | final      // The change is published or returned, so it can't be withdrawn.

@@ -11,6 +11,7 @@ pub fn stage_word(stage: Stage) -> Str {
     :claimed(_, _) => "claimed"
     :published => "published"
     :returned => "returned"
+    :withdrawn(_) => "withdrawn"
   }
 }
 

@@ -88,6 +88,7 @@ fn respond(
   claim before engine.execute(command) {
     match command {
       :submit(author, snapshot, diff) => author == person and request == :submit(snapshot, diff)
+      :withdraw(asker, id) => asker == person and request == :withdraw(id)
       :judge(reviewer, id, verdict, _) => reviewer == person and request == :judge(id, verdict)
       :give(_, _, _, _) => request is :next(_)
       :take_back(_, _) | :expire_claims(_) => false
@@ -96,6 +97,7 @@ fn respond(
 
   match request {
     :submit(snapshot, diff) => engine.execute(:submit(person, snapshot, diff))
+    :withdraw(id) => engine.execute(:withdraw(person, id))
     :next(timeout) =>
       line.wait_for_change(edit connection, person, timeout, settings.claim_time) else "NONE"
     :judge(id, verdict) => engine.execute(:judge(person, id, verdict, Clock.now()))
