@@ -853,6 +853,37 @@ test "a reviewer who approves on two connections at once counts once" {
   })
 }
 
+test "of a withdrawal and a second approval at once, exactly one succeeds" {
+  with_server(() => {
+    bring_to(:claimed_again)
+    var requests = [("ann", "WITHDRAW 1"), ("cy", "APPROVE 1")]
+    if each(false, true) { requests.reverse() }
+    replies = simulate(only: [], () => tasks.map(requests, ((person, text)) => send(person, text)))
+    outcome = (replies.sorted().join(", "), send("ann", "LIST"), send("di", "PUBLISHED"))
+    expect outcome is ("ERR withdrawn, OK withdrawn", "OK 1\n1 web withdrawn 1", "OK 0")
+      | ("ERR final, OK published", "OK 1\n1 web published 2", "OK 1\n1 1 web")
+  })
+}
+
+test "a reviewer who asks as a change is withdrawn either loses it or keeps their place" {
+  with_server(() => {
+    bring_to(:new)
+    var requests = [("ann", "WITHDRAW 1"), ("bob", "NEXT")]
+    if each(false, true) { requests.reverse() }
+    replies = simulate(only: [], () => tasks.map(requests, ((person, text)) => send(person, text)))
+    expect replies.has("OK withdrawn")
+    if replies.any(reply => id_in(reply) == 1) {
+      expect send("bob", "APPROVE 1") == "ERR withdrawn"
+      expect send("bob", "NEXT") == ""
+    }
+
+    expect send("cy", "NEXT") == ""
+    expect send("ann", "SUBMIT web +b") == "OK 2"
+    expect id_in(receive("bob")) == 2 and receive("cy") == ""
+    expect send("ann", "LIST") == "OK 2\n1 web withdrawn 0\n2 web claimed 0 bob"
+  })
+}
+
 test "a reviewer whose offer goes stale keeps their place in the line" {
   with_server(() => {
     expect send("ann", "SUBMIT web +a") == "OK 1"
@@ -906,5 +937,18 @@ test "whatever fails, a change that was sent stays with its reviewer, and a verd
       review("di", 1, "APPROVE")
       expect send("di", "PUBLISHED") == "OK 1\n1 1 web"
     }
+  })
+}
+
+test "whatever fails, a confirmed withdrawal is kept, and one that was refused isn't" {
+  with_server(claim_time: 1h, () => {
+    bring_to(:claimed_again)
+    reply = simulate(() => send("ann", "WITHDRAW 1"))
+    power_loss()
+    restart()
+    verdict = send("cy", "APPROVE 1")
+    was_kept = verdict == "ERR withdrawn" and reply != "ERR down"
+    expect was_kept or (verdict == "OK published" and reply != "OK withdrawn")
+    expect send("ann", "WITHDRAW 1") == if was_kept { "OK withdrawn" } else { "ERR final" }
   })
 }
