@@ -828,6 +828,19 @@ test "wherever a change stands, only its author can end it, and only while it's 
   })
 }
 
+test "a reviewer who was never sent a change isn't told that it was withdrawn" {
+  with_server(() => {
+    bring_to(:new)
+    ask_and_leave("bob")
+    expect send("ann", "WITHDRAW 1") == ""
+    set_disk_fault(:ok)
+    wait(5s)
+    expect receive("ann") == "OK withdrawn"
+    expect send("bob", "APPROVE 1") == "ERR unclaimed"
+    expect send("ann", "SHOW 1") == "OK 3\n1 web withdrawn 0\nauthor ann\ndiff +a"
+  })
+}
+
 // ## Races and failures
 
 test "when reviewers ask at once, exactly one gets the change" {
