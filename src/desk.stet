@@ -326,6 +326,26 @@ pub fn taking_back_undoes_giving(
   later.changes == desk.changes and later.published == desk.published
 }
 
+// Nor does the claim leave a trace if the change is withdrawn before it's taken back.
+pub fn taking_back_undoes_giving_after_withdrawal(
+  desk: Desk,
+  reviewer: Name,
+  id: Id,
+  now: Moment,
+  deadline: Moment,
+) -> Bool {
+  claim succeeds and result
+
+  if desk.held.has(reviewer) { return true }
+  var given = copy desk, never_given = copy desk
+  given.give(reviewer, id, now, deadline) catch _ { return true }
+  author = desk.changes[id - 1].author
+  given.withdraw(author, id)
+  given.take_back(reviewer, id)
+  never_given.withdraw(author, id)
+  given.changes == never_given.changes
+}
+
 pub fn Desk.judge(edit self, reviewer: Name, id: Id, verdict: Verdict, now: Moment) {
   claim succeeds == (old self).can_judge(reviewer, id, now)
   claim if succeeds {
