@@ -63,7 +63,8 @@ pub spec fn can_follow(before: Change, after: Change) -> Bool {
     // Only its holder can add a review, and nobody can take it from them.
     :claimed(holder, _) => (after.stage == before.stage or after.stage is not :claimed(_, _))
       and every i in before.reviews.size..after.reviews.size { after.reviews[i].reviewer == holder }
-    :published | :returned | :withdrawn(_) => after == before
+    :published | :returned => after == before
+    :withdrawn(_) => is_withdrawal(before, after)
   }
 }
 
@@ -75,7 +76,7 @@ pub spec fn remembers_holder(before: Change, after: Change) -> Bool {
       or after.stage == :withdrawn(holder)
       or any review in after.reviews { review.reviewer == holder }
   } else {
-    true
+    before.stage is not :withdrawn(_) or after.stage == before.stage
   }
 }
 
@@ -91,6 +92,11 @@ pub spec fn is_expiry_at(now: Moment, before: Change, after: Change) -> Bool {
 
 pub spec fn is_withdrawal(before: Change, after: Change) -> Bool {
   after.stage is :withdrawn(_) and after.reviews == before.reviews
+}
+
+pub spec fn is_taking_back(before: Change, after: Change) -> Bool {
+  after.reviews == before.reviews
+    and after.stage == if before.stage is :withdrawn(_) { :withdrawn(none) } else { :waiting }
 }
 
 pub fn Change.new(author: Name, snapshot: Snapshot, diff: Diff) -> Change {
@@ -110,6 +116,11 @@ pub fn Change.is_pending(self) -> Bool {
 
 pub spec fn Change.is_with(self, reviewer: Name) -> Bool {
   @stage is :claimed(holder, _) and holder == reviewer
+}
+
+// The change is with this reviewer, or was when it was withdrawn.
+pub spec fn Change.was_given_to(self, reviewer: Name) -> Bool {
+  @is_with(reviewer) or @stage == :withdrawn(reviewer)
 }
 
 pub fn Change.is_overdue(self, now: Moment) -> Bool {
@@ -174,12 +185,14 @@ pub fn Change.give_to(edit self, reviewer: Name, deadline: Moment) {
 
 // Undoes `give_to` for a reviewer who was never sent the change, so it doesn't count as a review.
 pub fn Change.take_back(edit self, reviewer: Name) {
-  claim succeeds == (old @stage is :claimed(holder, _) and holder == reviewer)
-  claim if succeeds { @stage is :waiting and @reviews == old @reviews } else { self == old self }
+  claim succeeds == (old self).was_given_to(reviewer)
+  claim if succeeds { is_taking_back(old self, self) } else { self == old self }
 
-  :claimed(holder, _) = @stage else fail Refusal.unclaimed
-  if holder != reviewer { fail Refusal.unclaimed }
-  @stage = :waiting
+  @stage = match @stage {
+    :claimed(holder, _) if holder == reviewer => :waiting
+    :withdrawn(some(holder)) if holder == reviewer => :withdrawn(none)
+    else => fail Refusal.unclaimed
+  }
 }
 
 // Fails unless the change is with this reviewer, and they still have time.

@@ -6,7 +6,8 @@ import bytes { Bytes }
 import sorted { SortedMap }
 import server/state_machine
 import ./change {
-  Change, Review, Verdict, can_follow, is_expiry_at, is_withdrawal, remembers_holder,
+  Change, Review, Verdict, can_follow, is_expiry_at, is_taking_back, is_withdrawal,
+  remembers_holder,
 }
 import ./refusal { Refusal }
 import ./words { Diff, Name, Snapshot }
@@ -294,18 +295,17 @@ pub fn Desk.give(edit self, reviewer: Name, id: Id, now: Moment, deadline: Momen
 }
 
 pub fn Desk.take_back(edit self, reviewer: Name, id: Id) {
-  claim succeeds == (id <= old @changes.size and (old @changes)[id - 1].is_with(reviewer))
+  claim succeeds == (id <= old @changes.size and (old @changes)[id - 1].was_given_to(reviewer))
   claim if succeeds {
     differs_only_at(id, old @changes, @changes)
-      and @changes[id - 1].stage is :waiting
-      and @changes[id - 1].reviews == (old @changes)[id - 1].reviews
+      and is_taking_back((old @changes)[id - 1], @changes[id - 1])
   }
 
   claim if fails { identical(self, old self) }
 
   @check_exists(id)
   @changes[id - 1].take_back(reviewer)
-  @held.swap_remove(reviewer)
+  if @held.get(reviewer) == id { @held.swap_remove(reviewer) }
 }
 
 // A new claim can always be taken back, and every change is then exactly as it was. This is only

@@ -2,7 +2,7 @@
 import bytes { Bytes }
 import error
 import server/state_machine
-import ./change { Change, Review, Verdict, is_expiry_at, is_withdrawal }
+import ./change { Change, Review, Verdict, is_expiry_at, is_taking_back, is_withdrawal }
 import ./desk { Cursor, Desk, Id, Offer, differs_only_at, keeps_history, remembers_holders }
 import ./replies
 import ./refusal { Refusal }
@@ -94,8 +94,7 @@ fn apply(edit state: Desk, command: Command) -> Text fails Refusal {
   // A verdict on a change that was never theirs tells a person only that its number is in use.
   claim if command is :judge(reviewer, id, _, _)
       and (old state).changes.get(id - 1) is some(other)
-      and not other.is_with(reviewer)
-      and other.stage != :withdrawn(reviewer)
+      and not other.was_given_to(reviewer)
       and not other.reviews.any(review => review.reviewer == reviewer) {
     fails Refusal.unclaimed
   }
@@ -142,7 +141,8 @@ spec fn is_allowed(command: Command, state: Desk) -> Bool {
   match command {
     :submit(author, _, _) => state.can_submit(author)
     :give(reviewer, id, now, _) => state.can_give(reviewer, id, now)
-    :take_back(reviewer, id) => id <= state.changes.size and state.changes[id - 1].is_with(reviewer)
+    :take_back(reviewer, id) =>
+      id <= state.changes.size and state.changes[id - 1].was_given_to(reviewer)
     :judge(reviewer, id, _, now) => state.can_judge(reviewer, id, now)
     :expire_claims(_) => true
     :withdraw(person, id) => state.can_withdraw(person, id)
@@ -155,9 +155,8 @@ spec fn carries_out(command: Command, before: [Change], after: [Change]) -> Bool
     :give(reviewer, id, _, _) =>
       differs_only_at(id, before, after) and after[id - 1].is_with(reviewer)
     :take_back(reviewer, id) => differs_only_at(id, before, after)
-      and before[id - 1].is_with(reviewer)
-      and after[id - 1].stage is :waiting
-      and after[id - 1].reviews == before[id - 1].reviews
+      and before[id - 1].was_given_to(reviewer)
+      and is_taking_back(before[id - 1], after[id - 1])
     :judge(reviewer, id, verdict, _) => differs_only_at(id, before, after)
       and after[id - 1].reviews == before[id - 1].reviews + [Review { reviewer, verdict }]
     :expire_claims(now) => after.size == before.size
