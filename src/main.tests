@@ -760,18 +760,6 @@ fn withdraw_from_a_full_quota() {
   expect send("ann", "SUBMIT db +c") == "OK 1004"
 }
 
-// Each step carries on from the data that the last one left.
-test "an author sees that a change is stuck, and can withdraw it or any other that's pending" {
-  with_server(trio, 3s, () => {
-    strand_a_change()
-    grow_and_shrink_the_team()
-    withdraw_the_stuck_change()
-    withdraw_a_claimed_change()
-    fail_to_withdraw_a_published_change()
-    withdraw_from_a_full_quota()
-  })
-}
-
 type Standing = new | claimed | approved | claimed_again | stuck | published | returned
 
 // Submits ann's change 1, and brings it that far. If anyone then has it, it's cy.
@@ -838,6 +826,33 @@ test "a reviewer who was never sent a change isn't told that it was withdrawn" {
     expect receive("ann") == "OK withdrawn"
     expect send("bob", "APPROVE 1") == "ERR unclaimed"
     expect send("ann", "SHOW 1") == "OK 3\n1 web withdrawn 0\nauthor ann\ndiff +a"
+  })
+}
+
+// ## Hidden characters
+
+fn submit_hidden_characters() {
+  for hidden in ["\u{200b}", "\u{ad}", "\u{fe0f}", "\u{e0041}"] {
+    expect send("bob", "SUBMIT acl +deny=mal{hidden}lory") == "ERR bad"
+  }
+
+  expect send("bob", "SUBMIT acl +name=é✓") == "OK 1005"
+  expect id_in(send("cy", "NEXT")) == 5
+  expect send("cy", "REJECT 5 n\u{200c}o") == "OK returned"
+}
+
+// ## One desk over time
+
+// Each step carries on from the data that the last one left.
+test "on one desk, changes get stuck and are withdrawn, and hidden characters are refused" {
+  with_server(trio, 3s, () => {
+    strand_a_change()
+    grow_and_shrink_the_team()
+    withdraw_the_stuck_change()
+    withdraw_a_claimed_change()
+    fail_to_withdraw_a_published_change()
+    withdraw_from_a_full_quota()
+    submit_hidden_characters()
   })
 }
 
