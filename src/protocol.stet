@@ -3,12 +3,12 @@ import ./change { Verdict }
 import ./desk { Cursor, Id }
 import ./engine { Question }
 import ./refusal { Refusal }
-import ./words { Diff, Reason, Snapshot }
+import ./words { Diff, Reason, Snapshot, VisibleDiff }
 
 pub const max_line_size = words.max_diff_size + 1024
 
 pub type Request =
-  | submit(snapshot: Snapshot, diff: Diff)
+  | submit(snapshot: Snapshot, diff: VisibleDiff)
   | withdraw(id: Id)
   | next(timeout: Duration)
   | judge(id: Id, verdict: Verdict)

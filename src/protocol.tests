@@ -13,6 +13,35 @@ test "a diff can't hide part of itself from a reviewer" {
   expect parse("SUBMIT a +bad{each("\r", "\u{1b}[2K", "\u{202e}", "\u{2028}")}+good") fails :bad
 }
 
+// Unicode's default-ignorable characters, as the owner listed them.
+fn is_listed(code: Int) -> Bool {
+  code is 0xad | 0x34f | 0x61c | 0x115f..=0x1160 | 0x17b4..=0x17b5 | 0x180b..=0x180f
+    or code is 0x200b..=0x200f | 0x202a..=0x202e | 0x2060..=0x206f | 0x3164 | 0xfe00..=0xfe0f
+    or code is 0xfeff | 0xffa0 | 0xfff0..=0xfff8 | 0x1bca0..=0x1bca3 | 0x1d173..=0x1d17a
+    or code is 0xe0000..=0xe0fff
+}
+
+fn is_accepted(line: Str) -> Bool {
+  _ = parse(line) catch :bad { return false }
+  true
+}
+
+test "of all characters, a reason refuses the unsafe ones, and a diff the listed ones as well" {
+  set_time_limit(120s)
+  for code in 0..=0x10ffff {
+    char = Char.of(u32(code)) else continue
+    is_safe = char == '\t' or not char.is_unsafe_to_print()
+    expect is_accepted("REJECT 1 a{char}b") == is_safe
+    expect is_accepted("SUBMIT a a{char}b") == (is_safe and not is_listed(code))
+  }
+}
+
+test "a hidden character is found anywhere in a diff, and may be escaped" {
+  text = "+".repeat(each(0, 1, 32_000))
+  expect parse("SUBMIT a {text}\u{feff}{each("", text)}") fails :bad
+  expect parse(`SUBMIT a +mal\u200blory`) == :submit("a", `+mal\u200blory`)
+}
+
 test "a diff may be 64 KiB and no more" {
   expect parse("SUBMIT a {"x".repeat(65_536)}") is :submit(_, _)
   expect parse("SUBMIT a {"x".repeat(65_537)}") fails :bad
