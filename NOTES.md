@@ -9,9 +9,6 @@
   they never saw, which rule 5 forbids. The alternative is to record a timeout only for a change
   that they acknowledged. That adds a step for every client, and one who never acknowledges could be
   given the same change again and again.
-- **Should a diff be allowed to hold invisible characters?** Zero-width spaces, soft hyphens and
-  Unicode tag characters are accepted, so two people could approve text that neither could see.
-  Refusing them would also refuse some emoji and some Persian and Indic text.
 - **Should memory be set aside for reviews?** Submissions stop at 70% of the limit, however many
   changes are pending. With a limit of 48 MB, 15,000 pending changes and reasons of 1 KiB, reviews
   used up the rest, and nobody could sign in. The alternative is a cap on all pending changes.
@@ -34,6 +31,7 @@
 10. A waiting change shows as `stuck` exactly when the present team can't publish it.
 11. Once I'm told `OK withdrawn`, that change is never claimed or published, and nobody but me can
     withdraw it.
+12. No newly accepted diff holds one of Unicode's default-ignorable characters.
 
 ## Other rules
 - A reviewer has one change at a time. Until it's judged, timed out or withdrawn, `NEXT` on any of

@@ -67,6 +67,11 @@ A snapshot's name is up to 256 visible ASCII characters, a diff is up to 64 KiB,
 to 1 KiB. A diff is opaque, so escape its line breaks however your team likes. Diffs and reasons
 can't hold control characters other than tab, or marks that change the direction of text.
 
+A new diff can't hold any of Unicode's default-ignorable characters either, since reviewers couldn't
+see them. They include zero-width spaces and joiners, soft hyphens, variation selectors and tags, so
+escape them, as in some emoji, if you need them. Changes that an older build stored with one go on
+as before. Look-alike characters, such as a Cyrillic `а` for a Latin `a`, aren't caught.
+
 | `ERR` | Meaning |
 |-|-|
 | `bad` | The arguments aren't valid. |

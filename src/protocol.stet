@@ -3,7 +3,7 @@ import ./change { Verdict }
 import ./desk { Cursor, Id }
 import ./engine { Question }
 import ./refusal { Refusal }
-import ./words { Diff, Reason, Snapshot, VisibleDiff }
+import ./words { Reason, Snapshot, VisibleDiff }
 
 pub const max_line_size = words.max_diff_size + 1024
 
@@ -36,7 +36,7 @@ pub fn parse(line: [u8]) -> Request fails Refusal {
 
 fn parse_submit(arguments: Str) -> Request? {
   (snapshot, diff) = first_word(arguments)
-  :submit(try Snapshot.of(snapshot), try Diff.of(diff))
+  :submit(try Snapshot.of(snapshot), try VisibleDiff.of(diff))
 }
 
 fn parse_next(arguments: Str) -> Request? {

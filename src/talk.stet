@@ -2,6 +2,7 @@
 import error
 import net
 import tasks
+import unicode
 import server/auth_throttle
 import server/config
 import server/listener
@@ -92,6 +93,13 @@ fn respond(
       :judge(reviewer, id, verdict, _) => reviewer == person and request == :judge(id, verdict)
       :give(_, _, _, _) => request is :next(_)
       :take_back(_, _) | :expire_claims(_) => false
+    }
+  }
+
+  // No new diff holds an invisible character.
+  claim before engine.execute(command) {
+    if command is :submit(_, _, diff) {
+      not diff.chars.any(char => unicode.is_default_ignorable(char))
     }
   }
 
