@@ -1,4 +1,5 @@
 // These tests run the real main on a simulated network, disk and clock.
+import codec
 import random
 import tasks
 import time
@@ -839,6 +840,37 @@ fn submit_hidden_characters() {
   expect send("bob", "SUBMIT acl +name=é✓") == "OK 1005"
   expect id_in(send("cy", "NEXT")) == 5
   expect send("cy", "REJECT 5 n\u{200c}o") == "OK returned"
+}
+
+// Writes the data folder that a build from before VisibleDiff left, after ann had submitted a diff
+// with a zero-width space and bob had approved it.
+fn write_old_data() {
+  records = [
+    "373731313237333030202332203135320a0a3130333031383139353620302052c12073",
+    "8577122ea176f42cf57ffac072e84361636c502b64656e793d6d616ce2808b6c6f7279",
+    "43616e6ea102d68b62fbbbc174a0e043626f620a0a323138343231333439362031200a",
+  ]
+  saved = codec.from_hex(records.join("")) else panic("that's hex")
+  scenarios.write_file("data/state_machine.0", "\n{"-".repeat(62)}\n")
+  scenarios.write_file("data/state_machine.1", concat(["\n".repeat(47), saved]))
+}
+
+test "a change that an older build stored with a hidden character goes on as before" {
+  scenarios.run(main, autostart: false, () => {
+    write_old_data()
+    start(settings_for(trio, 1m))
+    for person in trio { connect(person, person) }
+
+    diff = "+deny=mal\u{200b}lory"
+    expect send("ann", "SHOW 1") == "OK 4\n1 acl waiting 1\nauthor ann\ndiff {diff}\napproved bob"
+    work = send("cy", "NEXT")
+    expect id_in(work) == 1 and work.ends_with(" {diff}")
+    expect send("cy", "APPROVE 1") == "OK published"
+
+    if each(false, true) { power_loss() }
+    restart(trio)
+    expect send("bob", "SHOW 1").lines().has("diff {diff}")
+  })
 }
 
 // ## One desk over time
