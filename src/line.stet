@@ -216,6 +216,7 @@ pub fn wait_for_change(
   // A wait that gets a change keeps it. One that gets none has claimed nothing, or leaves its claim
   // for the usher to take back.
   claim if succeeds and result is not none { Line.settle called }
+  claim if succeeds and result is not none { check_still_waiting returned _ }
   claim if succeeds and result is none { engine.execute never returned _ }
   claim succeeds
     or Line.settle never called
@@ -269,6 +270,9 @@ fn use_turn(ticket: Ticket, claim_time: Duration) -> Attempt? {
 // Saving a claim takes time, and the reviewer may have left meanwhile. A hang-up only arrives after
 // all that they've sent, so this also fails if that's too much to read.
 fn check_still_waiting(edit connection: listener.Connection) {
+  // It only returns on seeing that the connection is open, with nothing left to read.
+  claim if succeeds { last Net.peek returned :quiet }
+
   while connection.buffered_size() <= protocol.max_line_size {
     match Net.peek(connection.socket) {
       :quiet => return

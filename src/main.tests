@@ -1,5 +1,6 @@
 // These tests run the real main on a simulated network, disk and clock.
 import codec
+import fake_net
 import random
 import tasks
 import time
@@ -322,6 +323,21 @@ test "a reviewer who hangs up as their claim is saved leaves the change as it wa
 
     expect send("cy", "APPROVE 1") == "OK waiting"
     expect id_in(send("bob", "NEXT")) == 1
+  })
+}
+
+test "a reviewer whose connection is reset as their claim is saved leaves the change as it was" {
+  with_server(() => {
+    expect send("ann", "SUBMIT web +a") == "OK 1"
+    set_disk_fault(:slow(3s))
+    expect write_bytes("bob", "NEXT\n{each("", "LIST\n")}", 1s).bytes() == ""
+    fake_net.reset_connections()
+    set_disk_fault(:ok)
+    wait(5s)
+
+    for person in ["ann", "bob"] { connect("{person}-again", person) }
+    expect send("ann-again", "LIST") == "OK 1\n1 web waiting 0"
+    expect id_in(send("bob-again", "NEXT")) == 1
   })
 }
 
