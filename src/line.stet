@@ -128,6 +128,9 @@ pub fn usher() {
   // A reviewer with an overdue claim has no work to do, and would be passed over.
   claim before engine.first_offer(_, now) { expire_claims(now) returned _ }
 
+  // However the last turn ended, it tries again before it stops.
+  claim after offer_turn(_) returned _ { take_back_unsent called }
+
   while not tasks.is_canceled() {
     // The watches begin first, so that a change during the look-up isn't missed.
     state_machine.on_change().watch(desk_watch => line_changed.watch(line_watch => {

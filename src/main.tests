@@ -457,6 +457,22 @@ test "a claim that can't be taken back doesn't hold up a shutdown, and then stan
   })
 }
 
+test "a claim that was never sent is taken back if the disk recovers just as the server stops" {
+  with_server(() => {
+    expect send("ann", "SUBMIT web +a") == "OK 1"
+    ask_and_leave("bob")
+    set_disk_fault(:full)
+
+    // The tries are about a second apart, so these fall at different points between two of them.
+    wait(each(10300ms, 10550ms, 10800ms, 11050ms))
+    set_disk_fault(:ok)
+    send_sigterm()
+    restart()
+    expect send("ann", "LIST") == "OK 1\n1 web waiting 0"
+    expect id_in(send("bob", "NEXT")) == 1
+  })
+}
+
 test "hanging up doesn't release a change that the reviewer had already been sent" {
   with_server(() => {
     expect send("ann", "SUBMIT web +a") == "OK 1"
