@@ -32,7 +32,7 @@ def start():
 class Client:
     def __init__(self, person):
         with socket.create_connection(("127.0.0.1", PORT), timeout=60) as connection:
-            self.file = connection.makefile("rw")
+            self.file = connection.makefile("rw", encoding="utf-8")
         assert self.ask(f"AUTH {token_of(person)}") == f"OK {person}"
 
     def send(self, line):
@@ -99,6 +99,27 @@ def check_hang_up(lines_ahead):
     assert reviewer.ask(f"REJECT {change} no") == "OK returned"
 
 
+def check_withdrawals():
+    """An author withdraws a full quota of the largest changes, as reviewers race to approve them."""
+    author = Client("ann")
+    assert author.ask(f"SUBMIT {SNAPSHOT} {DIFF[3:]}\u200b") == "ERR bad"
+    changes = [author.ask(f"SUBMIT {SNAPSHOT} {DIFF}").removeprefix("OK ") for _ in range(QUOTA)]
+    with ThreadPoolExecutor(len(REVIEWERS)) as pool:
+        reviews = pool.map(approve_all, REVIEWERS)
+        replies = {int(change): author.ask(f"WITHDRAW {change}") for change in changes}
+        approvals = sum(reviews, [])
+
+    rows = {int(row[0]): row[2:] for row in author.all_pages("LIST")}
+    for change, reply in replies.items():
+        verdicts = sorted(got for judged, _, got in approvals if judged == change)
+        if reply == "ERR final":
+            assert verdicts == ["OK published", "OK waiting"] and rows[change] == ["published", "2"]
+        else:
+            assert reply == "OK withdrawn"
+            assert verdicts in ([], ["OK waiting"], ["ERR withdrawn"], ["ERR withdrawn", "OK waiting"])
+            assert rows[change] == ["withdrawn", str(verdicts.count("OK waiting"))]
+
+
 def check_published():
     reader = Client(REVIEWERS[0])
     assert sorted(int(row[1]) for row in reader.all_pages("PUBLISHED")) == [*range(1, QUOTA + 1)]
@@ -114,6 +135,7 @@ try:
     server = start()
     check_published()
     check_hang_up(4)
+    check_withdrawals()
     server.terminate()
     assert server.wait(30) == 0
 finally:
