@@ -1,29 +1,18 @@
 # Notes
 
 ## Open questions
-- **Should a reviewer have to acknowledge a change?** No server can know that a reply arrived. Here
-  a change is the reviewer's once their claim is saved and their connection is still seen to be
-  open. If the reply is then lost, as when their network has silently dropped, or the server crashes
-  or is stopped on a failing disk before it can take an unsent claim back, the claim may stand.
-  Asking again gives them that change. Otherwise it times out, and they're barred from a change that
-  they never saw, which rule 5 forbids. The alternative is to record a timeout only for a change
-  that they acknowledged. That adds a step for every client, and one who never acknowledges could be
-  given the same change again and again.
-- **Should memory be set aside for reviews?** Submissions stop at 70% of the limit, however many
-  changes are pending. With a limit of 48 MB, 15,000 pending changes and reasons of 1 KiB, reviews
-  used up the rest, and nobody could sign in. The alternative is a cap on all pending changes.
-- **Is the number of changes private?** Ids are consecutive, so anyone who's signed in can tell how
-  many changes there are, though not what's in one that's hidden from them.
-- **Should the desk apply diffs?** The spec gives no format for them, so a diff is opaque text, and
-  publishing adds the change to an ordered list. Two changes to one snapshot aren't checked for
-  conflicts.
+- **Should withdrawn changes be limited?** They're kept, and don't count toward the quota. So one
+  author who keeps submitting and withdrawing can fill the server's memory with no reviewer's help,
+  and everyone's submissions are then refused. The alternative is to limit how many each author
+  keeps, or to drop their diffs.
 
 ## Rules that must always hold
 1. A change is published only when two different reviewers approved it and nobody rejected it.
 2. I never review my own change.
 3. I'm never given a change that I've already judged, or one that I let time out.
 4. A change is with at most one reviewer at any moment, and only that reviewer's verdict counts.
-5. If my wait ends without a change, for any reason, every pending change is as it was.
+5. If my wait ends without a change, for any reason, every pending change is as it was. The
+   exception is a claim that stands after a lost reply, a crash or a stop (README.md, "Limits").
 6. A change goes to whoever has waited longest among those who may review it.
 7. A submission, a claim, a verdict or a withdrawal that the server confirmed survives a crash.
 8. Until it's published, only a change's author and the reviewers who are given it see what's in it.

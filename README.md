@@ -15,6 +15,7 @@ Until a change is decided, its author can withdraw it.
 make each token from 16 random bytes. There's no TLS, so listen only on a network that you trust.
 `--claim-time` is how long a reviewer has to judge a change. `--data` and `--claim-time` are shown
 with their defaults. Stop the server with SIGTERM before you start a newer build on its data.
+Builds from before `WITHDRAW` can't open data that holds a withdrawal.
 
 Here are three connections, made with a tool such as `nc 127.0.0.1 7000`:
 
@@ -84,9 +85,19 @@ as before. Look-alike characters, such as a Cyrillic `а` for a Latin `a`, aren'
 | `unsure` | The request may or may not have been saved. Check `LIST` before you submit again. `NEXT`, `WITHDRAW` and verdicts are safe to repeat. |
 | `auth`, `unknown`, `long`, `busy` | The token is wrong, the line isn't a command or is too long, too much was sent behind a `NEXT`, or there are too many connections or wrong tokens. The server then closes the connection. |
 
-Every change is kept, in memory as well as on disk. When memory is short, submissions are refused
-and reviews go on. Their reasons take memory too, up to about 2 KiB for each pending change. If that
-uses up the rest, connections are dropped until the server is restarted with more.
+## Limits
+
+- Reviewers don't acknowledge a change. If a reply is lost, or the server can't take an unsent claim
+  back before it crashes or stops, the claim stands. Reconnect and send `NEXT` again before the
+  deadline to get that change, or it counts as your timeout.
+- Every change is kept, even a withdrawn one, in memory as well as on disk. When memory is short,
+  submissions are refused and reviews go on, but no memory is set aside for reviews. Their reasons
+  take up to about 2 KiB for each pending change. If that uses up the rest, connections are dropped
+  until the server is restarted with more.
+- The number of changes isn't private within a team, since ids are consecutive.
+- The desk doesn't apply or interpret diffs, so two changes to one snapshot aren't checked for
+  conflicts.
+- A client that has sent more than 65 KiB behind a `NEXT` gets `ERR long` when a change is ready.
 
 ## What's proved
 
@@ -99,32 +110,44 @@ These are proved of the stored changes, for every command that the server runs o
 - A submission is accepted exactly when its author has fewer than 1,000 pending changes. It's stored
   with the author, snapshot and diff that were given, and those never change. Nor does a published
   or returned change.
+- A change is only withdrawn at its author's request, which succeeds exactly when it isn't published
+  or returned. It then keeps its reviews, gains none, isn't pending, and is never claimed or
+  published.
 - A change is never with its author, or with someone whose verdict or timeout it records, and no
-  such record is ever removed. A claim can only end without such a record by being taken back.
+  such record is ever removed. A claim can only end without such a record by being taken back, or by
+  a withdrawal.
 - A round of expiry records a timeout for every claim that's due, and touches nothing else.
 - A change has at most one reviewer, and never passes straight from one to another. A reviewer has
   at most one change. A verdict is accepted exactly when it's that reviewer's and comes before their
   deadline.
-- Giving, taking back or judging a change leaves every other change alone, and a refused command
-  changes nothing. Taking back a new claim puts every change exactly as it was.
+- Giving, taking back, judging or withdrawing a change leaves every other change alone, and a
+  refused command changes nothing. Taking back a new claim puts every change exactly as it was. If
+  the change was withdrawn in between, it's as if it had never been given.
 - Of a list of reviewers, the first who has work is offered it: the change that they hold, or else
   the oldest that needs them. No waiting change is overlooked.
 - Restoring the rows that a desk saves gives the same changes and the same published list, for up to
   four billion changes. All of the above then still holds.
 
-These are proved of a connection (src/talk.stet, src/line.stet and src/privacy.stet):
-- Its submissions, verdicts, waits and listings are in the name of the person whom sign-in returned.
+These are proved of a connection (src/talk.stet, src/line.stet, src/replies.stet and
+src/privacy.stet):
+- Its submissions, withdrawals, verdicts, waits and listings are in the name of the person whom
+  sign-in returned.
+- No diff that it submits holds a character that Stet's unicode library calls default-ignorable.
+  That those are the right ones is tested, for every character.
+- The word for a change's stage in a listing is `stuck` exactly when it's waiting, and there aren't
+  two people who have each approved it, or are on the team and may still review it.
 - Each reply is sent before the next request is run.
 - A wait that ends with `NONE` had no claim confirmed. One that fails leaves any new claim marked as
-  unsent, even if it's unsure whether that was saved. One that returns a change clears the mark.
+  unsent, even if it's unsure whether that was saved. One that returns a change clears the mark,
+  and has checked that the connection was still open.
 - The replies to `LIST`, `SHOW` and `PUBLISHED` don't depend on anyone else's unpublished changes.
   A verdict on someone else's change that you never had is refused as `unclaimed`, whatever its
-  stage. The proof says nothing of timing. Ids are consecutive, so the id of your own change, or
-  such a refusal, does tell how many changes there are.
+  stage, unless a claim that you were never sent still stands. Withdrawing someone else's change is
+  refused as `missing`. The proof says nothing of timing, and ids do tell how many changes there are.
 
 These are proved of the task that hands out changes (src/line.stet):
 - It takes back a claim that's marked as unsent before it records any timeout or makes another
-  offer, and it takes back no other.
+  offer, and it takes back no other. After its last turn, it tries to do so before it stops.
 - It runs a round of expiry before each offer, so nobody is passed over for an overdue claim.
 
 The proofs stop at the engine that logs and runs commands, and at the line of waiting reviewers.
@@ -132,8 +155,10 @@ These are only tested, against a model, with racing clients, under simulated cra
 faults, and on the built server:
 - that the line is kept in arrival order, has one turn out at a time, and hands each offer to the
   reviewer it's for
-- that a hang-up is noticed, and that an unsent claim is taken back at a shutdown. NOTES.md says
-  when such a claim stands.
+- that a hang-up or a reset is noticed, and that the take-back at a shutdown is saved. "Limits" says
+  when an unsent claim stands.
+- that the team is the people in `TOKENS`, and that a reviewer's verdict on a change that was
+  withdrawn from them is refused with that word
 - that a round of expiry runs each second, and that commands carry the right time and deadline
 - checking tokens, reading requests, and the text and paging of replies
 - that whatever was confirmed survives a crash, and that a restart is given all of the saved rows

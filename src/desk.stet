@@ -12,7 +12,7 @@ import ./change {
 import ./refusal { Refusal }
 import ./words { Diff, Name, Snapshot }
 
-// So that one runaway script can't fill the server, or bury everyone else's changes.
+// So that a script that keeps submitting can't fill the server, or bury everyone else's changes.
 const max_pending_per_author = 1000
 
 // Changes are numbered from 1, in the order that they were submitted.
