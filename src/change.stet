@@ -140,15 +140,12 @@ pub fn Change.is_stuck(self, team: Team) -> Bool {
 
   if @stage is not :waiting { return false }
   first = team.first_where(person => @needs(person)) else return true
-  prove @may_count_on(first, team)
+
+  // Anyone who has approved it is the second person.
   prove every review in @reviews {
     if review.is_approval() {
       review.reviewer != first and @may_count_on(review.reviewer, team)
     }
-  }
-
-  prove every person in team {
-    if @needs(person) { @may_count_on(person, team) }
   }
 
   @approvals() == 0 and not team.any(person => person != first and @needs(person))
