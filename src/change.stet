@@ -90,8 +90,13 @@ pub spec fn is_expiry_at(now: Moment, before: Change, after: Change) -> Bool {
   }
 }
 
+// The change is withdrawn with its reviews, and names nobody who didn't have it.
 pub spec fn is_withdrawal(before: Change, after: Change) -> Bool {
-  after.stage is :withdrawn(_) and after.reviews == before.reviews
+  after.reviews == before.reviews and match after.stage {
+    :withdrawn(some(reviewer)) => before.was_given_to(reviewer)
+    :withdrawn(none) => true
+    else => false
+  }
 }
 
 pub spec fn is_taking_back(before: Change, after: Change) -> Bool {
