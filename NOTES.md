@@ -41,6 +41,7 @@
 - A reviewer isn't told of a withdrawal until they give a verdict. That gets `ERR withdrawn` however
   late it is, as long as their timeout hadn't been recorded before the withdrawal. One whose claim
   was never sent gets `ERR unclaimed` once it has been taken back.
+- A claim that's saved just before a withdrawal may still be sent to its reviewer.
 - An approval still counts after its reviewer has left the team. `APPROVE` answers `OK waiting` even
   if the change is then stuck.
 - A name is 1 to 64 of a-z, 0-9 and `. _ - @`. Several tokens with one name are one person.
