@@ -135,7 +135,8 @@ src/privacy.stet):
 - No diff that it submits holds a character that Stet's unicode library calls default-ignorable.
   That those are the right ones is tested, for every character.
 - The word for a change's stage in a listing is `stuck` exactly when it's waiting, and there aren't
-  two people who have each approved it, or are on the team and may still review it.
+  two people who have each approved it, or are on the team and may still review it. Putting that
+  word in the reply is only tested.
 - Each reply is sent before the next request is run.
 - A wait that ends with `NONE` had no claim confirmed. One that fails leaves any new claim marked as
   unsent, even if it's unsure whether that was saved. One that returns a change clears the mark,
@@ -143,7 +144,8 @@ src/privacy.stet):
 - The replies to `LIST`, `SHOW` and `PUBLISHED` don't depend on anyone else's unpublished changes.
   A verdict on someone else's change that you never had is refused as `unclaimed`, whatever its
   stage, unless a claim that you were never sent still stands. Withdrawing someone else's change is
-  refused as `missing`. The proof says nothing of timing, and ids do tell how many changes there are.
+  refused as `missing`. The proof says nothing of timing, and ids do tell how many changes there
+  are.
 
 These are proved of the task that hands out changes (src/line.stet):
 - It takes back a claim that's marked as unsent before it records any timeout or makes another
