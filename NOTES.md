@@ -1,10 +1,7 @@
 # Notes
 
 ## Open questions
-- **Should withdrawn changes be limited?** They're kept, and don't count toward the quota. So one
-  author who keeps submitting and withdrawing can fill the server's memory with no reviewer's help,
-  and everyone's submissions are then refused. The alternative is to limit how many each author
-  keeps, or to drop their diffs.
+None.
 
 ## Rules that must always hold
 1. A change is published only when two different reviewers approved it and nobody rejected it.
@@ -14,17 +11,24 @@
 5. If my wait ends without a change, for any reason, every pending change is as it was. The
    exception is a claim that stands after a lost reply, a crash or a stop (README.md, "Limits").
 6. A change goes to whoever has waited longest among those who may review it.
-7. A submission, a claim, a verdict or a withdrawal that the server confirmed survives a crash.
+7. A submission, a claim, a verdict or a withdrawal that the server confirmed survives a crash, and
+   so does all that it unblocked or made stale.
 8. Until it's published, only a change's author and the reviewers who are given it see what's in it.
 9. Each published change is listed exactly once, and never moves from its position.
 10. A waiting change shows as `stuck` exactly when the present team can't publish it.
 11. Once I'm told `OK withdrawn`, that change is never claimed or published, and nobody but me can
     withdraw it.
 12. No newly accepted diff holds one of Unicode's default-ignorable characters.
+13. A change with a base is only ever published as the version just after that base, and a follower
+    only straight after the change that it follows.
+14. A change goes stale exactly when it's pending and can no longer be published that way. A blocked
+    or stale change is never claimed.
+15. A snapshot's history has each of its published changes once, in the order of `PUBLISHED`, and
+    tells nothing of unpublished ones.
 
 ## Other rules
-- A reviewer has one change at a time. Until it's judged, timed out or withdrawn, `NEXT` on any of
-  their connections gives them that change again, with the same deadline.
+- A reviewer has one change at a time. Until it's judged, timed out, withdrawn or stale, `NEXT` on
+  any of their connections gives them that change again, with the same deadline.
 - Otherwise a reviewer gets the oldest change that needs them.
 - A reviewer who's passed over, because a change is theirs or they've judged it, keeps their place.
 - A claim belongs to a person and not to a connection, so hanging up doesn't release it.
@@ -38,10 +42,13 @@
   timeout has been saved, so on a failing disk reviewers wait.
 - One rejection is final, even after an approval. Submitting again makes a new change, which anyone
   but its author may review.
-- A reviewer isn't told of a withdrawal until they give a verdict. That gets `ERR withdrawn` however
-  late it is, as long as their timeout hadn't been recorded before the withdrawal. One whose claim
-  was never sent gets `ERR unclaimed` once it has been taken back.
-- A claim that's saved just before a withdrawal may still be sent to its reviewer.
+- A reviewer isn't told that their change is withdrawn or stale until they give a verdict. That gets
+  `ERR withdrawn` or `ERR stale` however late it is, as long as their timeout hadn't been recorded
+  first. One whose claim was never sent gets `ERR unclaimed` once it has been taken back.
+- A claim that's saved just before its change is withdrawn or goes stale may still be sent.
+- A follower that's unblocked is as old as its id, so it's given out ahead of later changes.
+- Being stuck doesn't make a change stale, since new people could still publish it.
+- A version that's too large for a signed 64-bit number gets `ERR bad`, as such an id does.
 - An approval still counts after its reviewer has left the team. `APPROVE` answers `OK waiting` even
   if the change is then stuck.
 - A name is 1 to 64 of a-z, 0-9 and `. _ - @`. Several tokens with one name are one person.
