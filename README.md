@@ -56,6 +56,8 @@ more could hide a hang-up.
 | `LIST [after-id]` | Lists up to 100 of your changes, as `id snapshot stage approvals`. The stage is `waiting`, `stuck`, `claimed`, `published`, `returned` or `withdrawn`. A claimed one adds its reviewer, and a returned one its reviewer and reason. |
 | `SHOW id` | For a change that's yours or published, lists its `LIST` line, `author name`, `diff text`, and then each review as `approved name [reason]`, `rejected name reason` or `timed-out name`. |
 | `PUBLISHED [after-position]` | Lists up to 100 changes in the order that they were published, as `position id snapshot`. |
+| `VERSION snapshot` | `OK n`, where n is how many changes to that snapshot have been published. Names have to match exactly. |
+| `HISTORY snapshot [after-version]` | Lists up to 100 versions, oldest first, as `version id author first-approver second-approver`. |
 
 `LIST` and `SHOW` say `stuck` in place of `waiting` when a change's approvals, plus the people in
 `TOKENS` who may still be given it, come to fewer than two. It's still given out, and it's `waiting`

@@ -113,6 +113,11 @@ pub fn Change.new(author: Name, snapshot: Snapshot, diff: Diff) -> Change {
 
 pub fn Change.approvals(self) -> Int { @reviews.count(review => review.is_approval()) }
 
+// The people who have approved the change, in the order that they did.
+pub fn Change.approvers(self) -> List<Name> {
+  @reviews.filter(review => review.is_approval()).map(review => review.reviewer)
+}
+
 pub fn Change.is_pending(self) -> Bool {
   claim result == (@stage is not :published | :returned | :withdrawn(_))
 

@@ -27,10 +27,11 @@ pub data Offer { reviewer: Name, id: Id, is_new: Bool }
 pub type Desk {
   pub readonly changes: List<Change> = [],
   pub readonly published: List<Id> = [],  // In the order of their second approvals.
-  // These two are indexes of `changes`, and aren't saved. A SortedSet would do for the first, but
+  // These are indexes of the lists above, and aren't saved. A SortedSet would do for the first, but
   // proofs can't use one.
   pending: SortedMap<Id, ()> = SortedMap.new(),
   held: Map<Name, Id> = Map(),
+  histories: Map<Snapshot, List<Id>> = Map(),
   // Empty, except during a restore: the published changes whose `publication` row is still to come.
   unlisted: Set<Id> = Set(),
 }
@@ -103,6 +104,13 @@ pub proof fn lists_what_is_published(desk: Desk, id: Id) {
 pub fn Desk.at(self, id: Id) -> read Change fails Refusal {
   @changes.get(id - 1) else fail Refusal.missing
 }
+
+// A snapshot's published changes, oldest first. The one at index n made version n + 1.
+pub fn Desk.history(self, snapshot: Snapshot) -> [Id] {
+  if @histories.get(snapshot) is some(ids) { ids } else { [] }
+}
+
+pub fn Desk.version(self, snapshot: Snapshot) -> Int { @history(snapshot).size }
 
 pub spec fn Desk.can_submit(self, author: Name) -> Bool {
   @changes.count(each => each.is_pending() and each.author == author) < 1000
@@ -360,7 +368,10 @@ pub fn Desk.judge(edit self, reviewer: Name, id: Id, verdict: Verdict, now: Mome
   @changes[id - 1].judge(reviewer, verdict, now)
   @held.swap_remove(reviewer)
   if not @changes[id - 1].is_pending() { _ = @pending.remove(id) }
-  if @changes[id - 1].stage is :published { @published.push(id) }
+  if @changes[id - 1].stage is :published {
+    @published.push(id)
+    @histories.get_or_insert(@changes[id - 1].snapshot, []).push(id)
+  }
 }
 
 pub fn Desk.has_overdue_claim(self, now: Moment) -> Bool {
@@ -424,6 +435,7 @@ pub Desk is state_machine.InRows {
         @unlisted.swap_remove(id)
         if @unlisted.is_empty() { @unlisted = Set() }  // This frees its room.
         @published.push(id)
+        @histories.get_or_insert(@changes[id - 1].snapshot, []).push(id)
       }
     }
   }

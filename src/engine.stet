@@ -19,7 +19,12 @@ pub type Command =
 pub Command is Bytes
 
 // What a client can ask to see.
-pub type Question = list(after: Cursor) | show(id: Id) | published(after: Cursor)
+pub type Question =
+  | list(after: Cursor)
+  | show(id: Id)
+  | published(after: Cursor)
+  | version(snapshot: Snapshot)
+  | history(snapshot: Snapshot, after: Cursor)
 
 pub type Query =
   | ask(person: Name, question: Question)
@@ -171,6 +176,8 @@ pub fn find(state: Desk, team: Team, query: Query) -> Finding {
     :ask(person, :list(after)) => :reply(replies.list(state, team, person, after))
     :ask(person, :show(id)) => :reply(replies.show(state, team, person, id))
     :ask(_, :published(after)) => :reply(replies.published(state, after))
+    :ask(_, :version(snapshot)) => :reply("OK {state.version(snapshot)}")
+    :ask(_, :history(snapshot, after)) => :reply(replies.history(state, snapshot, after))
     :first_offer(reviewers, now) => :offer(state.first_offer(reviewers, now))
   }
 }

@@ -676,7 +676,10 @@ test "nothing that an outsider is sent depends on someone else's unpublished cha
 
     expect send("di", "SUBMIT web +a") == "OK 2"
     expect send("di", "LIST") == "OK 1\n2 web waiting 0"
-    expect send("di", "PUBLISHED") == "OK 0"
+    for line in ["PUBLISHED", "VERSION secret", "HISTORY secret"] {
+      expect send("di", line) == "OK 0"
+    }
+
     for id in [1, 3] { expect send("di", "SHOW {id}") == "ERR missing" }
     for line in ["APPROVE 1", "REJECT 1 no"] { expect send("di", line) == "ERR unclaimed" }
   })
@@ -902,6 +905,32 @@ test "a change that an older build stored with a hidden character goes on as bef
     if each(false, true) { power_loss() }
     restart(trio)
     expect send("bob", "SHOW 1").lines().has("diff {diff}")
+  })
+}
+
+// ## Versions
+
+test "a snapshot's history is in the order of publication, and names only those who approved" {
+  with_server(() => {
+    for i, snapshot in ["web", "Web", "web", "web"] {
+      expect send("ann", "SUBMIT {snapshot} +a") == "OK {i + 1}"
+    }
+
+    expect id_in(send("di", "NEXT")) == 1
+    for id in 2..=3 {
+      for person in ["cy", "bob"] { review(person, id, "APPROVE", "looks right") }
+    }
+
+    review("bob", 4, "REJECT", "no")
+    wait(62s)
+    for person in ["bob", "cy"] { review(person, 1, "APPROVE") }
+
+    if each(false, true) { power_loss() }
+    restart()
+    expect ["web", "Web", "we"].map(snapshot => send("di", "VERSION {snapshot}"))
+      == ["OK 2", "OK 1", "OK 0"]
+    expect send("di", "HISTORY web") == "OK 2\n1 3 ann cy bob\n2 1 ann bob cy"
+    expect send("di", "HISTORY Web") == "OK 1\n1 2 ann cy bob"
   })
 }
 

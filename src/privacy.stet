@@ -18,7 +18,8 @@ pub spec fn look_alike(person: Name, a: Desk, b: Desk) -> Bool {
   }
 }
 
-// This covers LIST, SHOW and PUBLISHED, their refusals, and any question that's added later.
+// This covers LIST, SHOW, PUBLISHED, VERSION and HISTORY, their refusals, and any question that's
+// added later.
 pub proof fn answers_agree(person: Name, a: Desk, b: Desk, team: Team, question: Question) {
   require look_alike(person, a, b)
 
@@ -31,6 +32,7 @@ pub proof fn answers_agree(person: Name, a: Desk, b: Desk, team: Team, question:
     }
     :show(id) => prove replies.show(a, team, person, id) == replies.show(b, team, person, id)
     :published(after) => prove replies.published(a, after) == replies.published(b, after)
+    :version(snapshot) | :history(snapshot, _) => prove a.history(snapshot) == b.history(snapshot)
   }
 }
 

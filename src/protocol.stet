@@ -28,6 +28,8 @@ pub fn parse(line: [u8]) -> Request fails Refusal {
     "LIST" => parse_cursor(arguments).map(after => Request.ask(:list(after)))
     "SHOW" => parse_id(arguments).map(id => Request.ask(:show(id)))
     "PUBLISHED" => parse_cursor(arguments).map(after => Request.ask(:published(after)))
+    "VERSION" => Snapshot.of(arguments).map(snapshot => Request.ask(:version(snapshot)))
+    "HISTORY" => parse_history(arguments)
     else => fail Refusal.unknown
   }
 
@@ -54,6 +56,11 @@ fn parse_approve(arguments: Str) -> Request? {
 fn parse_reject(arguments: Str) -> Request? {
   (id, reason) = first_word(arguments)
   :judge(try parse_id(id), :rejected(try Reason.of(reason)))
+}
+
+fn parse_history(arguments: Str) -> Request? {
+  (snapshot, after) = first_word(arguments)
+  :ask(:history(try Snapshot.of(snapshot), try parse_cursor(after)))
 }
 
 fn parse_id(word: Str) -> Id? { Id.of(try word.parse_digits(10)) }

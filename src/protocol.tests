@@ -66,3 +66,11 @@ test "a rejection needs a reason, and an approval may have one" {
   expect parse(each("REJECT 7", "REJECT 7  ", "APPROVE", "APPROVE 0", "APPROVE x")) fails :bad
   expect parse("{each("APPROVE", "REJECT")} 7 {each("a\rb", "x".repeat(1025))}") fails :bad
 }
+
+test "a version or a history needs a snapshot, and a history may start after a version" {
+  expect parse("VERSION prod/Web") == :ask(:version("prod/Web"))
+  expect parse("HISTORY web") == :ask(:history("web", 0))
+  expect parse("HISTORY web 7") == :ask(:history("web", 7))
+  expect parse("VERSION{each("", " ", " é", " web 1", " {"s".repeat(257)}")}") fails :bad
+  expect parse("HISTORY{each("", "  1", " é", " web -1", " web x", " web 1 2")}") fails :bad
+}

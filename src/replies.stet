@@ -1,7 +1,7 @@
 // Writes the replies that describe changes. README.md describes the protocol.
 import ./change { Change, Review, Stage }
 import ./desk { Cursor, Desk, Id }
-import ./words { Name, Team }
+import ./words { Name, Snapshot, Team }
 
 pub const page_size = 100
 
@@ -31,6 +31,18 @@ pub fn published(state: Desk, after: Cursor) -> Text {
   var lines = List<Text>()
   for index, id in state.published[after..].first_items(page_size) {
     lines.push("{after + index + 1} {id} {state.changes[id - 1].snapshot}")
+  }
+
+  listing(lines)
+}
+
+pub fn history(state: Desk, snapshot: Snapshot, after: Cursor) -> Text {
+  ids = state.history(snapshot)
+  if after >= ids.size { return listing([]) }
+  var lines = List<Text>()
+  for index, id in ids[after..].first_items(page_size) {
+    listed = state.changes[id - 1]
+    lines.push("{after + index + 1} {id} {listed.author} {listed.approvers().join(" ")}")
   }
 
   listing(lines)
