@@ -3,6 +3,9 @@ import bytes { Bytes }
 import ./refusal { Refusal }
 import ./words { Diff, Name, Reason, Snapshot, Team }
 
+// How many changes to a snapshot have been published.
+pub type Version = Int where it >= 0
+
 pub type Verdict = approved(Reason?) | rejected(Reason)
 
 // A review with no verdict is one that timed out.
@@ -14,6 +17,7 @@ pub type Stage =
   | published
   | returned
   | withdrawn(taken_from: Name?)  // The reviewer who had it then, if anyone did.
+  | stale(taken_from: Name?)      // The same goes for this.
 
 pub type Change {
   pub readonly author: Name,
@@ -21,6 +25,7 @@ pub type Change {
   pub readonly diff: Diff,
   pub readonly reviews: List<Review> = [],
   pub readonly stage: Stage = :waiting,
+  pub readonly base: Version? = none,  // The version that the diff was written against.
 }
   // Nobody reviews their own change, or reviews a change twice.
   claim every review in @reviews { review.reviewer != @author }
@@ -37,6 +42,9 @@ pub type Change {
   // It's published exactly when it has two approvals, and returned exactly when it's rejected.
   claim (@stage is :published) == (@reviews.count(review => review.is_approval()) >= 2)
   claim (@stage is :returned) == @reviews.any(review => review.verdict is some(:rejected(_)))
+
+  // Nothing conflicts with a change that has no base.
+  claim if @stage is :stale(_) { @base is not none }
 
   claim every method { can_follow(old self, self) }
   claim every method except [take_back] { remembers_holder(old self, self) }
@@ -55,6 +63,7 @@ pub spec fn can_follow(before: Change, after: Change) -> Bool {
   is_same_text = after.author == before.author
     and after.snapshot == before.snapshot
     and after.diff == before.diff
+    and after.base == before.base
   keeps_reviews = before.reviews.size <= after.reviews.size
     and every i in 0..before.reviews.size { after.reviews[i] == before.reviews[i] }
 
@@ -65,18 +74,20 @@ pub spec fn can_follow(before: Change, after: Change) -> Bool {
       and every i in before.reviews.size..after.reviews.size { after.reviews[i].reviewer == holder }
     :published | :returned => after == before
     :withdrawn(_) => is_withdrawal(before, after)
+    :stale(_) => is_going_stale(before, after)
   }
 }
 
 // Whoever had the change still has it, or is on its record and so can never have it again, or has
-// lost it to a withdrawal.
+// lost it because it was withdrawn or went stale.
 pub spec fn remembers_holder(before: Change, after: Change) -> Bool {
   if before.stage is :claimed(holder, _) {
     after.stage == before.stage
       or after.stage == :withdrawn(holder)
+      or after.stage == :stale(holder)
       or any review in after.reviews { review.reviewer == holder }
   } else {
-    before.stage is not :withdrawn(_) or after.stage == before.stage
+    before.stage is not :withdrawn(_) | :stale(_) or after.stage == before.stage
   }
 }
 
@@ -99,16 +110,28 @@ pub spec fn is_withdrawal(before: Change, after: Change) -> Bool {
   }
 }
 
-pub spec fn is_taking_back(before: Change, after: Change) -> Bool {
-  after.reviews == before.reviews
-    and after.stage == if before.stage is :withdrawn(_) { :withdrawn(none) } else { :waiting }
+// The change is stale with its reviews, and names nobody who didn't have it.
+pub spec fn is_going_stale(before: Change, after: Change) -> Bool {
+  after.reviews == before.reviews and match after.stage {
+    :stale(some(reviewer)) => before.was_given_to(reviewer)
+    :stale(none) => true
+    else => false
+  }
 }
 
-pub fn Change.new(author: Name, snapshot: Snapshot, diff: Diff) -> Change {
-  claim result.author == author and result.snapshot == snapshot and result.diff == diff
-  claim result.stage is :waiting and result.reviews.is_empty()
+pub spec fn is_taking_back(before: Change, after: Change) -> Bool {
+  after.reviews == before.reviews and match before.stage {
+    :withdrawn(_) => after.stage is :withdrawn(none)
+    :stale(_) => after.stage is :stale(none)
+    else => after.stage is :waiting
+  }
+}
 
-  Change { author, snapshot, diff }
+pub fn Change.new(author: Name, snapshot: Snapshot, diff: Diff, base: Version? = none) -> Change {
+  claim result.author == author and result.snapshot == snapshot and result.diff == diff
+  claim result.stage is :waiting and result.reviews.is_empty() and result.base == base
+
+  Change { author, snapshot, diff, base }
 }
 
 pub fn Change.approvals(self) -> Int { @reviews.count(review => review.is_approval()) }
@@ -119,7 +142,7 @@ pub fn Change.approvers(self) -> List<Name> {
 }
 
 pub fn Change.is_pending(self) -> Bool {
-  claim result == (@stage is not :published | :returned | :withdrawn(_))
+  claim result == (@stage is not :published | :returned | :withdrawn(_) | :stale(_))
 
   @stage is :waiting | :claimed(_, _)
 }
@@ -128,9 +151,9 @@ pub spec fn Change.is_with(self, reviewer: Name) -> Bool {
   @stage is :claimed(holder, _) and holder == reviewer
 }
 
-// The change is with this reviewer, or was when it was withdrawn.
+// The change is with this reviewer, or was when it was withdrawn or went stale.
 pub spec fn Change.was_given_to(self, reviewer: Name) -> Bool {
-  @is_with(reviewer) or @stage == :withdrawn(reviewer)
+  @is_with(reviewer) or @stage == :withdrawn(reviewer) or @stage == :stale(reviewer)
 }
 
 pub fn Change.is_overdue(self, now: Moment) -> Bool {
@@ -198,6 +221,7 @@ pub fn Change.take_back(edit self, reviewer: Name) {
   @stage = match @stage {
     :claimed(holder, _) if holder == reviewer => :waiting
     :withdrawn(some(holder)) if holder == reviewer => :withdrawn(none)
+    :stale(some(holder)) if holder == reviewer => :stale(none)
     else => fail Refusal.unclaimed
   }
 }
@@ -210,6 +234,7 @@ pub fn Change.check_held_by(self, reviewer: Name, now: Moment) {
   }
 
   if @stage == :withdrawn(reviewer) { fail Refusal.withdrawn }
+  if @stage == :stale(reviewer) { fail Refusal.stale }
   review = @reviews.first_where(review => review.reviewer == reviewer) else fail Refusal.unclaimed
   fail if review.verdict is none { Refusal.expired } else { Refusal.judged }
 }
@@ -242,7 +267,7 @@ pub fn Change.expire(edit self, now: Moment) {
 
 // Ends a pending change for good. A reviewer who has it loses it, which doesn't count as a review.
 pub fn Change.withdraw(edit self, person: Name) {
-  claim succeeds == (person == @author and old @stage is not :published | :returned)
+  claim succeeds == (person == @author and old @stage is not :published | :returned | :stale(_))
   claim if succeeds { is_withdrawal(old self, self) } else { self == old self }
 
   if person != @author { fail Refusal.missing }
@@ -250,8 +275,17 @@ pub fn Change.withdraw(edit self, person: Name) {
     :waiting => @stage = :withdrawn(none)
     :claimed(holder, _) => @stage = :withdrawn(holder)
     :withdrawn(_) => {}
-    :published | :returned => fail Refusal.final
+    :published | :returned | :stale(_) => fail Refusal.final
   }
+}
+
+// Ends a change that can no longer be published. A reviewer loses it as they do to a withdrawal.
+pub fn Change.go_stale(edit self) {
+  require @is_pending() and @base is not none
+
+  claim is_going_stale(old self, self)
+
+  @stage = if @stage is :claimed(holder, _) { :stale(holder) } else { :stale(none) }
 }
 
 // A published change has the approvals of two people, neither of whom wrote it.

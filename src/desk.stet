@@ -6,8 +6,8 @@ import bytes { Bytes }
 import sorted { SortedMap }
 import server/state_machine
 import ./change {
-  Change, Review, Verdict, can_follow, is_expiry_at, is_taking_back, is_withdrawal,
-  remembers_holder,
+  Change, Review, Verdict, Version, can_follow, is_expiry_at, is_going_stale, is_taking_back,
+  is_withdrawal, remembers_holder,
 }
 import ./refusal { Refusal }
 import ./words { Diff, Name, Snapshot }
@@ -32,6 +32,7 @@ pub type Desk {
   pending: SortedMap<Id, ()> = SortedMap.new(),
   held: Map<Name, Id> = Map(),
   histories: Map<Snapshot, List<Id>> = Map(),
+  versioned: Map<Snapshot, List<Id>> = Map(),  // The pending changes with a base, oldest first.
   // Empty, except during a restore: the published changes whose `publication` row is still to come.
   unlisted: Set<Id> = Set(),
 }
@@ -68,7 +69,7 @@ pub type Desk {
 
   claim every method { keeps_history(old self, self) }
 
-  // Only taking a claim back can end it without a verdict, a timeout or a withdrawal on the record.
+  // Only taking a claim back can end it with nothing on the record.
   claim every method except [take_back] { remembers_holders(old self, self) }
 
 // No change is removed or replaced, each only moves on as its own rules allow, and a published one
@@ -110,7 +111,7 @@ pub fn Desk.history(self, snapshot: Snapshot) -> [Id] {
   if @histories.get(snapshot) is some(ids) { ids } else { [] }
 }
 
-pub fn Desk.version(self, snapshot: Snapshot) -> Int { @history(snapshot).size }
+pub fn Desk.version(self, snapshot: Snapshot) -> Version { @history(snapshot).size }
 
 pub spec fn Desk.can_submit(self, author: Name) -> Bool {
   @changes.count(each => each.is_pending() and each.author == author) < 1000
@@ -124,22 +125,46 @@ pub fn Desk.submit(edit self, author: Name, snapshot: Snapshot, diff: Diff) -> I
 
   claim if fails { identical(self, old self) }
 
-  if @pending_count(author) >= max_pending_per_author { fail Refusal.quota }
-  @changes.push(Change(author, snapshot, diff))
-  _ = @pending.put(@changes.size, ())
-  @changes.size
+  @add(Change(author, snapshot, diff))
+}
+
+pub spec fn Desk.can_propose(self, author: Name, snapshot: Snapshot, base: Version) -> Bool {
+  base == @version(snapshot) and @can_submit(author)
+}
+
+pub fn Desk.propose(edit self, author: Name, snapshot: Snapshot, base: Version, diff: Diff) -> Id {
+  claim succeeds == (old self).can_propose(author, snapshot, base)
+  claim if succeeds {
+    @changes == old @changes + [Change(author, snapshot, diff, base)] and result == @changes.size
+  }
+
+  claim if fails { identical(self, old self) }
+
+  if base != @version(snapshot) { fail Refusal.stale }
+  @add(Change(author, snapshot, diff, base))
+}
+
+fn Desk.add(edit self, take added: Change) -> Id {
+  require added.stage is :waiting
+
+  if @pending_count(added.author) >= max_pending_per_author { fail Refusal.quota }
+  id = @changes.size + 1
+  if added.base is not none { @versioned.get_or_insert(added.snapshot, []).push(id) }
+  @changes.push(added)
+  _ = @pending.put(id, ())
+  id
 }
 
 pub spec fn Desk.can_withdraw(self, person: Name, id: Id) -> Bool {
   id <= @changes.size
     and @changes[id - 1].author == person
-    and @changes[id - 1].stage is not :published | :returned
+    and @changes[id - 1].stage is not :published | :returned | :stale(_)
 }
 
 pub fn Desk.withdraw(edit self, person: Name, id: Id) {
   claim succeeds == (old self).can_withdraw(person, id)
   claim if succeeds {
-    differs_only_at(id, old @changes, @changes)
+    spreads_only_from(id, old @changes, @changes)
       and is_withdrawal((old @changes)[id - 1], @changes[id - 1])
   }
 
@@ -150,6 +175,7 @@ pub fn Desk.withdraw(edit self, person: Name, id: Id) {
   @changes[id - 1].withdraw(person)
   if stage is :claimed(holder, _) { @held.swap_remove(holder) }
   _ = @pending.remove(id)
+  @reassess(@changes[id - 1].snapshot)
 }
 
 fn Desk.pending_count(self, author: Name) -> Int {
@@ -210,7 +236,7 @@ pub spec fn Desk.can_give(self, reviewer: Name, id: Id, now: Moment) -> Bool {
     :waiting => @is_free(reviewer)
       and reviewer != @changes[id - 1].author
       and every review in @changes[id - 1].reviews { review.reviewer != reviewer }
-    :published | :returned | :withdrawn(_) => false
+    :published | :returned | :withdrawn(_) | :stale(_) => false
   }
 }
 
@@ -361,17 +387,21 @@ pub fn Desk.judge(edit self, reviewer: Name, id: Id, verdict: Verdict, now: Mome
   }
 
   claim if succeeds and @changes[id - 1].stage is :published { @published == old @published + [id] }
-  claim if succeeds { differs_only_at(id, old @changes, @changes) }
+  claim if succeeds { spreads_only_from(id, old @changes, @changes) }
   claim if fails { identical(self, old self) }
 
   @check_exists(id)
   @changes[id - 1].judge(reviewer, verdict, now)
   @held.swap_remove(reviewer)
-  if not @changes[id - 1].is_pending() { _ = @pending.remove(id) }
+  if @changes[id - 1].is_pending() { return }
+
+  _ = @pending.remove(id)
   if @changes[id - 1].stage is :published {
     @published.push(id)
     @histories.get_or_insert(@changes[id - 1].snapshot, []).push(id)
   }
+
+  @reassess(@changes[id - 1].snapshot)
 }
 
 pub fn Desk.has_overdue_claim(self, now: Moment) -> Bool {
@@ -406,6 +436,42 @@ fn Desk.check_exists(self, id: Id) {
   if id > @changes.size { fail Refusal.missing }
 }
 
+// ## Conflicts
+
+// The other changes are left alone, unless this one has ended, and they go stale with it.
+pub spec fn spreads_only_from(id: Id, before: [Change], after: [Change]) -> Bool {
+  id <= before.size and after.size == before.size and every i in 0..before.size {
+    i == id - 1
+      or after[i] == before[i]
+      or (not after[id - 1].is_pending()
+        and before[i].snapshot == before[id - 1].snapshot
+        and is_going_stale(before[i], after[i]))
+  }
+}
+
+// Has to be called whenever one of a snapshot's changes has ended.
+fn Desk.reassess(edit self, snapshot: Snapshot) {
+  ids = copy (@versioned.get(snapshot) else return)
+  for id in ids { @reassess_change(id) }
+
+  remaining = ids.filter(id => @changes[id - 1].is_pending())
+  if remaining.is_empty() {
+    @versioned.swap_remove(snapshot)
+  } else {
+    @versioned[snapshot] = remaining
+  }
+}
+
+fn Desk.reassess_change(edit self, id: Id) {
+  assessed = @changes[id - 1]
+  if not assessed.is_pending() { return }
+  if assessed.base is some(base) and base < @version(assessed.snapshot) {
+    if assessed.stage is :claimed(holder, _) { @held.swap_remove(holder) }
+    _ = @pending.remove(id)
+    @changes[id - 1].go_stale()
+  }
+}
+
 // ## Saving
 
 pub type SavedRow = change(Change) | publication(Id)
@@ -424,6 +490,10 @@ pub Desk is state_machine.InRows {
       :change(saved) => {
         @changes.push(saved)
         if saved.is_pending() { _ = @pending.put(@changes.size, ()) }
+        if saved.is_pending() and saved.base is not none {
+          @versioned.get_or_insert(saved.snapshot, []).push(@changes.size)
+        }
+
         if saved.stage is :published { @unlisted.add(@changes.size) }
         if saved.stage is :claimed(reviewer, _) {
           if @held.has(reviewer) { panic("a reviewer has only one change") }

@@ -2,8 +2,10 @@
 import bytes { Bytes }
 import error
 import server/state_machine
-import ./change { Change, Review, Verdict, is_expiry_at, is_taking_back, is_withdrawal }
-import ./desk { Cursor, Desk, Id, Offer, differs_only_at, keeps_history, remembers_holders }
+import ./change { Change, Review, Verdict, Version, is_expiry_at, is_taking_back, is_withdrawal }
+import ./desk {
+  Cursor, Desk, Id, Offer, differs_only_at, keeps_history, remembers_holders, spreads_only_from,
+}
 import ./replies
 import ./refusal { Refusal }
 import ./words { Diff, Name, Snapshot, Team }
@@ -15,6 +17,7 @@ pub type Command =
   | judge(reviewer: Name, id: Id, verdict: Verdict, now: Moment)
   | expire_claims(now: Moment)
   | withdraw(person: Name, id: Id)
+  | propose(author: Name, snapshot: Snapshot, base: Version, diff: Diff)
 
 pub Command is Bytes
 
@@ -49,7 +52,7 @@ pub fn run(folder: Path, team: Team, serve: concurrent fn() fails error.Error) {
 }
 
 // When memory is short, only submissions are refused, so that pending changes can still be judged.
-fn is_submission(command: Command) -> Bool { command is :submit(_, _, _) }
+fn is_submission(command: Command) -> Bool { command is :submit(_, _, _) | :propose(_, _, _, _) }
 
 // Returns the reply for the client, once the command is on disk.
 pub fn execute(command: Command) -> Text {
@@ -119,6 +122,7 @@ fn apply(edit state: Desk, command: Command) -> Text fails Refusal {
 
   match command {
     :submit(author, snapshot, diff) => "OK {state.submit(author, snapshot, diff)}"
+    :propose(author, snapshot, base, diff) => "OK {state.propose(author, snapshot, base, diff)}"
     :give(reviewer, id, now, deadline) => {
       state.give(reviewer, id, now, deadline)
       replies.work(id, state.at(id))
@@ -145,6 +149,7 @@ fn apply(edit state: Desk, command: Command) -> Text fails Refusal {
 spec fn is_allowed(command: Command, state: Desk) -> Bool {
   match command {
     :submit(author, _, _) => state.can_submit(author)
+    :propose(author, snapshot, base, _) => state.can_propose(author, snapshot, base)
     :give(reviewer, id, now, _) => state.can_give(reviewer, id, now)
     :take_back(reviewer, id) =>
       id <= state.changes.size and state.changes[id - 1].was_given_to(reviewer)
@@ -157,17 +162,19 @@ spec fn is_allowed(command: Command, state: Desk) -> Bool {
 spec fn carries_out(command: Command, before: [Change], after: [Change]) -> Bool {
   match command {
     :submit(author, snapshot, diff) => after == before + [Change(author, snapshot, diff)]
+    :propose(author, snapshot, base, diff) =>
+      after == before + [Change(author, snapshot, diff, base)]
     :give(reviewer, id, _, _) =>
       differs_only_at(id, before, after) and after[id - 1].is_with(reviewer)
     :take_back(reviewer, id) => differs_only_at(id, before, after)
       and before[id - 1].was_given_to(reviewer)
       and is_taking_back(before[id - 1], after[id - 1])
-    :judge(reviewer, id, verdict, _) => differs_only_at(id, before, after)
+    :judge(reviewer, id, verdict, _) => spreads_only_from(id, before, after)
       and after[id - 1].reviews == before[id - 1].reviews + [Review { reviewer, verdict }]
     :expire_claims(now) => after.size == before.size
       and every i in 0..before.size { is_expiry_at(now, before[i], after[i]) }
     :withdraw(_, id) =>
-      differs_only_at(id, before, after) and is_withdrawal(before[id - 1], after[id - 1])
+      spreads_only_from(id, before, after) and is_withdrawal(before[id - 1], after[id - 1])
   }
 }
 

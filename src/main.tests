@@ -934,6 +934,74 @@ test "a snapshot's history is in the order of publication, and names only those 
   })
 }
 
+// ## Stale changes
+
+test "only a snapshot's present version can be proposed against" {
+  with_server(() => {
+    expect send("ann", "PROPOSE web 1 +a") == "ERR stale"
+    expect send("ann", "PROPOSE web 0 +a") == "OK 1"
+    for person in ["bob", "cy"] { review(person, 1, "APPROVE") }
+    for base in [0, 2, Int.max_value()] {
+      expect send("di", "PROPOSE web {base} +b") == "ERR stale"
+    }
+
+    expect send("di", "PROPOSE web 1 +b") == "OK 2"
+    expect send("di", "SHOW 2") == "OK 4\n2 web waiting 0\nauthor di\ndiff +b\nbase 1"
+  })
+}
+
+// Change 1 needs only di's approval, and he has it. Change 2 is its rival, and bob has approved it.
+fn set_up_rivals(first: Str = "PROPOSE web 0 +a") {
+  expect send("ann", first) == "OK 1"
+  expect send("ann", "PROPOSE web 0 +b") == "OK 2"
+  for id in 1..=2 { review("bob", id, "APPROVE") }
+  expect id_in(send("di", "NEXT")) == 1
+}
+
+test "any publication makes a rival stale for good, and its reviewer loses it" {
+  with_server(() => {
+    set_up_rivals(each("PROPOSE web 0 +a", "SUBMIT web +a"))
+    is_held = each(false, true)
+    if is_held { expect id_in(send("cy", "NEXT")) == 2 }
+    expect send("ann", "SUBMIT web +c") == "OK 3"
+    expect send("ann", "PROPOSE Web 0 +d") == "OK 4"
+    restart()
+    expect send("di", "APPROVE 1") == "OK published"
+
+    // Any old deadline passes, and the change is read back from the log or from a snapshot.
+    if each(false, true) { power_loss() }
+    move_clock(1h)
+    restart()
+    for verdict in ["APPROVE 2", "REJECT 2 no"] {
+      expect team.map(person => send(person, verdict)) == [
+        "ERR unclaimed",
+        "ERR judged",
+        if is_held { "ERR stale" } else { "ERR unclaimed" },
+        "ERR unclaimed",
+      ]
+    }
+
+    expect send("ann", "WITHDRAW 2") == "ERR final"
+    for line in ["SHOW 2", "WITHDRAW 2"] { expect send("cy", line) == "ERR missing" }
+    expect send("ann", "SHOW 2") == "OK 5\n2 web stale 1\nauthor ann\ndiff +b\nbase 0\napproved bob"
+    expect send("ann", "LIST 2") == "OK 2\n3 web waiting 0\n4 Web waiting 0"
+    expect id_in(send("cy", "NEXT")) == 3
+  })
+}
+
+test "a reviewer who was never sent a change isn't told that it went stale" {
+  with_server(() => {
+    set_up_rivals()
+    ask_and_leave("cy")
+    expect send("di", "APPROVE 1") == ""
+    set_disk_fault(:ok)
+    wait(5s)
+    expect receive("di") == "OK published"
+    expect send("cy", "APPROVE 2") == "ERR unclaimed"
+    expect send("ann", "LIST 1") == "OK 1\n2 web stale 1"
+  })
+}
+
 // ## One desk over time
 
 // Each step carries on from the data that the last one left.
@@ -986,6 +1054,23 @@ test "of a withdrawal and a second approval at once, exactly one succeeds" {
   })
 }
 
+test "of two rivals that get their second approvals at once, exactly one is published" {
+  with_server(() => {
+    set_up_rivals()
+    expect id_in(send("cy", "NEXT")) == 2
+    var requests = [("di", "APPROVE 1"), ("cy", "APPROVE 2")]
+    if each(false, true) { requests.reverse() }
+    replies = simulate(only: [], () => tasks.map(requests, ((person, text)) => send(person, text)))
+    expect replies.sorted() == ["ERR stale", "OK published"]
+    winner = requests[if replies[0] == "OK published" { 0 } else { 1 }].0
+    expect (winner, send("ann", "LIST"), send("ann", "HISTORY web")) is (
+      "di",
+      "OK 2\n1 web published 2\n2 web stale 1",
+      "OK 1\n1 1 ann bob di",
+    ) | ("cy", "OK 2\n1 web stale 1\n2 web published 2", "OK 1\n1 2 ann bob cy")
+  })
+}
+
 test "a reviewer who asks as a change is withdrawn either loses it or keeps their place" {
   with_server(() => {
     bring_to(:new)
@@ -1005,7 +1090,7 @@ test "a reviewer who asks as a change is withdrawn either loses it or keeps thei
   })
 }
 
-test "a reviewer whose offer goes stale keeps their place in the line" {
+test "a reviewer whose offer no longer stands keeps their place in the line" {
   with_server(() => {
     expect send("ann", "SUBMIT web +a") == "OK 1"
     expect id_in(send("bob", "NEXT")) == 1

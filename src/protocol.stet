@@ -1,5 +1,5 @@
 // Reads a client's line. README.md describes the protocol.
-import ./change { Verdict }
+import ./change { Verdict, Version }
 import ./desk { Cursor, Id }
 import ./engine { Question }
 import ./refusal { Refusal }
@@ -9,6 +9,7 @@ pub const max_line_size = words.max_diff_size + 1024
 
 pub type Request =
   | submit(snapshot: Snapshot, diff: VisibleDiff)
+  | propose(snapshot: Snapshot, base: Version, diff: VisibleDiff)
   | withdraw(id: Id)
   | next(timeout: Duration)
   | judge(id: Id, verdict: Verdict)
@@ -21,6 +22,7 @@ pub fn parse(line: [u8]) -> Request fails Refusal {
   (verb, arguments) = first_word(line.utf8() else fail Refusal.unknown)
   request = match verb {
     "SUBMIT" => parse_submit(arguments)
+    "PROPOSE" => parse_propose(arguments)
     "WITHDRAW" => parse_id(arguments).map(id => Request.withdraw(id))
     "NEXT" => parse_next(arguments)
     "APPROVE" => parse_approve(arguments)
@@ -39,6 +41,13 @@ pub fn parse(line: [u8]) -> Request fails Refusal {
 fn parse_submit(arguments: Str) -> Request? {
   (snapshot, diff) = first_word(arguments)
   :submit(try Snapshot.of(snapshot), try VisibleDiff.of(diff))
+}
+
+fn parse_propose(arguments: Str) -> Request? {
+  (snapshot, rest) = first_word(arguments)
+  (version, diff) = first_word(rest)
+  base = try Version.of(try version.parse_digits(10))
+  :propose(try Snapshot.of(snapshot), base, try VisibleDiff.of(diff))
 }
 
 fn parse_next(arguments: Str) -> Request? {

@@ -47,6 +47,13 @@ test "a diff may be 64 KiB and no more" {
   expect parse("SUBMIT a {"x".repeat(65_537)}") fails :bad
 }
 
+test "a proposal needs a snapshot, a version and a diff that could be submitted" {
+  expect parse("PROPOSE web 0  +a") == :propose("web", 0, " +a")
+  expect parse("PROPOSE{each("", " web", " web 2", " web 2  ", " é 2 +a")}") fails :bad
+  expect parse("PROPOSE web {each("", "-1", "+1", "x", "9223372036854775808")} +a") fails :bad
+  expect parse("PROPOSE web 2 {each("+a\u{200b}", "+a\r+b", "x".repeat(65_537))}") fails :bad
+}
+
 test "a withdrawal needs an id and nothing else" {
   expect parse("WITHDRAW 7") == :withdraw(7)
   expect parse("WITHDRAW{each("", " ", " 0", " -1", " x", " 7 now")}") fails :bad

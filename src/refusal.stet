@@ -8,4 +8,5 @@ pub type Refusal =
   | judged     // This reviewer has already given their verdict.
   | expired    // This reviewer's deadline has passed.
   | withdrawn  // The author withdrew the change while this reviewer had it.
-  | final      // The change is published or returned, so it can't be withdrawn.
+  | stale      // A new change's base is out of date, or this reviewer's change went stale.
+  | final      // The change is published, returned or stale, so it can't be withdrawn.

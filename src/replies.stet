@@ -12,6 +12,7 @@ pub fn stage_word(stage: Stage) -> Str {
     :published => "published"
     :returned => "returned"
     :withdrawn(_) => "withdrawn"
+    :stale(_) => "stale"
   }
 }
 
@@ -64,7 +65,8 @@ pub fn show(state: Desk, team: Team, person: Name, id: Id) -> Text {
 }
 
 fn details(id: Id, shown: Change, team: Team) -> Text {
-  header: List<Text> = [standing(id, shown, team), "author {shown.author}", "diff {shown.diff}"]
+  var header: List<Text> = [standing(id, shown, team), "author {shown.author}", "diff {shown.diff}"]
+  if shown.base is some(base) { header.push("base {base}") }
   listing(header + shown.reviews.map(review => describe(review)))
 }
 

@@ -89,6 +89,8 @@ fn respond(
   claim before engine.execute(command) {
     match command {
       :submit(author, snapshot, diff) => author == person and request == :submit(snapshot, diff)
+      :propose(author, snapshot, base, diff) =>
+        author == person and request == :propose(snapshot, base, diff)
       :withdraw(asker, id) => asker == person and request == :withdraw(id)
       :judge(reviewer, id, verdict, _) => reviewer == person and request == :judge(id, verdict)
       :give(_, _, _, _) => request is :next(_)
@@ -98,13 +100,14 @@ fn respond(
 
   // No new diff holds an invisible character.
   claim before engine.execute(command) {
-    if command is :submit(_, _, diff) {
+    if command is :submit(_, _, diff) | :propose(_, _, _, diff) {
       not diff.chars.any(char => unicode.is_default_ignorable(char))
     }
   }
 
   match request {
     :submit(snapshot, diff) => engine.execute(:submit(person, snapshot, diff))
+    :propose(snapshot, base, diff) => engine.execute(:propose(person, snapshot, base, diff))
     :withdraw(id) => engine.execute(:withdraw(person, id))
     :next(timeout) =>
       line.wait_for_change(edit connection, person, timeout, settings.claim_time) else "NONE"
