@@ -46,7 +46,7 @@ pub type Change {
   // Nothing conflicts with a change that has no base.
   claim if @stage is :stale(_) { @base is not none }
 
-  claim every method { can_follow(old self, self) }
+  claim every method { can_become(old self, self) }
   claim every method except [take_back] { remembers_holder(old self, self) }
 
 pub Change is Bytes
@@ -58,7 +58,7 @@ fn Review.is_approval(self) -> Bool {
 }
 
 // What any one step leaves alone.
-pub spec fn can_follow(before: Change, after: Change) -> Bool {
+pub spec fn can_become(before: Change, after: Change) -> Bool {
   // What's published is what the reviewers saw, and no review is forgotten.
   is_same_text = after.author == before.author
     and after.snapshot == before.snapshot

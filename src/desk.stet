@@ -6,7 +6,7 @@ import bytes { Bytes }
 import sorted { SortedMap }
 import server/state_machine
 import ./change {
-  Change, Review, Verdict, Version, can_follow, is_expiry_at, is_going_stale, is_taking_back,
+  Change, Review, Verdict, Version, can_become, is_expiry_at, is_going_stale, is_taking_back,
   is_withdrawal, remembers_holder,
 }
 import ./refusal { Refusal }
@@ -76,7 +76,7 @@ pub type Desk {
 // keeps its position.
 pub spec fn keeps_history(before: Desk, after: Desk) -> Bool {
   before.changes.size <= after.changes.size
-    and (every i in 0..before.changes.size { can_follow(before.changes[i], after.changes[i]) })
+    and (every i in 0..before.changes.size { can_become(before.changes[i], after.changes[i]) })
     and before.published.size <= after.published.size
     and every i in 0..before.published.size { after.published[i] == before.published[i] }
 }
