@@ -50,6 +50,7 @@ more could hide a hang-up.
 | `AUTH token` | `OK name`. This has to be the first line. |
 | `SUBMIT snapshot diff` | `OK id` |
 | `PROPOSE snapshot version diff` | `OK id`, for a change whose *base* is that version. It has to be the present one. |
+| `FOLLOW id diff` | `OK id`, for a change on top of one of yours, to the same snapshot. Its base is that change's base plus one. |
 | `WITHDRAW id` | `OK withdrawn`, for a change of yours that's pending or already withdrawn. |
 | `NEXT [seconds]` | Blocks, and then `CHANGE id snapshot author deadline diff`. It's `NONE` if the seconds (1 or more) run out, or the server stops. |
 | `APPROVE id [reason]` | `OK waiting` or `OK published` |

@@ -3,6 +3,9 @@ import bytes { Bytes }
 import ./refusal { Refusal }
 import ./words { Diff, Name, Reason, Snapshot, Team }
 
+// Changes are numbered from 1, in the order that they were submitted.
+pub type Id = Int where it >= 1
+
 // How many changes to a snapshot have been published.
 pub type Version = Int where it >= 0
 
@@ -18,6 +21,7 @@ pub type Stage =
   | returned
   | withdrawn(taken_from: Name?)  // The reviewer who had it then, if anyone did.
   | stale(taken_from: Name?)      // The same goes for this.
+  | blocked                       // The change that it follows is pending.
 
 pub type Change {
   pub readonly author: Name,
@@ -26,6 +30,7 @@ pub type Change {
   pub readonly reviews: List<Review> = [],
   pub readonly stage: Stage = :waiting,
   pub readonly base: Version? = none,  // The version that the diff was written against.
+  pub readonly follows: Id? = none,    // The change that makes that version.
 }
   // Nobody reviews their own change, or reviews a change twice.
   claim every review in @reviews { review.reviewer != @author }
@@ -44,7 +49,8 @@ pub type Change {
   claim (@stage is :returned) == @reviews.any(review => review.verdict is some(:rejected(_)))
 
   // Nothing conflicts with a change that has no base.
-  claim if @stage is :stale(_) { @base is not none }
+  claim if @stage is :stale(_) or @follows is not none { @base is not none }
+  claim if @stage is :blocked { @follows is not none }
 
   claim every method { can_become(old self, self) }
   claim every method except [take_back] { remembers_holder(old self, self) }
@@ -64,13 +70,16 @@ pub spec fn can_become(before: Change, after: Change) -> Bool {
     and after.snapshot == before.snapshot
     and after.diff == before.diff
     and after.base == before.base
+    and after.follows == before.follows
   keeps_reviews = before.reviews.size <= after.reviews.size
     and every i in 0..before.reviews.size { after.reviews[i] == before.reviews[i] }
 
   is_same_text and keeps_reviews and match before.stage {
-    :waiting => after.reviews.size == before.reviews.size
+    :blocked => after.reviews.size == before.reviews.size and after.stage is not :claimed(_, _)
+    :waiting => after.reviews.size == before.reviews.size and after.stage is not :blocked
     // Only its holder can add a review, and nobody can take it from them.
-    :claimed(holder, _) => (after.stage == before.stage or after.stage is not :claimed(_, _))
+    :claimed(holder, _) => (after.stage == before.stage
+        or after.stage is not :claimed(_, _) | :blocked)
       and every i in before.reviews.size..after.reviews.size { after.reviews[i].reviewer == holder }
     :published | :returned => after == before
     :withdrawn(_) => is_withdrawal(before, after)
@@ -119,6 +128,10 @@ pub spec fn is_going_stale(before: Change, after: Change) -> Bool {
   }
 }
 
+pub spec fn is_unblocking(before: Change, after: Change) -> Bool {
+  before.stage is :blocked and after.stage is :waiting and after.reviews == before.reviews
+}
+
 pub spec fn is_taking_back(before: Change, after: Change) -> Bool {
   after.reviews == before.reviews and match before.stage {
     :withdrawn(_) => after.stage is :withdrawn(none)
@@ -130,8 +143,35 @@ pub spec fn is_taking_back(before: Change, after: Change) -> Bool {
 pub fn Change.new(author: Name, snapshot: Snapshot, diff: Diff, base: Version? = none) -> Change {
   claim result.author == author and result.snapshot == snapshot and result.diff == diff
   claim result.stage is :waiting and result.reviews.is_empty() and result.base == base
+  claim result.follows is none
 
   Change { author, snapshot, diff, base }
+}
+
+// Returns a change on top of this one, whose id is `id`.
+pub fn Change.follower(self, id: Id, diff: Diff) -> Change {
+  claim succeeds == (@base is not none)
+  claim if succeeds { is_new_follower(result, self, id, diff) }
+
+  base = @base else fail Refusal.unversioned
+  stage: Stage = if @is_pending() { :blocked } else { :waiting }
+  Change { author: @author, snapshot: @snapshot, diff, stage, base: base + 1, follows: id }
+}
+
+pub spec fn is_new_follower(follower: Change, followed: Change, id: Id, diff: Diff) -> Bool {
+  follower.author == followed.author
+    and follower.diff == diff
+    and follower.reviews.is_empty()
+    and follower.follows == id
+    and follower.is_on_top_of(followed)
+    and follower.stage == if followed.is_pending() { :blocked } else { :waiting }
+}
+
+pub spec fn Change.is_on_top_of(self, followed: Change) -> Bool {
+  @snapshot == followed.snapshot
+    and @base is some(base)
+    and followed.base is some(earlier)
+    and base == earlier + 1
 }
 
 pub fn Change.approvals(self) -> Int { @reviews.count(review => review.is_approval()) }
@@ -144,7 +184,7 @@ pub fn Change.approvers(self) -> List<Name> {
 pub fn Change.is_pending(self) -> Bool {
   claim result == (@stage is not :published | :returned | :withdrawn(_) | :stale(_))
 
-  @stage is :waiting | :claimed(_, _)
+  @stage is :blocked | :waiting | :claimed(_, _)
 }
 
 pub spec fn Change.is_with(self, reviewer: Name) -> Bool {
@@ -272,11 +312,19 @@ pub fn Change.withdraw(edit self, person: Name) {
 
   if person != @author { fail Refusal.missing }
   match @stage {
-    :waiting => @stage = :withdrawn(none)
+    :blocked | :waiting => @stage = :withdrawn(none)
     :claimed(holder, _) => @stage = :withdrawn(holder)
     :withdrawn(_) => {}
     :published | :returned | :stale(_) => fail Refusal.final
   }
+}
+
+pub fn Change.unblock(edit self) {
+  require @stage is :blocked
+
+  claim is_unblocking(old self, self)
+
+  @stage = :waiting
 }
 
 // Ends a change that can no longer be published. A reviewer loses it as they do to a withdrawal.

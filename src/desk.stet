@@ -6,17 +6,14 @@ import bytes { Bytes }
 import sorted { SortedMap }
 import server/state_machine
 import ./change {
-  Change, Review, Verdict, Version, can_become, is_expiry_at, is_going_stale, is_taking_back,
-  is_withdrawal, remembers_holder,
+  Change, Id, Review, Verdict, Version, can_become, is_expiry_at, is_going_stale, is_new_follower,
+  is_taking_back, is_unblocking, is_withdrawal, remembers_holder,
 }
 import ./refusal { Refusal }
 import ./words { Diff, Name, Snapshot }
 
 // So that a script that keeps submitting can't fill the server, or bury everyone else's changes.
 const max_pending_per_author = 1000
-
-// Changes are numbered from 1, in the order that they were submitted.
-pub type Id = Int where it >= 1
 
 // The last number that a client has seen in a listing, or 0 to start from the beginning.
 pub type Cursor = Int where it >= 0
@@ -51,14 +48,15 @@ pub type Desk {
   claim every id in @unlisted { id <= @changes.size and @changes[id - 1].stage is :published }
   claim every method except [restore] { identical(@unlisted, old @unlisted) }
 
-  // `pending` has exactly the changes that are waiting or claimed.
+  // `pending` has exactly the changes that are blocked, waiting or claimed.
   claim @pending.is_valid()
   claim every entry in @pending.entries() {
-    entry.key <= @changes.size and @changes[entry.key - 1].stage is :waiting | :claimed(_, _)
+    entry.key <= @changes.size
+      and @changes[entry.key - 1].stage is :blocked | :waiting | :claimed(_, _)
   }
 
   claim every i in 0..@changes.size {
-    if @changes[i].stage is :waiting | :claimed(_, _) { @pending.has(i + 1) }
+    if @changes[i].stage is :blocked | :waiting | :claimed(_, _) { @pending.has(i + 1) }
   }
 
   // `held` has exactly the claims, so nobody has two changes at once.
@@ -144,8 +142,38 @@ pub fn Desk.propose(edit self, author: Name, snapshot: Snapshot, base: Version, 
   @add(Change(author, snapshot, diff, base))
 }
 
+pub spec fn Desk.can_follow(self, author: Name, id: Id) -> Bool {
+  @changes.get(id - 1) is some(followed)
+    and followed.author == author
+    and followed.base is not none
+    and (followed.is_pending() or @history(followed.snapshot).last() == id)
+    and @can_submit(author)
+}
+
+pub spec fn adds_follower(id: Id, diff: Diff, before: [Change], after: [Change]) -> Bool {
+  id <= before.size
+    and after.size == before.size + 1
+    and after[..before.size] == before
+    and is_new_follower(after[before.size], before[id - 1], id, diff)
+}
+
+pub fn Desk.follow(edit self, author: Name, id: Id, diff: Diff) -> Id {
+  claim succeeds == (old self).can_follow(author, id)
+  claim if succeeds {
+    adds_follower(id, diff, old @changes, @changes) and result == @changes.size
+  }
+
+  claim if fails { identical(self, old self) }
+
+  followed = @at(id)
+  if followed.author != author { fail Refusal.missing }
+  follower = followed.follower(id, diff)
+  if not followed.is_pending() and @history(followed.snapshot).last() != id { fail Refusal.stale }
+  @add(follower)
+}
+
 fn Desk.add(edit self, take added: Change) -> Id {
-  require added.stage is :waiting
+  require added.stage is :blocked | :waiting
 
   if @pending_count(added.author) >= max_pending_per_author { fail Refusal.quota }
   id = @changes.size + 1
@@ -236,7 +264,7 @@ pub spec fn Desk.can_give(self, reviewer: Name, id: Id, now: Moment) -> Bool {
     :waiting => @is_free(reviewer)
       and reviewer != @changes[id - 1].author
       and every review in @changes[id - 1].reviews { review.reviewer != reviewer }
-    :published | :returned | :withdrawn(_) | :stale(_) => false
+    :blocked | :published | :returned | :withdrawn(_) | :stale(_) => false
   }
 }
 
@@ -438,18 +466,19 @@ fn Desk.check_exists(self, id: Id) {
 
 // ## Conflicts
 
-// The other changes are left alone, unless this one has ended, and they go stale with it.
+// The other changes are left alone, unless this one has ended, and they go stale or are unblocked.
 pub spec fn spreads_only_from(id: Id, before: [Change], after: [Change]) -> Bool {
   id <= before.size and after.size == before.size and every i in 0..before.size {
     i == id - 1
       or after[i] == before[i]
       or (not after[id - 1].is_pending()
         and before[i].snapshot == before[id - 1].snapshot
-        and is_going_stale(before[i], after[i]))
+        and (is_going_stale(before[i], after[i]) or is_unblocking(before[i], after[i])))
   }
 }
 
-// Has to be called whenever one of a snapshot's changes has ended.
+// Has to be called whenever one of a snapshot's changes has ended. One pass is enough for a whole
+// chain, since a follower is newer than the change that it follows.
 fn Desk.reassess(edit self, snapshot: Snapshot) {
   ids = copy (@versioned.get(snapshot) else return)
   for id in ids { @reassess_change(id) }
@@ -465,11 +494,23 @@ fn Desk.reassess(edit self, snapshot: Snapshot) {
 fn Desk.reassess_change(edit self, id: Id) {
   assessed = @changes[id - 1]
   if not assessed.is_pending() { return }
-  if assessed.base is some(base) and base < @version(assessed.snapshot) {
+  if @is_ruled_out(assessed) {
     if assessed.stage is :claimed(holder, _) { @held.swap_remove(holder) }
     _ = @pending.remove(id)
     @changes[id - 1].go_stale()
+  } else if assessed.stage is :blocked
+      and assessed.follows is some(followed)
+      and @changes[followed - 1].stage is :published {
+    @changes[id - 1].unblock()
   }
+}
+
+// Whether a pending change's snapshot has moved past its base, or will now never reach it.
+fn Desk.is_ruled_out(self, assessed: Change) -> Bool {
+  base = assessed.base else return false
+  if base < @version(assessed.snapshot) { return true }
+  followed = assessed.follows else return false
+  @changes[followed - 1].stage is :returned | :withdrawn(_) | :stale(_)
 }
 
 // ## Saving

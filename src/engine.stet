@@ -2,9 +2,12 @@
 import bytes { Bytes }
 import error
 import server/state_machine
-import ./change { Change, Review, Verdict, Version, is_expiry_at, is_taking_back, is_withdrawal }
+import ./change {
+  Change, Id, Review, Verdict, Version, is_expiry_at, is_taking_back, is_withdrawal,
+}
 import ./desk {
-  Cursor, Desk, Id, Offer, differs_only_at, keeps_history, remembers_holders, spreads_only_from,
+  Cursor, Desk, Offer, adds_follower, differs_only_at, keeps_history, remembers_holders,
+  spreads_only_from,
 }
 import ./replies
 import ./refusal { Refusal }
@@ -18,6 +21,7 @@ pub type Command =
   | expire_claims(now: Moment)
   | withdraw(person: Name, id: Id)
   | propose(author: Name, snapshot: Snapshot, base: Version, diff: Diff)
+  | follow(author: Name, id: Id, diff: Diff)
 
 pub Command is Bytes
 
@@ -52,7 +56,9 @@ pub fn run(folder: Path, team: Team, serve: concurrent fn() fails error.Error) {
 }
 
 // When memory is short, only submissions are refused, so that pending changes can still be judged.
-fn is_submission(command: Command) -> Bool { command is :submit(_, _, _) | :propose(_, _, _, _) }
+fn is_submission(command: Command) -> Bool {
+  command is :submit(_, _, _) | :propose(_, _, _, _) | :follow(_, _, _)
+}
 
 // Returns the reply for the client, once the command is on disk.
 pub fn execute(command: Command) -> Text {
@@ -107,8 +113,9 @@ fn apply(edit state: Desk, command: Command) -> Text fails Refusal {
     fails Refusal.unclaimed
   }
 
-  // Trying to withdraw someone else's change tells a person nothing.
-  claim if command is :withdraw(person, id) and (old state).changes.get(id - 1)?.author != person {
+  // Trying to withdraw or follow someone else's change tells a person nothing.
+  claim if command is :withdraw(person, id) | :follow(person, id, _)
+      and (old state).changes.get(id - 1)?.author != person {
     fails Refusal.missing
   }
 
@@ -123,6 +130,7 @@ fn apply(edit state: Desk, command: Command) -> Text fails Refusal {
   match command {
     :submit(author, snapshot, diff) => "OK {state.submit(author, snapshot, diff)}"
     :propose(author, snapshot, base, diff) => "OK {state.propose(author, snapshot, base, diff)}"
+    :follow(author, id, diff) => "OK {state.follow(author, id, diff)}"
     :give(reviewer, id, now, deadline) => {
       state.give(reviewer, id, now, deadline)
       replies.work(id, state.at(id))
@@ -150,6 +158,7 @@ spec fn is_allowed(command: Command, state: Desk) -> Bool {
   match command {
     :submit(author, _, _) => state.can_submit(author)
     :propose(author, snapshot, base, _) => state.can_propose(author, snapshot, base)
+    :follow(author, id, _) => state.can_follow(author, id)
     :give(reviewer, id, now, _) => state.can_give(reviewer, id, now)
     :take_back(reviewer, id) =>
       id <= state.changes.size and state.changes[id - 1].was_given_to(reviewer)
@@ -164,6 +173,7 @@ spec fn carries_out(command: Command, before: [Change], after: [Change]) -> Bool
     :submit(author, snapshot, diff) => after == before + [Change(author, snapshot, diff)]
     :propose(author, snapshot, base, diff) =>
       after == before + [Change(author, snapshot, diff, base)]
+    :follow(_, id, diff) => adds_follower(id, diff, before, after)
     :give(reviewer, id, _, _) =>
       differs_only_at(id, before, after) and after[id - 1].is_with(reviewer)
     :take_back(reviewer, id) => differs_only_at(id, before, after)

@@ -799,8 +799,8 @@ fn withdraw_from_a_full_quota() {
 type Standing = new | claimed | approved | claimed_again | stuck | published | returned
 
 // Submits ann's change 1, and brings it that far. If anyone then has it, it's cy.
-fn bring_to(standing: Standing) {
-  expect send("ann", "SUBMIT web +a") == "OK 1"
+fn bring_to(standing: Standing, submission: Str = "SUBMIT web +a") {
+  expect send("ann", submission) == "OK 1"
   if standing is :approved | :claimed_again | :published { review("bob", 1, "APPROVE") }
   match standing {
     :new | :approved => {}
@@ -999,6 +999,50 @@ test "a reviewer who was never sent a change isn't told that it went stale" {
     expect receive("di") == "OK published"
     expect send("cy", "APPROVE 2") == "ERR unclaimed"
     expect send("ann", "LIST 1") == "OK 1\n2 web stale 1"
+  })
+}
+
+// ## Followers
+
+test "wherever a change stands, only its author can follow it, and only if it can still lead" {
+  with_server(trio, () => {
+    standing = each(Standing.all)
+    has_base = each(false, true)
+    bring_to(standing, if has_base { "PROPOSE web 0 +a" } else { "SUBMIT web +a" })
+    expect send("bob", "FOLLOW 1 +b") == "ERR missing"
+
+    reply = send("ann", "FOLLOW 1 +b")
+    if not has_base {
+      expect reply == "ERR unversioned"
+    } else if standing is :returned {
+      expect reply == "ERR stale"
+    } else {
+      expect reply == "OK 2"
+      restart(trio)
+      stage = if standing is :published { "waiting" } else { "blocked" }
+      expect send("ann", "SHOW 2")
+        == "OK 5\n2 web {stage} 0\nauthor ann\ndiff +b\nbase 1\nfollows 1"
+      expect (id_in(send("bob", "NEXT")) == 2) == (standing is :published)
+    }
+  })
+}
+
+test "a publication unblocks its own followers, oldest first, and they're then rivals" {
+  with_server(() => {
+    bring_to(:claimed_again, "PROPOSE web 0 +a")
+    for i, followed in [1, 1, 2, 3] { expect send("ann", "FOLLOW {followed} +b") == "OK {i + 2}" }
+    for person in ["di", "bob"] { expect send(person, "NEXT") == "" }
+
+    expect write_bytes("cy", "APPROVE 1\n", 10ms).bytes() == "OK published\n"
+    expect ["di", "bob"].map(person => id_in(write_bytes(person, "", 10ms).bytes().utf8_lossy()))
+      == [2, 3]
+    expect send("ann", "LIST 3") == "OK 2\n4 web blocked 0\n5 web blocked 0"
+
+    expect send("bob", "APPROVE 3") == "OK waiting"
+    review("cy", 3, "APPROVE")
+    expect send("di", "APPROVE 2") == "ERR stale"
+    expect send("ann", "LIST 1")
+      == "OK 4\n2 web stale 0\n3 web published 2\n4 web stale 0\n5 web waiting 0"
   })
 }
 

@@ -1,6 +1,6 @@
 // Reads a client's line. README.md describes the protocol.
-import ./change { Verdict, Version }
-import ./desk { Cursor, Id }
+import ./change { Id, Verdict, Version }
+import ./desk { Cursor }
 import ./engine { Question }
 import ./refusal { Refusal }
 import ./words { Reason, Snapshot, VisibleDiff }
@@ -10,6 +10,7 @@ pub const max_line_size = words.max_diff_size + 1024
 pub type Request =
   | submit(snapshot: Snapshot, diff: VisibleDiff)
   | propose(snapshot: Snapshot, base: Version, diff: VisibleDiff)
+  | follow(id: Id, diff: VisibleDiff)
   | withdraw(id: Id)
   | next(timeout: Duration)
   | judge(id: Id, verdict: Verdict)
@@ -23,6 +24,7 @@ pub fn parse(line: [u8]) -> Request fails Refusal {
   request = match verb {
     "SUBMIT" => parse_submit(arguments)
     "PROPOSE" => parse_propose(arguments)
+    "FOLLOW" => parse_follow(arguments)
     "WITHDRAW" => parse_id(arguments).map(id => Request.withdraw(id))
     "NEXT" => parse_next(arguments)
     "APPROVE" => parse_approve(arguments)
@@ -48,6 +50,11 @@ fn parse_propose(arguments: Str) -> Request? {
   (version, diff) = first_word(rest)
   base = try Version.of(try version.parse_digits(10))
   :propose(try Snapshot.of(snapshot), base, try VisibleDiff.of(diff))
+}
+
+fn parse_follow(arguments: Str) -> Request? {
+  (id, diff) = first_word(arguments)
+  :follow(try parse_id(id), try VisibleDiff.of(diff))
 }
 
 fn parse_next(arguments: Str) -> Request? {

@@ -54,6 +54,12 @@ test "a proposal needs a snapshot, a version and a diff that could be submitted"
   expect parse("PROPOSE web 2 {each("+a\u{200b}", "+a\r+b", "x".repeat(65_537))}") fails :bad
 }
 
+test "a follower needs an id and a diff that could be submitted" {
+  expect parse("FOLLOW 7  +a") == :follow(7, " +a")
+  expect parse("FOLLOW{each("", " 7", " 7  ", "  +a", " 0 +a", " x +a")}") fails :bad
+  expect parse("FOLLOW 7 {each("+a\u{200b}", "+a\r+b", "x".repeat(65_537))}") fails :bad
+}
+
 test "a withdrawal needs an id and nothing else" {
   expect parse("WITHDRAW 7") == :withdraw(7)
   expect parse("WITHDRAW{each("", " ", " 0", " -1", " x", " 7 now")}") fails :bad

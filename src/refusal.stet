@@ -1,12 +1,13 @@
 // Why a request was refused. The client gets `ERR` and the case's name, and nothing has changed.
 pub type Refusal =
-  | unknown    // The line isn't a command.
-  | bad        // The command's arguments aren't valid.
-  | quota      // The author has too many pending changes.
-  | missing    // There's no such change, or it's someone else's to withdraw.
-  | unclaimed  // The change isn't with this reviewer.
-  | judged     // This reviewer has already given their verdict.
-  | expired    // This reviewer's deadline has passed.
-  | withdrawn  // The author withdrew the change while this reviewer had it.
-  | stale      // A new change's base is out of date, or this reviewer's change went stale.
-  | final      // The change is published, returned or stale, so it can't be withdrawn.
+  | unknown      // The line isn't a command.
+  | bad          // The command's arguments aren't valid.
+  | quota        // The author has too many pending changes.
+  | missing      // There's no such change, or it's someone else's to withdraw or follow.
+  | unversioned  // The change has no base, so it can't be followed.
+  | unclaimed    // The change isn't with this reviewer.
+  | judged       // This reviewer has already given their verdict.
+  | expired      // This reviewer's deadline has passed.
+  | withdrawn    // The author withdrew the change while this reviewer had it.
+  | stale        // A new change's base is out of date, or this reviewer's change went stale.
+  | final        // The change is published, returned or stale, so it can't be withdrawn.

@@ -1,6 +1,6 @@
 // Writes the replies that describe changes. README.md describes the protocol.
-import ./change { Change, Review, Stage }
-import ./desk { Cursor, Desk, Id }
+import ./change { Change, Id, Review, Stage }
+import ./desk { Cursor, Desk }
 import ./words { Name, Snapshot, Team }
 
 pub const page_size = 100
@@ -13,6 +13,7 @@ pub fn stage_word(stage: Stage) -> Str {
     :returned => "returned"
     :withdrawn(_) => "withdrawn"
     :stale(_) => "stale"
+    :blocked => "blocked"
   }
 }
 
@@ -67,6 +68,7 @@ pub fn show(state: Desk, team: Team, person: Name, id: Id) -> Text {
 fn details(id: Id, shown: Change, team: Team) -> Text {
   var header: List<Text> = [standing(id, shown, team), "author {shown.author}", "diff {shown.diff}"]
   if shown.base is some(base) { header.push("base {base}") }
+  if shown.follows is some(followed) { header.push("follows {followed}") }
   listing(header + shown.reviews.map(review => describe(review)))
 }
 

@@ -91,6 +91,7 @@ fn respond(
       :submit(author, snapshot, diff) => author == person and request == :submit(snapshot, diff)
       :propose(author, snapshot, base, diff) =>
         author == person and request == :propose(snapshot, base, diff)
+      :follow(author, id, diff) => author == person and request == :follow(id, diff)
       :withdraw(asker, id) => asker == person and request == :withdraw(id)
       :judge(reviewer, id, verdict, _) => reviewer == person and request == :judge(id, verdict)
       :give(_, _, _, _) => request is :next(_)
@@ -100,7 +101,7 @@ fn respond(
 
   // No new diff holds an invisible character.
   claim before engine.execute(command) {
-    if command is :submit(_, _, diff) | :propose(_, _, _, diff) {
+    if command is :submit(_, _, diff) | :propose(_, _, _, diff) | :follow(_, _, diff) {
       not diff.chars.any(char => unicode.is_default_ignorable(char))
     }
   }
@@ -108,6 +109,7 @@ fn respond(
   match request {
     :submit(snapshot, diff) => engine.execute(:submit(person, snapshot, diff))
     :propose(snapshot, base, diff) => engine.execute(:propose(person, snapshot, base, diff))
+    :follow(id, diff) => engine.execute(:follow(person, id, diff))
     :withdraw(id) => engine.execute(:withdraw(person, id))
     :next(timeout) =>
       line.wait_for_change(edit connection, person, timeout, settings.claim_time) else "NONE"
