@@ -50,63 +50,166 @@ test "an author may have 1,000 pending changes, and a decided one makes room" {
   expect desk.submit("ann", "web", "+a") == 1002
 }
 
+test "a change with a base uses quota until it's stale, and any other refusal comes first" {
+  var desk = desk_of(["ann"])
+  expect desk.propose("ann", "db", 0, "+a") == 2
+  for id in 2..1000 { expect desk.follow("ann", id, "+a") == id + 1 }
+  expect desk.submit("bob", "web", "+a") == 1001
+  desk.withdraw("ann", 999)
+  for id in 1002..=1003 { expect desk.follow("ann", 998, "+a") == id }
+
+  expect desk.submit("ann", "db", "+a") fails :quota
+  expect desk.propose("ann", "db", 0, "+a") fails :quota
+  expect desk.follow("ann", 2, "+a") fails :quota
+  expect desk.propose("ann", "db", 1, "+a") fails :stale
+  expect desk.follow("ann", each(999, 1000), "+a") fails :stale
+  expect desk.follow("ann", 1, "+a") fails :unversioned
+  expect desk.follow("ann", each(1001, 1004), "+a") fails :missing
+}
+
 // ## A model, written from the spec
 
 type Person = ann | bob | cy | di
-type Action = submit | ask | ask_and_leave | approve | reject | withdraw | wait | reload
+
+type Action =
+  | submit
+  | propose
+  | follow
+  | ask
+  | ask_and_leave
+  | approve
+  | reject
+  | withdraw
+  | wait
+  | reload
+
+const snapshots: List<Snapshot> = ["web", "db"]
 
 type Entry {
   author: Person,
+  snapshot: Snapshot,
+  base: Version? = none,
+  follows: Id? = none,
   seen_by: List<Person> = [],
   holder: Person? = none,
   seconds_left: Int = 0,
   approvals: Int = 0,
   is_rejected: Bool = false,
   is_withdrawn: Bool = false,
+  is_stale: Bool = false,
   taken_from: Person? = none,
 }
 
-fn Entry.is_open_to(self, person: Person) -> Bool {
+fn Entry.is_pending(self) -> Bool {
+  @approvals < 2 and not @is_rejected and not @is_withdrawn and not @is_stale
+}
+
+fn Entry.is_blocked(self, model: [Entry]) -> Bool {
+  @is_pending() and @follows is some(id) and model[id - 1].is_pending()
+}
+
+fn Entry.is_open_to(self, person: Person, model: [Entry]) -> Bool {
   @holder is none
-    and @approvals < 2
-    and not @is_rejected
-    and not @is_withdrawn
+    and @is_pending()
+    and not @is_blocked(model)
     and @author != person
     and not @seen_by.has(person)
 }
 
-fn Entry.expect_matches(self, actual: Change, now: Moment) {
+// Whether this follows change `id`, either directly or through others.
+fn Entry.builds_on(self, id: Id, model: [Entry]) -> Bool {
+  @follows is some(followed) and (followed == id or model[followed - 1].builds_on(id, model))
+}
+
+// Marks the changes that go stale now that change `id` has ended.
+fn mark_stale(edit model: List<Entry>, id: Id) {
+  ended = copy model[id - 1]
+  for index in 0..model.size {
+    if not model[index].is_pending() or model[index].base is none { continue }
+    is_on_top = model[index].builds_on(id, model)
+    is_rival = model[index].snapshot == ended.snapshot and not is_on_top
+    goes_stale = if ended.approvals == 2 { is_rival } else { is_on_top }
+    if goes_stale {
+      model[index].is_stale = true
+      model[index].taken_from = model[index].holder.take()
+    }
+  }
+}
+
+fn history_in(model: [Entry], published: [Id], snapshot: Snapshot) -> List<Id> {
+  published.filter(id => model[id - 1].snapshot == snapshot)
+}
+
+fn Entry.expect_matches(self, actual: Change, model: [Entry], now: Moment) {
   stage: change.Stage = if @holder is some(person) {
     :claimed(person.name, now + 1s * @seconds_left)
   } else if @is_withdrawn {
     :withdrawn(@taken_from.map(person => Name(person.name)))
+  } else if @is_stale {
+    :stale(@taken_from.map(person => Name(person.name)))
   } else if @is_rejected {
     :returned
   } else if @approvals == 2 {
     :published
+  } else if @is_blocked(model) {
+    :blocked
   } else {
     :waiting
   }
 
   expect actual.stage == stage and actual.approvals() == @approvals
+  expect actual.snapshot == @snapshot and actual.base == @base and actual.follows == @follows
 }
 
 // Each step is taken by one person, and asking and approving are the likeliest.
 test "the desk agrees with the model" (seed: u64) {
   var rng = random.new(seed), desk = Desk.new(), model = List<Entry>(), now = start
   var published = List<Id>()
-  actions = Action.all.map(action => action) + [:ask, :ask, :ask, :approve, :approve]
-  for _ in 0..80 {
+  actions = Action.all.map(action => action)
+    + [:follow, :follow]
+    + List.filled(6, Action.ask)
+    + List.filled(5, Action.approve)
+  for _ in 0..250 {
     person = Person.all[rng.below(Person.all.size)]
+    snapshot = snapshots[rng.below(snapshots.size)]
     held = model.find_where(entry => entry.holder == person)
     action = actions[rng.below(actions.size)]
     match action {
       :submit => {
-        model.push(Entry { author: person })
-        expect desk.submit(person.name, "web", "+a") == model.size
+        model.push(Entry { author: person, snapshot })
+        expect desk.submit(person.name, snapshot, "+a") == model.size
+      }
+      :propose => {
+        version = history_in(model, published, snapshot).size
+        for base in 0..=version + 1 {
+          if base != version {
+            expect desk.propose(person.name, snapshot, base, "+a") fails :stale
+          }
+        }
+
+        model.push(Entry { author: person, snapshot, base: version })
+        expect desk.propose(person.name, snapshot, version, "+a") == model.size
+      }
+      :follow => {
+        id = 1 + rng.below(model.size + 1)
+        if model.get(id - 1)?.author != person {
+          expect desk.follow(person.name, id, "+a") fails :missing
+        }
+
+        followed = copy (model.get(id - 1) else continue)
+        author = followed.author
+        if followed.base is not some(base) {
+          expect desk.follow(author.name, id, "+a") fails :unversioned
+        } else if followed.is_pending()
+            or history_in(model, published, followed.snapshot).last() == id {
+          model.push(Entry { author, snapshot: followed.snapshot, base: base + 1, follows: id })
+          expect desk.follow(author.name, id, "+a") == model.size
+        } else {
+          expect desk.follow(author.name, id, "+a") fails :stale
+        }
       }
       :ask => {
-        found = held else model.find_where(entry => entry.is_open_to(person))
+        found = held else model.find_where(entry => entry.is_open_to(person, model))
         expect desk.ask(person.name, now) == found.map(index => Id(index + 1))
         if held is none and found is some(index) {
           model[index].holder = person
@@ -119,29 +222,33 @@ test "the desk agrees with the model" (seed: u64) {
       }
       :approve | :reject => {
         verdict: Verdict = if action is :approve { :approved(none) } else { :rejected("no") }
-        for index, edit entry in model {
-          if index != held {
-            expect desk.judge(person.name, index + 1, verdict, now) fails refusal
-              and (refusal is :withdrawn) == (entry.taken_from == person)
-            continue
-          }
+        for index, entry in model {
+          if index == held { continue }
+          expect desk.judge(person.name, index + 1, verdict, now) fails refusal
+            and (refusal is :withdrawn) == (entry.taken_from == person and entry.is_withdrawn)
+            and (refusal is :stale) == (entry.taken_from == person and entry.is_stale)
+        }
 
+        if held is some(index) {
           desk.judge(person.name, index + 1, verdict, now)
+          edit entry = model[index]
           entry.holder = none
           if action is :approve { entry.approvals += 1 } else { entry.is_rejected = true }
           if entry.approvals == 2 { published.push(index + 1) }
+          if not entry.is_pending() { mark_stale(edit model, index + 1) }
         }
       }
       :withdraw => {
         index = rng.below(model.size + 1)
         if model.get(index)?.author != person {
           expect desk.withdraw(person.name, index + 1) fails :missing
-        } else if model[index].is_rejected or model[index].approvals == 2 {
+        } else if model[index].is_rejected or model[index].approvals == 2 or model[index].is_stale {
           expect desk.withdraw(person.name, index + 1) fails :final
         } else {
           desk.withdraw(person.name, index + 1)
           model[index].is_withdrawn = true
           if model[index].holder.take() is some(holder) { model[index].taken_from = holder }
+          mark_stale(edit model, index + 1)
         }
       }
       :wait => {
@@ -155,8 +262,9 @@ test "the desk agrees with the model" (seed: u64) {
       :reload => desk = desk.reloaded()
     }
 
-    for index, entry in model { entry.expect_matches(desk.at(index + 1), now) }
+    for index, entry in model { entry.expect_matches(desk.at(index + 1), model, now) }
     expect desk.published == published
+    expect desk.history(snapshot) == history_in(model, published, snapshot)
   }
 }
 
