@@ -877,22 +877,24 @@ fn submit_hidden_characters() {
   expect send("cy", "REJECT 5 n\u{200c}o") == "OK returned"
 }
 
-// Writes the data folder that a build from before VisibleDiff left, after ann had submitted a diff
-// with a zero-width space and bob had approved it.
-fn write_old_data() {
-  records = [
-    "373731313237333030202332203135320a0a3130333031383139353620302052c12073",
-    "8577122ea176f42cf57ffac072e84361636c502b64656e793d6d616ce2808b6c6f7279",
-    "43616e6ea102d68b62fbbbc174a0e043626f620a0a323138343231333439362031200a",
-  ]
+// What a build from before VisibleDiff saved, after ann had submitted a diff with a zero-width
+// space and bob had approved it.
+const hidden_character_records: List<Text> = [
+  "373731313237333030202332203135320a0a3130333031383139353620302052c12073",
+  "8577122ea176f42cf57ffac072e84361636c502b64656e793d6d616ce2808b6c6f7279",
+  "43616e6ea102d68b62fbbbc174a0e043626f620a0a323138343231333439362031200a",
+]
+
+// Writes the data folder that an older build left. Its records come after `padding` blank lines.
+fn write_old_data(records: [Text], padding: Size) {
   saved = codec.from_hex(records.join("")) else panic("that's hex")
   scenarios.write_file("data/state_machine.0", "\n{"-".repeat(62)}\n")
-  scenarios.write_file("data/state_machine.1", concat(["\n".repeat(47), saved]))
+  scenarios.write_file("data/state_machine.1", concat(["\n".repeat(padding), saved]))
 }
 
 test "a change that an older build stored with a hidden character goes on as before" {
   scenarios.run(main, autostart: false, () => {
-    write_old_data()
+    write_old_data(hidden_character_records, padding: 47)
     start(settings_for(trio, 1m))
     for person in trio { connect(person, person) }
 
@@ -931,6 +933,30 @@ test "a snapshot's history is in the order of publication, and names only those 
       == ["OK 2", "OK 1", "OK 0"]
     expect send("di", "HISTORY web") == "OK 2\n1 3 ann cy bob\n2 1 ann bob cy"
     expect send("di", "HISTORY Web") == "OK 1\n1 2 ann cy bob"
+  })
+}
+
+// What a build from before versions saved, after ann had submitted `web +a`, `db +b` and `web +c`,
+// bob had approved all three, and cy the first two.
+const unversioned_records: List<Text> = [
+  "34303734343839383332202332203234340a0a35323135333235393920302052c12073",
+  "8577122ea176f42cf57ffac0c13b43776562422b6143616e6ea202d68b62fbbbc174a0",
+  "e043626f62c174a0e0426379c120738577122ea176f42cf57ffac0c13b426462422b62",
+  "43616e6ea202d68b62fbbbc174a0e043626f62c174a0e0426379c120738577122ea176",
+  "f42cf57ffac072e843776562422b6343616e6ea102d68b62fbbbc174a0e043626f62c1",
+  "17b501c117b5020a0a323138343231333439362031200a",
+]
+
+test "what an older build published counts toward a snapshot's version" {
+  scenarios.run(main, autostart: false, () => {
+    write_old_data(unversioned_records, padding: 46)
+    start(settings_for(team, 15m))
+    for person in team { connect(person, person) }
+
+    expect send("di", "PROPOSE web 1 +d") == "OK 4"
+    review("cy", 3, "APPROVE")
+    expect send("di", "LIST") == "OK 1\n4 web stale 0"
+    expect send("di", "HISTORY web") == "OK 2\n1 1 ann bob cy\n2 3 ann bob cy"
   })
 }
 
@@ -1058,6 +1084,130 @@ test "on one desk, changes get stuck and are withdrawn, and hidden characters ar
     fail_to_withdraw_a_published_change()
     withdraw_from_a_full_quota()
     submit_hidden_characters()
+  })
+}
+
+fn propose_two_rival_chains() {
+  for line in ["VERSION web", "HISTORY web"] { expect send("ann", line) == "OK 0" }
+  expect send("ann", "PROPOSE web 0 -port=80 +port=443") == "OK 1"
+  expect send("ann", "FOLLOW 1 -port=443 +port=8443") == "OK 2"
+  expect send("ann", "PROPOSE web 0 -port=80 +port=81") == "OK 3"
+  expect send("ann", "FOLLOW 3 +tls=off") == "OK 4"
+  expect send("ann", "LIST").lines()
+    == ["OK 4", "1 web waiting 0", "2 web blocked 0", "3 web waiting 0", "4 web blocked 0"]
+  for id in [1, 3] { review("bob", id, "APPROVE") }
+  expect write_bytes("bob", "NEXT 1\n", 2s).bytes() == "NONE\n"
+}
+
+fn publish_one_of_the_rivals() {
+  expect id_in(send("cy", "NEXT")) == 1
+  expect id_in(send("di", "NEXT")) == 3
+  expect send("bob", "NEXT") == ""
+  expect send("cy", "APPROVE 1") == "OK published"
+  work = receive("bob")
+  expect work.words().list() is ["CHANGE", "2", "web", "ann", _, "-port=443", "+port=8443"]
+  expect ["di", "bob", "cy"].map(person => send(person, "APPROVE 3"))
+    == ["ERR stale", "ERR judged", "ERR unclaimed"]
+
+  kill()
+  restart()
+  expect send("ann", "LIST").lines()
+    == ["OK 4", "1 web published 2", "2 web claimed 0 bob", "3 web stale 1", "4 web stale 0"]
+  expect send("ann", "SHOW 4").lines()
+    == ["OK 5", "4 web stale 0", "author ann", "diff +tls=off", "base 1", "follows 3"]
+  expect send("di", "SHOW 3") == "ERR missing"
+}
+
+fn publish_its_follower() {
+  expect send("bob", "APPROVE 2") == "OK waiting"
+  review("di", 2, "APPROVE")
+  expect send("cy", "VERSION web") == "OK 2"
+  expect send("cy", "VERSION Web") == "OK 0"
+  expect send("cy", "HISTORY web") == "OK 2\n1 1 ann bob cy\n2 2 ann bob di"
+  expect send("cy", "HISTORY web 1") == "OK 1\n2 2 ann bob di"
+  expect send("cy", "HISTORY web 9") == "OK 0"
+  expect send("cy", "SHOW 2").lines() == [
+    "OK 7",
+    "2 web published 2",
+    "author ann",
+    "diff -port=443 +port=8443",
+    "base 1",
+    "follows 1",
+    "approved bob",
+    "approved di",
+  ]
+}
+
+fn fail_to_build_on_the_wrong_base() {
+  for line in ["PROPOSE web 1 +a", "PROPOSE web 3 +a", "FOLLOW 1 +a", "FOLLOW 3 +a"] {
+    expect send("ann", line) == "ERR stale"
+  }
+
+  expect send("ann", "WITHDRAW 3") == "ERR final"
+  for line in ["PROPOSE web 2", "PROPOSE web -1 +a", "FOLLOW 99", "VERSION web 1", "HISTORY"] {
+    expect send("ann", line) == "ERR bad"
+  }
+
+  for line in ["PROPOSE web 2 +a", "FOLLOW 2 +a"] {
+    expect send("ann", "{line}\u{200b}") == "ERR bad"
+  }
+
+  expect send("ann", "FOLLOW 99 +a") == "ERR missing"
+  for id in 2..=3 { expect send("bob", "FOLLOW {id} +a") == "ERR missing" }
+}
+
+fn publish_a_change_without_a_base() {
+  for i, line in ["SUBMIT web +x", "SUBMIT web +y", "FOLLOW 2 +z"] {
+    expect send("ann", line) == "OK {i + 5}"
+  }
+
+  expect send("ann", "LIST 6") == "OK 1\n7 web waiting 0"
+  expect send("ann", "FOLLOW 5 +z") == "ERR unversioned"
+  for person in ["bob", "cy"] { review(person, 5, "APPROVE") }
+  expect send("ann", "VERSION web") == "OK 3"
+  expect send("ann", "LIST 4") == "OK 3\n5 web published 2\n6 web waiting 0\n7 web stale 0"
+  expect send("ann", "SHOW 6") == "OK 3\n6 web waiting 0\nauthor ann\ndiff +y"
+  expect send("ann", "WITHDRAW 6") == "OK withdrawn"
+}
+
+fn withdraw_and_reject_parts_of_a_tree() {
+  for i, line in ["PROPOSE db 0 +a", "FOLLOW 8 +b", "FOLLOW 9 +c", "FOLLOW 8 +d"] {
+    expect send("ann", line) == "OK {i + 8}"
+  }
+
+  expect send("ann", "WITHDRAW 9") == "OK withdrawn"
+  expect send("ann", "LIST 7").lines()
+    == ["OK 4", "8 db waiting 0", "9 db withdrawn 0", "10 db stale 0", "11 db blocked 0"]
+  review("bob", 8, "REJECT", "no")
+  expect send("ann", "LIST 7").lines()
+    == ["OK 4", "8 db returned 0 bob no", "9 db withdrawn 0", "10 db stale 0", "11 db stale 0"]
+  expect send("ann", "VERSION db") == "OK 0"
+}
+
+fn withdraw_the_longest_chain() {
+  expect send("ann", "PROPOSE big 0 +a") == "OK 12"
+  chain = List.filled_by(999, i => "FOLLOW {i + 12} +a\n").join("")
+  replies = write_bytes_until("ann", chain, 1m, reply => {
+    reply.bytes().count(byte => byte == '\n') == 999
+  })
+
+  expect replies.bytes() == List.filled_by(999, i => "OK {i + 13}\n").join("")
+  expect send("ann", "FOLLOW 1011 +a") == "ERR quota"
+  expect send("ann", "PROPOSE big 5 +a") == "ERR stale"
+  expect send("ann", "WITHDRAW 12") == "OK withdrawn"
+  expect send("ann", "LIST 1010") == "OK 1\n1011 big stale 0"
+  expect send("ann", "PROPOSE big 0 +a") == "OK 1012"
+}
+
+test "on one desk, changes are published in the order of their bases, and the rest go stale" {
+  with_server(claim_time: 15m, () => {
+    propose_two_rival_chains()
+    publish_one_of_the_rivals()
+    publish_its_follower()
+    fail_to_build_on_the_wrong_base()
+    publish_a_change_without_a_base()
+    withdraw_and_reject_parts_of_a_tree()
+    withdraw_the_longest_chain()
   })
 }
 
