@@ -1265,6 +1265,35 @@ test "of two rivals that get their second approvals at once, exactly one is publ
   })
 }
 
+test "a follower that's made as its change is decided is never left blocked" {
+  with_server(() => {
+    bring_to(:claimed_again, "PROPOSE web 0 +a")
+    verdict = each("APPROVE 1", "REJECT 1 no")
+    var requests = [("ann", "FOLLOW 1 +b"), ("cy", verdict)]
+    if each(false, true) { requests.reverse() }
+    replies = simulate(only: [], () => tasks.map(requests, ((person, text)) => send(person, text)))
+    expect (replies.sorted().join(", "), send("ann", "LIST 1")) is (
+      "OK 2, OK published",
+      "OK 1\n2 web waiting 0",
+    )
+      | ("OK 2, OK returned", "OK 1\n2 web stale 0")
+      | ("ERR stale, OK returned", "OK 0")
+  })
+}
+
+test "a proposal that's made as its snapshot moves on is refused or goes stale" {
+  with_server(() => {
+    bring_to(:claimed_again)
+    var requests = [("di", "PROPOSE web 0 +b"), ("cy", "APPROVE 1")]
+    if each(false, true) { requests.reverse() }
+    replies = simulate(only: [], () => tasks.map(requests, ((person, text)) => send(person, text)))
+    expect (replies.sorted().join(", "), send("di", "LIST")) is (
+      "OK 2, OK published",
+      "OK 1\n2 web stale 0",
+    ) | ("ERR stale, OK published", "OK 0")
+  })
+}
+
 test "a reviewer who asks as a change is withdrawn either loses it or keeps their place" {
   with_server(() => {
     bring_to(:new)
@@ -1350,5 +1379,28 @@ test "whatever fails, a confirmed withdrawal is kept, and one that was refused i
     was_kept = verdict == "ERR withdrawn" and reply != "ERR down"
     expect was_kept or (verdict == "OK published" and reply != "OK withdrawn")
     expect send("ann", "WITHDRAW 1") == if was_kept { "OK withdrawn" } else { "ERR final" }
+  })
+}
+
+test "whatever fails, a publication is kept with all that it does to other changes, or not at all" {
+  with_server(claim_time: 1h, () => {
+    set_up_rivals()
+    expect id_in(send("cy", "NEXT")) == 2
+    for id in 1..=2 { expect send("ann", "FOLLOW {id} +c") == "OK {id + 2}" }
+    reply = simulate(() => send("di", "APPROVE 1"))
+    power_loss()
+    restart()
+
+    listed = send("ann", "LIST").lines()[1..].join(", ")
+    if send("ann", "VERSION web") == "OK 1" {
+      expect reply != "ERR down"
+      expect listed == "1 web published 2, 2 web stale 1, 3 web waiting 0, 4 web stale 0"
+      expect send("cy", "APPROVE 2") == "ERR stale"
+    } else {
+      expect reply != "OK published"
+      expect listed == "1 web claimed 1 di, 2 web claimed 1 cy, 3 web blocked 0, 4 web blocked 0"
+      expect send("cy", "APPROVE 2") == "OK published"
+      expect send("ann", "LIST 2") == "OK 2\n3 web stale 0\n4 web waiting 0"
+    }
   })
 }
