@@ -8,6 +8,7 @@ from concurrent.futures import ThreadPoolExecutor
 
 PORT = int(os.environ["PORT"])
 QUOTA = 1000
+AUTHORS = ["ann", "bob"]
 REVIEWERS = [f"reviewer{n}" for n in range(50)]
 SNAPSHOT = "s" * 256
 DIFF = "+" * 65536
@@ -19,7 +20,7 @@ def token_of(person):
 
 
 def start():
-    tokens = ",".join(f"{person}:{token_of(person)}" for person in ["ann"] + REVIEWERS)
+    tokens = ",".join(f"{person}:{token_of(person)}" for person in AUTHORS + REVIEWERS)
     server = subprocess.Popen(
         [os.environ["PROGRAM"], "--listen", f"127.0.0.1:{PORT}", "--data", "saved"],
         env={**os.environ, "TOKENS": tokens},
@@ -56,12 +57,12 @@ class Client:
         return rows
 
 
-def approve_all(person):
+def approve_all(person, authors=("ann",)):
     """Returns (id, reviewer, reply) for each change that this reviewer approved."""
     client, approvals = Client(person), []
     while (reply := client.ask("NEXT 2")) != "NONE":
         _, change, snapshot, author, _, diff = reply.split(" ")
-        assert (snapshot, author, diff) == (SNAPSHOT, "ann", DIFF)
+        assert (snapshot, diff) == (SNAPSHOT, DIFF) and author in authors
         approvals.append((int(change), person, client.ask(f"APPROVE {change} {REASON}")))
     return approvals
 
@@ -120,6 +121,35 @@ def check_withdrawals():
             assert rows[change] == ["withdrawn", str(verdicts.count("OK waiting"))]
 
 
+def check_chains():
+    """Two authors fill their quotas with rival chains of the largest changes, and reviewers race."""
+    reader = Client("ann")
+    base = int(reader.ask(f"VERSION {SNAPSHOT}").removeprefix("OK "))
+    chains = {}
+    for person in AUTHORS:
+        author = Client(person)
+        chain = chains[person] = [author.ask(f"PROPOSE {SNAPSHOT} {base} {DIFF}").removeprefix("OK ")]
+        for _ in range(QUOTA - 1):
+            chain.append(author.ask(f"FOLLOW {chain[-1]} {DIFF}").removeprefix("OK "))
+        assert author.ask(f"FOLLOW {chain[-1]} +a") == "ERR quota"
+
+    with ThreadPoolExecutor(len(REVIEWERS)) as pool:
+        approvals = sum(pool.map(lambda person: approve_all(person, AUTHORS), REVIEWERS), [])
+
+    history = reader.all_pages(f"HISTORY {SNAPSHOT}")
+    assert [int(row[0]) for row in history] == [*range(1, base + QUOTA + 1)]
+    winner = history[base][2]
+    assert [row[1] for row in history[base:]] == chains[winner]
+    given = {(change, reply): person for change, person, reply in approvals}
+    for _, change, _, first, second in history[base:]:
+        assert [first, second] == [given[int(change), f"OK {word}"] for word in ["waiting", "published"]]
+
+    (loser,) = set(AUTHORS) - {winner}
+    stages = {row[0]: row[2] for row in Client(loser).all_pages("LIST")}
+    assert [stages[change] for change in chains[loser]] == ["stale"] * QUOTA
+    assert Client(loser).ask(f"PROPOSE {SNAPSHOT} {base + QUOTA} +a").startswith("OK ")
+
+
 def check_published():
     reader = Client(REVIEWERS[0])
     assert sorted(int(row[1]) for row in reader.all_pages("PUBLISHED")) == [*range(1, QUOTA + 1)]
@@ -136,6 +166,7 @@ try:
     check_published()
     check_hang_up(4)
     check_withdrawals()
+    check_chains()
     server.terminate()
     assert server.wait(30) == 0
 finally:
