@@ -46,7 +46,9 @@ pub type Desk {
   }
 
   claim every id in @unlisted { id <= @changes.size and @changes[id - 1].stage is :published }
-  claim every method except [restore] { identical(@unlisted, old @unlisted) }
+  claim every method except [restore, restore_change, restore_publication] {
+    identical(@unlisted, old @unlisted)
+  }
 
   // `pending` has exactly the changes that are blocked, waiting or claimed.
   claim @pending.is_valid()
@@ -63,6 +65,27 @@ pub type Desk {
   claim every reviewer, id in @held { id <= @changes.size and @changes[id - 1].is_with(reviewer) }
   claim every i in 0..@changes.size {
     if @changes[i].stage is :claimed(holder, _) { @held.get(holder) == i + 1 }
+  }
+
+  // A snapshot's history is its part of the published list.
+  claim every snapshot: Snapshot {
+    ids_for(@histories, snapshot) == ids_to(snapshot, @published, @changes)
+  }
+
+  // `versioned` misses no pending change that has a base, and keeps them in order.
+  claim every i in 0..@changes.size {
+    if @changes[i].is_pending() and @changes[i].base is not none {
+      ids_for(@versioned, @changes[i].snapshot).has(i + 1)
+    }
+  }
+
+  claim every snapshot: Snapshot {
+    are_in_order(ids_for(@versioned, snapshot), snapshot, @changes)
+  }
+
+  // A follower is newer than the change that it follows.
+  claim every i in 0..@changes.size {
+    if @changes[i].follows is some(followed) { followed <= i }
   }
 
   claim every method { keeps_history(old self, self) }
@@ -82,6 +105,26 @@ pub spec fn keeps_history(before: Desk, after: Desk) -> Bool {
 pub spec fn remembers_holders(before: Desk, after: Desk) -> Bool {
   before.changes.size <= after.changes.size
     and every i in 0..before.changes.size { remembers_holder(before.changes[i], after.changes[i]) }
+}
+
+// Those of `ids` that are changes to this snapshot.
+pub spec fn ids_to(snapshot: Snapshot, ids: [Id], changes: [Change]) -> [Id] {
+  opaque
+
+  claim every id in result { ids.has(id) and changes.get(id - 1)?.snapshot == snapshot }
+
+  ids.filter(id => changes.get(id - 1)?.snapshot == snapshot)
+}
+
+spec fn are_in_order(ids: [Id], snapshot: Snapshot, changes: [Change]) -> Bool {
+  (every id in ids { id <= changes.size and changes[id - 1].snapshot == snapshot })
+    and every i in 0..ids.size {
+      every j in 0..i { ids[j] < ids[i] }
+    }
+}
+
+fn ids_for(index: Map<Snapshot, List<Id>>, snapshot: Snapshot) -> [Id] {
+  if index.get(snapshot) is some(ids) { ids } else { [] }
 }
 
 pub fn Desk.new() -> Desk {
@@ -106,7 +149,9 @@ pub fn Desk.at(self, id: Id) -> read Change fails Refusal {
 
 // A snapshot's published changes, oldest first. The one at index n made version n + 1.
 pub fn Desk.history(self, snapshot: Snapshot) -> [Id] {
-  if @histories.get(snapshot) is some(ids) { ids } else { [] }
+  claim result == ids_to(snapshot, @published, @changes)
+
+  ids_for(@histories, snapshot)
 }
 
 pub fn Desk.version(self, snapshot: Snapshot) -> Version { @history(snapshot).size }
@@ -174,6 +219,7 @@ pub fn Desk.follow(edit self, author: Name, id: Id, diff: Diff) -> Id {
 
 fn Desk.add(edit self, take added: Change) -> Id {
   require added.stage is :blocked | :waiting
+  require if added.follows is some(followed) { followed <= @changes.size }
 
   if @pending_count(added.author) >= max_pending_per_author { fail Refusal.quota }
   id = @changes.size + 1
@@ -194,8 +240,10 @@ pub fn Desk.withdraw(edit self, person: Name, id: Id) {
   claim if succeeds {
     spreads_only_from(id, old @changes, @changes)
       and is_withdrawal((old @changes)[id - 1], @changes[id - 1])
+      and reassesses_others(id, old self, self)
   }
 
+  claim @published == old @published and identical(@histories, old @histories)
   claim if fails { identical(self, old self) }
 
   @check_exists(id)
@@ -402,9 +450,11 @@ pub fn taking_back_undoes_giving_after_withdrawal(
   var given = copy desk, never_given = copy desk
   given.give(reviewer, id, now, deadline) catch _ { return true }
   author = desk.changes[id - 1].author
+  spec claimed = given
   given.withdraw(author, id)
-  given.take_back(reviewer, id)
   never_given.withdraw(author, id)
+  proof reassessing_is_exact(id, claimed, given, desk, never_given, desk.changes.size)
+  given.take_back(reviewer, id)
   given.changes == never_given.changes
 }
 
@@ -477,11 +527,59 @@ pub spec fn spreads_only_from(id: Id, before: [Change], after: [Change]) -> Bool
   }
 }
 
+pub spec fn reassesses_others(id: Id, before: Desk, after: Desk) -> Bool {
+  snapshot = before.changes.get(id - 1)?.snapshot else return false
+  every i in 0..before.changes.size {
+    i == id - 1
+      or is_reassessed(i, snapshot, after.version(snapshot), before.changes, after.changes)
+  }
+}
+
+// What becomes of the change at index `i` once its snapshot is at `version`.
+spec fn is_reassessed(
+  i: Int,
+  snapshot: Snapshot,
+  version: Int,
+  before: [Change],
+  after: [Change],
+) -> Bool {
+  was = before.get(i) else return false
+  now = after.get(i) else return false
+  base = was.base else return now == was
+  followed = if was.follows is some(id) { after.get(id - 1)?.stage } else { none }
+  if not was.is_pending() or was.snapshot != snapshot {
+    now == was
+  } else if base < version or followed is some(:returned | :withdrawn(_) | :stale(_)) {
+    is_going_stale(was, now)
+  } else if was.stage is :blocked and followed is some(:published) {
+    is_unblocking(was, now)
+  } else {
+    now == was
+  }
+}
+
 // Has to be called whenever one of a snapshot's changes has ended. One pass is enough for a whole
 // chain, since a follower is newer than the change that it follows.
 fn Desk.reassess(edit self, snapshot: Snapshot) {
-  ids = copy (@versioned.get(snapshot) else return)
-  for id in ids { @reassess_change(id) }
+  claim @published == old @published and identical(@histories, old @histories)
+  claim @changes.size == old @changes.size and every i in 0..@changes.size {
+    is_reassessed(i, snapshot, @version(snapshot), old @changes, @changes)
+  }
+
+  ids = copy ids_for(@versioned, snapshot)
+  for place, id in ids {
+    invariant @published == old @published and identical(@histories, old @histories)
+    invariant identical(@versioned, old @versioned)
+    invariant @changes.size == old @changes.size and every i in 0..@changes.size {
+      if place == ids.size or i + 1 < ids[place] {
+        is_reassessed(i, snapshot, @version(snapshot), old @changes, @changes)
+      } else {
+        identical(@changes[i], (old @changes)[i])
+      }
+    }
+
+    @reassess_change(id)
+  }
 
   remaining = ids.filter(id => @changes[id - 1].is_pending())
   if remaining.is_empty() {
@@ -492,6 +590,13 @@ fn Desk.reassess(edit self, snapshot: Snapshot) {
 }
 
 fn Desk.reassess_change(edit self, id: Id) {
+  require id <= @changes.size
+
+  spec snapshot = (old @changes)[id - 1].snapshot
+  claim @published == old @published and identical(@histories, old @histories)
+  claim identical(@versioned, old @versioned) and differs_only_at(id, old @changes, @changes)
+  claim is_reassessed(id - 1, snapshot, @version(snapshot), old @changes, @changes)
+
   assessed = @changes[id - 1]
   if not assessed.is_pending() { return }
   if @is_ruled_out(assessed) {
@@ -528,28 +633,42 @@ pub Desk is state_machine.InRows {
 
   fn restore(edit self, row: SavedRow) {
     match row {
-      :change(saved) => {
-        @changes.push(saved)
-        if saved.is_pending() { _ = @pending.put(@changes.size, ()) }
-        if saved.is_pending() and saved.base is not none {
-          @versioned.get_or_insert(saved.snapshot, []).push(@changes.size)
-        }
-
-        if saved.stage is :published { @unlisted.add(@changes.size) }
-        if saved.stage is :claimed(reviewer, _) {
-          if @held.has(reviewer) { panic("a reviewer has only one change") }
-          @held[reviewer] = @changes.size
-        }
-      }
-      :publication(id) => {
-        if not @unlisted.has(id) { panic("only published ids are saved, and each once") }
-        @unlisted.swap_remove(id)
-        if @unlisted.is_empty() { @unlisted = Set() }  // This frees its room.
-        @published.push(id)
-        @histories.get_or_insert(@changes[id - 1].snapshot, []).push(id)
-      }
+      :change(saved) => @restore_change(saved)
+      :publication(id) => @restore_publication(id)
     }
   }
+}
+
+fn Desk.restore_change(edit self, saved: Change) {
+  require saved.stage is not :claimed(reviewer, _) or not @held.has(reviewer),
+    "a reviewer has only one change"
+  require saved.follows is not some(followed) or followed <= @changes.size,
+    "a follower is saved after the change that it follows"
+  require @pending.size < (1 << 48) - 1  // A SortedMap holds no more.
+
+  claim never panics
+  claim @changes == old @changes + [saved] and @published == old @published
+  claim identical(@histories, old @histories)
+
+  @changes.push(saved)
+  if saved.is_pending() { _ = @pending.put(@changes.size, ()) }
+  if saved.is_pending() and saved.base is not none {
+    @versioned.get_or_insert(saved.snapshot, []).push(@changes.size)
+  }
+
+  if saved.stage is :published { @unlisted.add(@changes.size) }
+  if saved.stage is :claimed(reviewer, _) { @held[reviewer] = @changes.size }
+}
+
+fn Desk.restore_publication(edit self, id: Id) {
+  require @unlisted.has(id), "only published ids are saved, and each once"
+
+  claim identical(@changes, old @changes) and @published == old @published + [id]
+
+  @unlisted.swap_remove(id)
+  if @unlisted.is_empty() { @unlisted = Set() }  // This frees its room.
+  @published.push(id)
+  @histories.get_or_insert(@changes[id - 1].snapshot, []).push(id)
 }
 
 // Restoring a desk's rows gives the same desk, since its indexes follow from its changes. This is
@@ -575,8 +694,15 @@ pub fn Desk.reloaded(self) -> Desk {
     invariant loaded.pending.size <= loaded.changes.size
       and loaded.held.size <= loaded.changes.size
       and loaded.unlisted.size <= loaded.changes.size
+    invariant loaded.versioned.size <= loaded.changes.size
+      and loaded.histories.size <= loaded.published.size
+    invariant every snapshot: Snapshot {
+      ids_for(loaded.versioned, snapshot).size <= loaded.changes.size
+        and ids_for(loaded.histories, snapshot).size <= loaded.published.size
+    }
 
     prove if row is :change(saved) { rows < @changes.size and saved == @changes[rows] }
+    prove if row is :change(saved) and saved.follows is some(followed) { followed <= rows }
     prove if row is :change(saved) and saved.stage is :claimed(reviewer, _) {
       @held.get(reviewer) == rows + 1 and not loaded.held.has(reviewer)
     }

@@ -301,3 +301,11 @@ test "saved rows that list a change twice, or list one that isn't published, are
   expect can_restore(rows)
   expect not can_restore(rows + [:publication(each(1, 2, 3))])
 }
+
+test "saved rows that have a follower ahead of the change that it follows are refused" {
+  sim.allow_panics(1)
+  var desk = Desk.new()
+  expect desk.propose("ann", "web", 0, "+a") == 1 and desk.follow("ann", 1, "+b") == 2
+  expect can_restore([:change(desk.at(1)), :change(desk.at(2))])
+  expect not can_restore([:change(desk.at(2)), :change(desk.at(1))])
+}

@@ -42,3 +42,29 @@ proof fn full_page_stays(
     full_page_stays(changes, author, after, limit, early, last - 1)
   }
 }
+
+// A history only depends on which snapshot each of those changes is for.
+pub proof fn same_history(snapshot: Snapshot, ids: [Id], a: [Change], b: [Change]) {
+  about ids_to(snapshot, ids, a), ids_to(snapshot, ids, b)
+
+  claim if every id in ids { a.get(id - 1)?.snapshot == b.get(id - 1)?.snapshot } {
+    ids_to(snapshot, ids, a) == ids_to(snapshot, ids, b)
+  }
+}
+
+// Withdrawing a change does the same to all the others, whether or not someone has it.
+proof fn reassessing_is_exact(id: Id, a: Desk, new_a: Desk, b: Desk, new_b: Desk, count: Int) {
+  require differs_only_at(id, a.changes, b.changes) and count <= a.changes.size
+  require a.changes[id - 1].snapshot == b.changes[id - 1].snapshot
+  require identical(new_a.histories, new_b.histories)
+  require reassesses_others(id, a, new_a) and reassesses_others(id, b, new_b)
+  require keeps_history(a, new_a) and keeps_history(b, new_b)
+  require remembers_holders(a, new_a) and remembers_holders(b, new_b)
+  require new_a.changes[id - 1].stage is :withdrawn(_)
+  require new_b.changes[id - 1].stage is :withdrawn(_)
+  decreases count
+
+  claim every i in 0..count { i == id - 1 or new_a.changes[i] == new_b.changes[i] }
+
+  if count > 0 { reassessing_is_exact(id, a, new_a, b, new_b, count - 1) }
+}

@@ -32,7 +32,12 @@ pub proof fn answers_agree(person: Name, a: Desk, b: Desk, team: Team, question:
     }
     :show(id) => prove replies.show(a, team, person, id) == replies.show(b, team, person, id)
     :published(after) => prove replies.published(a, after) == replies.published(b, after)
-    :version(snapshot) | :history(snapshot, _) => prove a.history(snapshot) == b.history(snapshot)
+    :version(snapshot) => prove a.history(snapshot) == b.history(snapshot)
+    :history(snapshot, after) => {
+      prove a.history(snapshot) == b.history(snapshot)
+      prove every id in a.history(snapshot) { identical(a.changes[id - 1], b.changes[id - 1]) }
+      prove replies.history(a, snapshot, after) == replies.history(b, snapshot, after)
+    }
   }
 }
 
