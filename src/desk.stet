@@ -80,7 +80,7 @@ pub type Desk {
   }
 
   claim every snapshot: Snapshot {
-    are_in_order(ids_for(@versioned, snapshot), snapshot, @changes)
+    are_ascending_ids_to(ids_for(@versioned, snapshot), snapshot, @changes)
   }
 
   // A follower is newer than the change that it follows.
@@ -89,6 +89,18 @@ pub type Desk {
   }
 
   claim every method { keeps_history(old self, self) }
+
+  // The exceptions only do part of a command or of a restore.
+  claim every method except [
+    add,
+    reassess,
+    reassess_change,
+    restore,
+    restore_change,
+    restore_publication,
+  ] {
+    if (old self).is_in_order() { @is_in_order() and respects_bases(old self, self) }
+  }
 
   // Only taking a claim back can end it with nothing on the record.
   claim every method except [take_back] { remembers_holders(old self, self) }
@@ -116,7 +128,7 @@ pub spec fn ids_to(snapshot: Snapshot, ids: [Id], changes: [Change]) -> [Id] {
   ids.filter(id => changes.get(id - 1)?.snapshot == snapshot)
 }
 
-spec fn are_in_order(ids: [Id], snapshot: Snapshot, changes: [Change]) -> Bool {
+spec fn are_ascending_ids_to(ids: [Id], snapshot: Snapshot, changes: [Change]) -> Bool {
   (every id in ids { id <= changes.size and changes[id - 1].snapshot == snapshot })
     and every i in 0..ids.size {
       every j in 0..i { ids[j] < ids[i] }
@@ -128,7 +140,7 @@ fn ids_for(index: Map<Snapshot, List<Id>>, snapshot: Snapshot) -> [Id] {
 }
 
 pub fn Desk.new() -> Desk {
-  claim result.changes.is_empty() and result.is_whole()
+  claim result.changes.is_empty() and result.is_whole() and result.is_in_order()
 
   Desk {}
 }
@@ -479,7 +491,9 @@ pub fn Desk.judge(edit self, reviewer: Name, id: Id, verdict: Verdict, now: Mome
     @histories.get_or_insert(@changes[id - 1].snapshot, []).push(id)
   }
 
+  spec judged = @changes
   @reassess(@changes[id - 1].snapshot)
+  proof verdict_keeps_order(id, old @changes, judged, @changes, old @histories, @histories)
 }
 
 pub fn Desk.has_overdue_claim(self, now: Moment) -> Bool {
@@ -515,6 +529,63 @@ fn Desk.check_exists(self, id: Id) {
 }
 
 // ## Conflicts
+
+// Each published change is where its base puts it, and each pending one still can be. This isn't a
+// claim of the type, since it doesn't hold partway through a restore or before a `reassess`.
+pub spec fn Desk.is_in_order(self) -> Bool { are_in_order(@changes, @histories) }
+
+spec fn are_in_order(changes: [Change], histories: Map<Snapshot, List<Id>>) -> Bool {
+  (every snapshot: Snapshot { is_valid_history(ids_for(histories, snapshot), changes) })
+    and every each in changes {
+      not each.is_pending() or has_a_turn_coming(each, ids_for(histories, each.snapshot), changes)
+    }
+}
+
+spec fn is_valid_history(history: [Id], changes: [Change]) -> Bool {
+  every version, id in history {
+    changes.get(id - 1) is some(listed) and fits_after(listed, version, history.get(version - 1))
+  }
+}
+
+// Whether a change may come straight after this version, which the change `latest` made.
+spec fn fits_after(next: Change, version: Int, latest: Id?) -> Bool {
+  (next.base is none or next.base == version) and (next.follows is none or next.follows == latest)
+}
+
+// A blocked change has its turn after the one that it follows, and any other has it now.
+spec fn has_a_turn_coming(pending: Change, history: [Id], changes: [Change]) -> Bool {
+  if pending.stage is not :blocked { return fits_after(pending, history.size, history.last()) }
+  pending.follows is some(id)
+    and changes.get(id - 1) is some(followed)
+    and followed.is_pending()
+    and pending.is_on_top_of(followed)
+}
+
+// Whatever happens now, it could never be published that way.
+pub spec fn Desk.is_too_late_for(self, late: Change) -> Bool {
+  history = @history(late.snapshot)
+  match late.follows {
+    none => late.base is some(base) and base < history.size
+    some(id) =>
+      @changes.get(id - 1) is some(followed) and not followed.is_pending() and history.last() != id
+  }
+}
+
+// A change is only published in its turn, and goes stale exactly when it has missed it.
+pub spec fn respects_bases(before: Desk, after: Desk) -> Bool {
+  before.changes.size <= after.changes.size and every i, was in before.changes {
+    not was.is_pending() or match after.changes[i].stage {
+      :published => {
+        history = before.history(was.snapshot)
+        fits_after(was, history.size, history.last())
+          and after.history(was.snapshot) == history + [i + 1]
+      }
+      :stale(_) => after.is_too_late_for(was)
+      :blocked | :waiting | :claimed(_, _) => not after.is_too_late_for(was)
+      :returned | :withdrawn(_) => true
+    }
+  }
+}
 
 // The other changes are left alone, unless this one has ended, and they go stale or are unblocked.
 pub spec fn spreads_only_from(id: Id, before: [Change], after: [Change]) -> Bool {
@@ -680,6 +751,7 @@ pub fn Desk.reloaded(self) -> Desk {
     result.is_whole() and result.changes == @changes and result.published == @published
   }
 
+  claim if @is_whole() and @is_in_order() { result.is_in_order() }
   claim never panics
 
   var loaded = Desk.new()

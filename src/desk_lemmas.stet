@@ -68,3 +68,43 @@ proof fn reassessing_is_exact(id: Id, a: Desk, new_a: Desk, b: Desk, new_b: Desk
 
   if count > 0 { reassessing_is_exact(id, a, new_a, b, new_b, count - 1) }
 }
+
+// A verdict ends change `id`, which gives `judged`, and reassessing the others then gives `after`.
+proof fn verdict_keeps_order(
+  id: Id,
+  before: [Change],
+  judged: [Change],
+  after: [Change],
+  old_histories: Map<Snapshot, List<Id>>,
+  histories: Map<Snapshot, List<Id>>,
+) {
+  require differs_only_at(id, before, judged) and after.size == before.size
+  require before[id - 1].stage is :claimed(_, _) and judged[id - 1].stage is :published | :returned
+  require every i in 0..before.size { can_become(before[i], after[i]) }
+  require can_become(before[id - 1], judged[id - 1])
+
+  spec snapshot = before[id - 1].snapshot
+
+  require every other: Snapshot {
+    if other == snapshot and judged[id - 1].stage is :published {
+      ids_for(histories, other) == ids_for(old_histories, other) + [id]
+    } else {
+      ids_for(histories, other) == ids_for(old_histories, other)
+    }
+  }
+
+  require every i in 0..before.size {
+    is_reassessed(i, snapshot, ids_for(histories, snapshot).size, judged, after)
+  }
+
+  claim if are_in_order(before, old_histories) { are_in_order(after, histories) }
+
+  if are_in_order(before, old_histories) {
+    prove every other: Snapshot { is_valid_history(ids_for(histories, other), after) }
+    prove every each in after {
+      if each.stage is :blocked {
+        has_a_turn_coming(each, ids_for(histories, each.snapshot), after)
+      }
+    }
+  }
+}

@@ -7,7 +7,7 @@ import ./change {
 }
 import ./desk {
   Cursor, Desk, Offer, adds_follower, differs_only_at, keeps_history, remembers_holders,
-  spreads_only_from,
+  respects_bases, spreads_only_from,
 }
 import ./replies
 import ./refusal { Refusal }
@@ -96,6 +96,11 @@ fn apply(edit state: Desk, command: Command) -> Text fails Refusal {
   claim command is :take_back(_, _) or remembers_holders(old state, state)
   claim succeeds == is_allowed(command, old state)
   claim if succeeds { carries_out(command, (old state).changes, state.changes) }
+
+  claim if (old state).is_in_order() { state.is_in_order() and respects_bases(old state, state) }
+
+  // No change can be added when memory is short.
+  claim is_submission(command) or state.changes.size == (old state).changes.size
 
   // The engine doesn't roll a refused command back.
   claim if fails { identical(state, old state) }
