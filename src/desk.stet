@@ -24,9 +24,10 @@ pub data Offer { reviewer: Name, id: Id, is_new: Bool }
 pub type Desk {
   pub readonly changes: List<Change> = [],
   pub readonly published: List<Id> = [],  // In the order of their second approvals.
-  // These are indexes of the lists above, and aren't saved. A SortedSet would do for the first, but
-  // proofs can't use one.
+  // These are indexes of the lists above, and aren't saved. SortedSets would do for the first two,
+  // but proofs can't use them.
   pending: SortedMap<Id, ()> = SortedMap.new(),
+  unblocked: SortedMap<Id, ()> = SortedMap.new(),  // So that long chains don't slow every search.
   held: Map<Name, Id> = Map(),
   histories: Map<Snapshot, List<Id>> = Map(),
   versioned: Map<Snapshot, List<Id>> = Map(),  // The pending changes with a base, oldest first.
@@ -59,6 +60,16 @@ pub type Desk {
 
   claim every i in 0..@changes.size {
     if @changes[i].stage is :blocked | :waiting | :claimed(_, _) { @pending.has(i + 1) }
+  }
+
+  // `unblocked` has exactly those that are waiting or claimed.
+  claim @unblocked.is_valid()
+  claim every entry in @unblocked.entries() {
+    entry.key <= @changes.size and @changes[entry.key - 1].stage is :waiting | :claimed(_, _)
+  }
+
+  claim every i in 0..@changes.size {
+    if @changes[i].stage is :waiting | :claimed(_, _) { @unblocked.has(i + 1) }
   }
 
   // `held` has exactly the claims, so nobody has two changes at once.
@@ -236,6 +247,7 @@ fn Desk.add(edit self, take added: Change) -> Id {
   if @pending_count(added.author) >= max_pending_per_author { fail Refusal.quota }
   id = @changes.size + 1
   if added.base is not none { @versioned.get_or_insert(added.snapshot, []).push(id) }
+  if added.stage is :waiting { _ = @unblocked.put(id, ()) }
   @changes.push(added)
   _ = @pending.put(id, ())
   id
@@ -263,6 +275,7 @@ pub fn Desk.withdraw(edit self, person: Name, id: Id) {
   @changes[id - 1].withdraw(person)
   if stage is :claimed(holder, _) { @held.swap_remove(holder) }
   _ = @pending.remove(id)
+  _ = @unblocked.remove(id)
   @reassess(@changes[id - 1].snapshot)
 }
 
@@ -382,12 +395,12 @@ fn Desk.work_for(self, reviewer: Name, now: Moment) -> Id? {
     return if @changes[id - 1].is_overdue(now) { none } else { id }
   }
 
-  proof @pending.is_ascending_when_valid()
+  proof @unblocked.is_ascending_when_valid()
   spec var done = 0
-  for entry in @pending.iter() {
-    invariant 0 <= done <= @pending.entries().size
-      and identical(_rest.entries(), @pending.entries()[done..])
-    invariant every k in 0..done { not @can_give(reviewer, @pending.entries()[k].key, now) }
+  for entry in @unblocked.iter() {
+    invariant 0 <= done <= @unblocked.entries().size
+      and identical(_rest.entries(), @unblocked.entries()[done..])
+    invariant every k in 0..done { not @can_give(reviewer, @unblocked.entries()[k].key, now) }
 
     spec done += 1
     if @changes[entry.key - 1].needs(reviewer) { return entry.key }
@@ -486,6 +499,7 @@ pub fn Desk.judge(edit self, reviewer: Name, id: Id, verdict: Verdict, now: Mome
   if @changes[id - 1].is_pending() { return }
 
   _ = @pending.remove(id)
+  _ = @unblocked.remove(id)
   if @changes[id - 1].stage is :published {
     @published.push(id)
     @histories.get_or_insert(@changes[id - 1].snapshot, []).push(id)
@@ -673,10 +687,12 @@ fn Desk.reassess_change(edit self, id: Id) {
   if @is_ruled_out(assessed) {
     if assessed.stage is :claimed(holder, _) { @held.swap_remove(holder) }
     _ = @pending.remove(id)
+    _ = @unblocked.remove(id)
     @changes[id - 1].go_stale()
   } else if assessed.stage is :blocked
       and assessed.follows is some(followed)
       and @changes[followed - 1].stage is :published {
+    _ = @unblocked.put(id, ())
     @changes[id - 1].unblock()
   }
 }
@@ -715,7 +731,7 @@ fn Desk.restore_change(edit self, saved: Change) {
     "a reviewer has only one change"
   require saved.follows is not some(followed) or followed <= @changes.size,
     "a follower is saved after the change that it follows"
-  require @pending.size < (1 << 48) - 1  // A SortedMap holds no more.
+  require max(@pending.size, @unblocked.size) < (1 << 48) - 1  // A SortedMap holds no more.
 
   claim never panics
   claim @changes == old @changes + [saved] and @published == old @published
@@ -723,6 +739,7 @@ fn Desk.restore_change(edit self, saved: Change) {
 
   @changes.push(saved)
   if saved.is_pending() { _ = @pending.put(@changes.size, ()) }
+  if saved.stage is :waiting | :claimed(_, _) { _ = @unblocked.put(@changes.size, ()) }
   if saved.is_pending() and saved.base is not none {
     @versioned.get_or_insert(saved.snapshot, []).push(@changes.size)
   }
@@ -764,6 +781,7 @@ pub fn Desk.reloaded(self) -> Desk {
     }
 
     invariant loaded.pending.size <= loaded.changes.size
+      and loaded.unblocked.size <= loaded.changes.size
       and loaded.held.size <= loaded.changes.size
       and loaded.unlisted.size <= loaded.changes.size
     invariant loaded.versioned.size <= loaded.changes.size
