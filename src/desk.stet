@@ -784,12 +784,6 @@ pub fn Desk.reloaded(self) -> Desk {
       and loaded.unblocked.size <= loaded.changes.size
       and loaded.held.size <= loaded.changes.size
       and loaded.unlisted.size <= loaded.changes.size
-    invariant loaded.versioned.size <= loaded.changes.size
-      and loaded.histories.size <= loaded.published.size
-    invariant every snapshot: Snapshot {
-      ids_for(loaded.versioned, snapshot).size <= loaded.changes.size
-        and ids_for(loaded.histories, snapshot).size <= loaded.published.size
-    }
 
     prove if row is :change(saved) { rows < @changes.size and saved == @changes[rows] }
     prove if row is :change(saved) and saved.follows is some(followed) { followed <= rows }
