@@ -3,7 +3,8 @@
 A TCP server where two people check each change to a configuration snapshot before it's published.
 Authors submit changes, and reviewers block until one needs them. A second approval publishes a
 change, a rejection returns it to its author, and a reviewer who goes quiet loses it to another.
-Until a change is decided, its author can withdraw it.
+Until a change is decided, its author can withdraw it. An author who says which version a diff was
+written against is protected from conflicting changes.
 
 ## Running it
 
@@ -15,7 +16,8 @@ Until a change is decided, its author can withdraw it.
 make each token from 16 random bytes. There's no TLS, so listen only on a network that you trust.
 `--claim-time` is how long a reviewer has to judge a change. `--data` and `--claim-time` are shown
 with their defaults. Stop the server with SIGTERM before you start a newer build on its data.
-Builds from before `WITHDRAW` can't open data that holds a withdrawal.
+Builds from before `PROPOSE` can't open data once this one has run on it, so copy the folder first
+if you might go back.
 
 Here are three connections, made with a tool such as `nc 127.0.0.1 7000`:
 
@@ -25,7 +27,7 @@ Here are three connections, made with a tool such as `nc 127.0.0.1 7000`:
          OK bob
      cy> AUTH cy-0123456789abcdef
          OK cy
-    ann> SUBMIT prod/web -port=80 +port=443
+    ann> PROPOSE prod/web 0 -port=80 +port=443
          OK 1
     bob> NEXT
          CHANGE 1 prod/web ann 2027-01-07T10:15:00.250113Z -port=80 +port=443
@@ -38,6 +40,8 @@ Here are three connections, made with a tool such as `nc 127.0.0.1 7000`:
     ann> LIST
          OK 1
          1 prod/web published 2
+    ann> VERSION prod/web
+         OK 1
 
 ## The protocol
 
@@ -48,15 +52,15 @@ more could hide a hang-up.
 | Request | Reply |
 |-|-|
 | `AUTH token` | `OK name`. This has to be the first line. |
-| `SUBMIT snapshot diff` | `OK id` |
+| `SUBMIT snapshot diff` | `OK id`, for a change with no base. It isn't protected from conflicts. |
 | `PROPOSE snapshot version diff` | `OK id`, for a change whose *base* is that version. It has to be the present one. |
 | `FOLLOW id diff` | `OK id`, for a change on top of one of yours, to the same snapshot. Its base is that change's base plus one. |
 | `WITHDRAW id` | `OK withdrawn`, for a change of yours that's pending or already withdrawn. |
 | `NEXT [seconds]` | Blocks, and then `CHANGE id snapshot author deadline diff`. It's `NONE` if the seconds (1 or more) run out, or the server stops. |
 | `APPROVE id [reason]` | `OK waiting` or `OK published` |
 | `REJECT id reason` | `OK returned` |
-| `LIST [after-id]` | Lists up to 100 of your changes, as `id snapshot stage approvals`. The stage is `waiting`, `stuck`, `claimed`, `published`, `returned` or `withdrawn`. A claimed one adds its reviewer, and a returned one its reviewer and reason. |
-| `SHOW id` | For a change that's yours or published, lists its `LIST` line, `author name`, `diff text`, and then each review as `approved name [reason]`, `rejected name reason` or `timed-out name`. |
+| `LIST [after-id]` | Lists up to 100 of your changes, as `id snapshot stage approvals`. The stage is `blocked`, `waiting`, `stuck`, `claimed`, `published`, `returned`, `withdrawn` or `stale`. A claimed one adds its reviewer, and a returned one its reviewer and reason. |
+| `SHOW id` | For a change that's yours or published, lists its `LIST` line, `author name`, `diff text`, `base n` and `follows id` if it has them, and then each review as `approved name [reason]`, `rejected name reason` or `timed-out name`. |
 | `PUBLISHED [after-position]` | Lists up to 100 changes in the order that they were published, as `position id snapshot`. |
 | `VERSION snapshot` | `OK n`, where n is how many changes to that snapshot have been published. Names have to match exactly. |
 | `HISTORY snapshot [after-version]` | Lists up to 100 versions, oldest first, as `version id author first-approver second-approver`. |
@@ -67,6 +71,19 @@ again if the server is restarted with enough new people.
 
 A withdrawn change keeps its reviews, stays private, and no longer counts toward your quota. A
 reviewer who has it loses it at once, with no timeout recorded.
+
+A change with a base is only published as the version just after that base. `FOLLOW` takes a change
+of yours that has a base, and is pending or is its snapshot's latest publication. Several changes
+may follow one. A follower is `blocked` while the change that it follows is pending, even if that
+one is stuck. It uses quota and can be withdrawn, but it's given to nobody until that change is
+published.
+
+A pending change with a base goes `stale` as soon as its snapshot has a change published that it
+doesn't follow, directly or through others, or the change that it follows is returned, withdrawn or
+stale. That's final, and is otherwise like a withdrawal. Propose it again on the new version.
+
+A change made by `SUBMIT` is never blocked or stale, so **it isn't protected from conflicts**.
+Publishing it raises the version, and makes that snapshot's pending changes with a base stale.
 
 A snapshot's name is up to 256 visible ASCII characters, a diff is up to 64 KiB, and a reason is up
 to 1 KiB. A diff is opaque, so escape its line breaks however your team likes. Diffs and reasons
@@ -80,11 +97,13 @@ as before. Look-alike characters, such as a Cyrillic `а` for a Latin `a`, aren'
 | `ERR` | Meaning |
 |-|-|
 | `bad` | The arguments aren't valid. |
-| `missing` | There's no such change, or it isn't yours to see or withdraw. |
+| `missing` | There's no such change, or it isn't yours to see, follow or withdraw. |
+| `unversioned` | Your change has no base, so it can't be followed. |
 | `unclaimed`, `judged`, `expired` | The change isn't with you, you've already judged it, or your deadline has passed. |
 | `withdrawn` | Its author withdrew the change while you had it. |
-| `final` | Your change is published or returned, so it can't be withdrawn. |
-| `quota` | You already have 1,000 pending changes. |
+| `stale` | The version isn't the present one, the change to follow is neither pending nor the latest, or the change went stale while you had it. |
+| `final` | Your change is published, returned or stale, so it can't be withdrawn. |
+| `quota` | You already have 1,000 pending changes. The refusals above come first. |
 | `down` | The disk is failing, or it or memory is full. Nothing was done. |
 | `unsure` | The request may or may not have been saved. Check `LIST` before you submit again. `NEXT`, `WITHDRAW` and verdicts are safe to repeat. |
 | `auth`, `unknown`, `long`, `busy` | The token is wrong, the line isn't a command or is too long, too much was sent behind a `NEXT`, or there are too many connections or wrong tokens. The server then closes the connection. |
@@ -94,13 +113,15 @@ as before. Look-alike characters, such as a Cyrillic `а` for a Latin `a`, aren'
 - Reviewers don't acknowledge a change. If a reply is lost, or the server can't take an unsent claim
   back before it crashes or stops, the claim stands. Reconnect and send `NEXT` again before the
   deadline to get that change, or it counts as your timeout.
-- Every change is kept, even a withdrawn one, in memory as well as on disk. When memory is short,
-  submissions are refused and reviews go on, but no memory is set aside for reviews. Their reasons
-  take up to about 2 KiB for each pending change. If that uses up the rest, connections are dropped
-  until the server is restarted with more.
+- Every change is kept, in memory as well as on disk. When memory is short, new changes are refused
+  and reviews go on, but no memory is set aside for reviews. Their reasons take up to about 2 KiB
+  for each pending change. If that uses up the rest, connections are dropped until the server is
+  restarted with more.
+- Withdrawn and stale changes aren't limited, so a runaway script can fill memory with them. To stop
+  it, remove its token from `TOKENS` and restart the server.
 - The number of changes isn't private within a team, since ids are consecutive.
-- The desk doesn't apply or interpret diffs, so two changes to one snapshot aren't checked for
-  conflicts.
+- The desk doesn't apply or interpret diffs, so it takes an author's word for their base. Two
+  changes with one base are rivals even if they touch different settings.
 - A client that has sent more than 65 KiB behind a `NEXT` gets `ERR long` when a change is ready.
 
 ## What's proved
@@ -111,22 +132,36 @@ These are proved of the stored changes, for every command that the server runs o
   and nobody rejected it.
 - The list of published changes holds each of them exactly once, holds no others, and keeps its
   earlier positions.
-- A submission is accepted exactly when its author has fewer than 1,000 pending changes. It's stored
-  with the author, snapshot and diff that were given, and those never change. Nor does a published
+- A snapshot's history is exactly its part of that list, in the same order, and its version is the
+  length of that history.
+- A new change is accepted exactly when its author has fewer than 1,000 pending changes, a proposal
+  names the present version, and a follower follows a change of theirs that has a base and is
+  pending or the latest publication. It's stored with the author, snapshot, diff and base that were
+  given, or that come from the change that it follows, and those never change. Nor does a published
   or returned change.
-- A change is only withdrawn at its author's request, which succeeds exactly when it isn't published
-  or returned. It then keeps its reviews, gains none, isn't pending, and is never claimed or
-  published.
+- A change with a base is only published as the version just after that base, and a follower only
+  straight after the change that it follows.
+- After each command, every pending change could be published next, or is blocked behind a pending
+  change to the same snapshot whose base is one less. A change only goes stale in a command that
+  leaves its snapshot past its base, or for a follower, leaves the change that it follows neither
+  pending nor the latest publication. One with no base is never blocked or stale.
+- A blocked change is never claimed. A stale one stays stale, keeps its reviews, gains none, and
+  isn't pending.
+- A change is only withdrawn at its author's request, which succeeds exactly when it isn't
+  published, returned or stale. It then keeps its reviews, gains none, isn't pending, and is never
+  claimed or published.
 - A change is never with its author, or with someone whose verdict or timeout it records, and no
   such record is ever removed. A claim can only end without such a record by being taken back, or by
-  a withdrawal.
+  its change being withdrawn or going stale.
 - A round of expiry records a timeout for every claim that's due, and touches nothing else.
 - A change has at most one reviewer, and never passes straight from one to another. A reviewer has
   at most one change. A verdict is accepted exactly when it's that reviewer's and comes before their
   deadline.
-- Giving, taking back, judging or withdrawing a change leaves every other change alone, and a
-  refused command changes nothing. Taking back a new claim puts every change exactly as it was. If
-  the change was withdrawn in between, it's as if it had never been given.
+- Giving, taking back, judging or withdrawing a change leaves every other change alone, except that
+  ending one may unblock others to its snapshot or make them stale. A refused command changes
+  nothing. Taking back a new claim puts every change exactly as it was. If the change was withdrawn
+  in between, it's as if it had never been given, and if it went stale, it no longer names that
+  reviewer.
 - Of a list of reviewers, the first who has work is offered it: the change that they hold, or else
   the oldest that needs them. No waiting change is overlooked.
 - Restoring the rows that a desk saves gives the same changes and the same published list, for up to
@@ -134,10 +169,10 @@ These are proved of the stored changes, for every command that the server runs o
 
 These are proved of a connection (src/talk.stet, src/line.stet, src/replies.stet and
 src/privacy.stet):
-- Its submissions, withdrawals, verdicts, waits and listings are in the name of the person whom
+- Its new changes, withdrawals, verdicts, waits and listings are in the name of the person whom
   sign-in returned.
-- No diff that it submits holds a character that Stet's unicode library calls default-ignorable.
-  That those are the right ones is tested, for every character.
+- No diff that it submits, by any of the three commands, holds a character that Stet's unicode
+  library calls default-ignorable. That those are the right ones is tested, for every character.
 - The word for a change's stage in a listing is `stuck` exactly when it's waiting, and there aren't
   two people who have each approved it, or are on the team and may still review it. Putting that
   word in the reply is only tested.
@@ -145,11 +180,11 @@ src/privacy.stet):
 - A wait that ends with `NONE` had no claim confirmed. One that fails leaves any new claim marked as
   unsent, even if it's unsure whether that was saved. One that returns a change clears the mark,
   and has checked that the connection was still open.
-- The replies to `LIST`, `SHOW` and `PUBLISHED` don't depend on anyone else's unpublished changes.
-  A verdict on someone else's change that you never had is refused as `unclaimed`, whatever its
-  stage, unless a claim that you were never sent still stands. Withdrawing someone else's change is
-  refused as `missing`. The proof says nothing of timing, and ids do tell how many changes there
-  are.
+- The replies to `LIST`, `SHOW`, `PUBLISHED`, `VERSION` and `HISTORY` don't depend on anyone else's
+  unpublished changes. A verdict on someone else's change that you never had is refused as
+  `unclaimed`, whatever its stage, unless a claim that you were never sent still stands. Withdrawing
+  or following someone else's change is refused as `missing`. The proof says nothing of timing, and
+  ids do tell how many changes there are.
 
 These are proved of the task that hands out changes (src/line.stet):
 - It takes back a claim that's marked as unsent before it records any timeout or makes another
@@ -164,10 +199,12 @@ faults, and on the built server:
 - that a hang-up or a reset is noticed, and that the take-back at a shutdown is saved. "Limits" says
   when an unsent claim stands.
 - that the team is the people in `TOKENS`, and that a reviewer's verdict on a change that was
-  withdrawn from them is refused with that word
+  withdrawn or went stale while they had it is refused with that word
+- which of `unversioned`, `stale` and `quota` a refused change gets
 - that a round of expiry runs each second, and that commands carry the right time and deadline
 - checking tokens, reading requests, and the text and paging of replies
 - that whatever was confirmed survives a crash, and that a restart is given all of the saved rows
 
 These are checked at run time, and the server stops if its saved data breaks one: each change meets
-its own rules, no reviewer has two, and only published changes are listed, none of them twice.
+its own rules, no reviewer has two, a follower comes after the change that it follows, and only
+published changes are listed, none of them twice.
