@@ -1,21 +1,29 @@
 # Notes
 
 ## Open questions
-None.
+The handover ticket doesn't say how it meets rule 2, so that rule wins where they clash.
+- Should a change be handed to someone who has approved it, or has it for review? The ticket lists
+  no refusal for that, but it keeps their approval or their claim, so they'd review their own change.
+  For now it gets `ERR reviewer`, after the ticket's four refusals. Someone who only timed out can
+  be handed it, since they gave no verdict.
+- May a former author review a change? For now, whoever submitted it never may, or they could hand
+  it over and approve their own diff. Someone who was only handed it, and has handed it on, may.
 
 ## Rules that must always hold
 1. A change is published only when two different reviewers approved it and nobody rejected it.
-2. I never review my own change.
+2. I never review my own change. That's any that I submitted, even once I've handed it over, and any
+   that I'm now the author of.
 3. I'm never given a change that I've already judged, or one that I let time out.
 4. A change is with at most one reviewer at any moment, and only that reviewer's verdict counts.
 5. If my wait ends without a change, for any reason, every pending change is as it was. The
    exception is a claim that stands after a lost reply, a crash or a stop (README.md, "Limits").
 6. A change goes to whoever has waited longest among those who may review it.
-7. A submission, a claim, a verdict or a withdrawal that the server confirmed survives a crash, and
-   so does all that it unblocked or made stale.
+7. A submission, a claim, a verdict, a withdrawal or a handover that the server confirmed survives a
+   crash, and so does all that it unblocked or made stale.
 8. Until it's published, only a change's author and the reviewers who are given it see what's in it.
 9. Each published change is listed exactly once, and never moves from its position.
-10. A waiting change shows as `stuck` exactly when the present team can't publish it.
+10. A waiting change shows as `stuck` exactly when the present team can't publish it under its
+    present author.
 11. Once I'm told `OK withdrawn`, that change is never claimed or published, and nobody but me can
     withdraw it.
 12. No newly accepted diff holds one of Unicode's default-ignorable characters.
@@ -25,6 +33,8 @@ None.
     or stale change is never claimed.
 15. A snapshot's history has each of its published changes once, in the order of `PUBLISHED`, and
     tells nothing of unpublished ones.
+16. Every change is in exactly one person's `LIST`, and only that person can hand it over.
+17. Nobody ever has more than 1,000 pending changes.
 
 ## Other rules
 - A reviewer has one change at a time. Until it's judged, timed out, withdrawn or stale, `NEXT` on
@@ -46,8 +56,13 @@ None.
   `ERR withdrawn` or `ERR stale` however late it is, as long as their timeout hadn't been recorded
   first. One whose claim was never sent gets `ERR unclaimed` once it has been taken back.
 - A claim that's saved just before its change is withdrawn or goes stale may still be sent.
+- A claim that's saved just before its change is handed over may be sent with the earlier author's
+  name.
+- A reviewer can't be handed the change that they have until their timeout is recorded, or their
+  unsent claim is taken back.
 - A follower that's unblocked is as old as its id, so it's given out ahead of later changes.
-- Being stuck doesn't make a change stale, since new people could still publish it.
+- Being stuck doesn't make a change stale, since new people could still publish it. Nor is a
+  handover refused for leaving a change stuck.
 - A version that's too large for a signed 64-bit number gets `ERR bad`, as such an id does.
 - An approval still counts after its reviewer has left the team. `APPROVE` answers `OK waiting` even
   if the change is then stuck.
