@@ -29,19 +29,28 @@ pub type Change {
   pub readonly diff: Diff,
   pub readonly reviews: List<Review> = [],
   pub readonly stage: Stage = :waiting,
-  pub readonly base: Version? = none,  // The version that the diff was written against.
-  pub readonly follows: Id? = none,    // The change that makes that version.
+  pub readonly base: Version? = none,       // The version that the diff was written against.
+  pub readonly follows: Id? = none,         // The change that makes that version.
+  pub readonly submitted_by: Name? = none,  // Who first submitted it, unless that's its author.
 }
-  // Nobody reviews their own change, or reviews a change twice.
-  claim every review in @reviews { review.reviewer != @author }
+  claim @submitted_by != @author
+
+  // Nobody reviews their own change, though one who timed out may be handed it afterwards.
+  claim every review in @reviews {
+    review.reviewer != @submitter() and (review.reviewer != @author or review.verdict is none)
+  }
+
+  // Nobody reviews a change twice.
   // allow(slow-guard): a change has at most one review for each person on the team.
   claim every i in 0..@reviews.size {
     every j in 0..i { @reviews[i].reviewer != @reviews[j].reviewer }
   }
 
-  // A change is never with its author, or with someone who has judged it or timed out.
+  // A change is never with its author or submitter, or with someone who has judged it or timed out.
   claim if @stage is :claimed(holder, _) {
-    holder != @author and every review in @reviews { review.reviewer != holder }
+    holder != @author
+      and holder != @submitter()
+      and every review in @reviews { review.reviewer != holder }
   }
 
   // It's published exactly when it has two approvals, and returned exactly when it's rejected.
@@ -54,6 +63,7 @@ pub type Change {
 
   claim every method { can_become(old self, self) }
   claim every method except [take_back] { remembers_holder(old self, self) }
+  claim every method except [hand_over] { @author == old @author }
 
 pub Change is Bytes
 
@@ -66,7 +76,7 @@ fn Review.is_approval(self) -> Bool {
 // What any one step leaves alone.
 pub spec fn can_become(before: Change, after: Change) -> Bool {
   // What's published is what the reviewers saw, and no review is forgotten.
-  is_same_text = after.author == before.author
+  is_same_text = after.submitter() == before.submitter()
     and after.snapshot == before.snapshot
     and after.diff == before.diff
     and after.base == before.base
@@ -140,10 +150,18 @@ pub spec fn is_taking_back(before: Change, after: Change) -> Bool {
   }
 }
 
+// Only the author is different.
+pub spec fn is_handover(colleague: Name, before: Change, after: Change) -> Bool {
+  after.author == colleague
+    and after.stage == before.stage
+    and after.reviews == before.reviews
+    and can_become(before, after)
+}
+
 pub fn Change.new(author: Name, snapshot: Snapshot, diff: Diff, base: Version? = none) -> Change {
   claim result.author == author and result.snapshot == snapshot and result.diff == diff
   claim result.stage is :waiting and result.reviews.is_empty() and result.base == base
-  claim result.follows is none
+  claim result.follows is none and result.submitter() == author
 
   Change { author, snapshot, diff, base }
 }
@@ -155,11 +173,20 @@ pub fn Change.follower(self, id: Id, diff: Diff) -> Change {
 
   base = @base else fail Refusal.unversioned
   stage: Stage = if @is_pending() { :blocked } else { :waiting }
-  Change { author: @author, snapshot: @snapshot, diff, stage, base: base + 1, follows: id }
+  Change {
+    author: @author,
+    snapshot: @snapshot,
+    diff,
+    stage,
+    base: base + 1,
+    follows: id,
+    submitted_by: none,
+  }
 }
 
 pub spec fn is_new_follower(follower: Change, followed: Change, id: Id, diff: Diff) -> Bool {
   follower.author == followed.author
+    and follower.submitter() == followed.author
     and follower.diff == diff
     and follower.reviews.is_empty()
     and follower.follows == id
@@ -172,6 +199,10 @@ pub spec fn Change.is_on_top_of(self, followed: Change) -> Bool {
     and @base is some(base)
     and followed.base is some(earlier)
     and base == earlier + 1
+}
+
+pub fn Change.submitter(self) -> read Name {
+  if @submitted_by is some(first) { first } else { @author }
 }
 
 pub fn Change.approvals(self) -> Int { @reviews.count(review => review.is_approval()) }
@@ -204,6 +235,7 @@ pub fn Change.is_overdue(self, now: Moment) -> Bool {
 pub fn Change.needs(self, reviewer: Name) -> Bool {
   @stage is :waiting
     and reviewer != @author
+    and reviewer != @submitter()
     and not @reviews.any(review => review.reviewer == reviewer)
 }
 
@@ -238,7 +270,9 @@ spec fn Change.may_count_on(self, person: Name, team: Team) -> Bool {
     review.reviewer == person and review.verdict is some(:approved(_))
   }
 
-  is_new = person != @author and every review in @reviews { review.reviewer != person }
+  is_new = person != @author
+    and person != @submitter()
+    and every review in @reviews { review.reviewer != person }
   has_approved or (team.has(person) and is_new)
 }
 
@@ -246,6 +280,7 @@ pub fn Change.give_to(edit self, reviewer: Name, deadline: Moment) {
   claim succeeds
     == (old @stage is :waiting
       and reviewer != @author
+      and reviewer != @submitter()
       and every review in old @reviews { review.reviewer != reviewer })
   claim if succeeds { @stage == :claimed(reviewer, deadline) } else { self == old self }
 
@@ -319,6 +354,25 @@ pub fn Change.withdraw(edit self, person: Name) {
   }
 }
 
+// Whether this person has the change, or has given a verdict on it.
+pub fn Change.is_reviewed_by(self, person: Name) -> Bool {
+  (@stage is :claimed(holder, _) and holder == person)
+    or @reviews.any(review => review.reviewer == person and review.verdict is not none)
+}
+
+pub fn Change.hand_over(edit self, colleague: Name) {
+  require @is_pending()
+
+  claim succeeds == not (old self).is_reviewed_by(colleague)
+  claim if succeeds { is_handover(colleague, old self, self) } else { self == old self }
+
+  // They'd keep their claim or their approval, and so be a reviewer of their own change.
+  if @is_reviewed_by(colleague) { fail Refusal.reviewer }
+  submitter = copy @submitter()
+  @submitted_by = if submitter == colleague { none } else { submitter }
+  @author = colleague
+}
+
 pub fn Change.unblock(edit self) {
   require @stage is :blocked
 
@@ -336,7 +390,8 @@ pub fn Change.go_stale(edit self) {
   @stage = if @stage is :claimed(holder, _) { :stale(holder) } else { :stale(none) }
 }
 
-// A published change has the approvals of two people, neither of whom wrote it.
+// A published change has the approvals of two people, neither of whom submitted it or is its
+// author.
 pub proof fn two_others_approved(change: Change) {
   claim if change.stage is :published {
     any first in change.reviews {
@@ -346,6 +401,8 @@ pub proof fn two_others_approved(change: Change) {
           and first.reviewer != second.reviewer
           and first.reviewer != change.author
           and second.reviewer != change.author
+          and first.reviewer != change.submitter()
+          and second.reviewer != change.submitter()
       }
     }
   }

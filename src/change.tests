@@ -50,3 +50,40 @@ test "a change that's taken back is exactly as it was" {
   change.take_back("bob")
   expect change == Change("ann", "web", "+a")
 }
+
+test "whoever submitted a change never reviews it, and whoever is handed it can't until it moves on" {
+  var change = Change("ann", "web", "+a")
+  change.hand_over("bob")
+  expect change.give_to(each("ann", "bob"), due) fails :unclaimed
+  change.hand_over("cy")
+  expect change.needs("bob") and not change.needs("ann") and not change.needs("cy")
+
+  change.hand_over("ann")
+  expect change == Change("ann", "web", "+a")
+}
+
+test "a change can't be handed to someone who has it or has approved it" {
+  var change = held_by("bob")
+  if each(false, true) { change.judge("bob", :approved(none), start) }
+  before = copy change
+  expect change.hand_over("bob") fails :reviewer
+  expect change == before
+}
+
+test "someone who timed out can be handed a change, and is still never given it again" {
+  var change = held_by("bob")
+  change.expire(due)
+  change.hand_over("bob")
+  expect change.author == "bob"
+  change.hand_over("cy")
+  expect not change.needs("bob")
+}
+
+test "in a team of three, a change is stuck until it's handed back" {
+  trio: Team = ["ann", "bob", "cy"]
+  var change = Change("ann", "web", "+a")
+  change.hand_over("bob")
+  expect change.is_stuck(trio) and not change.is_stuck(trio + ["di"])
+  change.hand_over("ann")
+  expect not change.is_stuck(trio)
+}

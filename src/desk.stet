@@ -6,8 +6,8 @@ import bytes { Bytes }
 import sorted { SortedMap }
 import server/state_machine
 import ./change {
-  Change, Id, Review, Verdict, Version, can_become, is_expiry_at, is_going_stale, is_new_follower,
-  is_taking_back, is_unblocking, is_withdrawal, remembers_holder,
+  Change, Id, Review, Verdict, Version, can_become, is_expiry_at, is_going_stale, is_handover,
+  is_new_follower, is_taking_back, is_unblocking, is_withdrawal, remembers_holder,
 }
 import ./refusal { Refusal }
 import ./words { Diff, Name, Snapshot }
@@ -116,6 +116,8 @@ pub type Desk {
   // Only taking a claim back can end it with nothing on the record.
   claim every method except [take_back] { remembers_holders(old self, self) }
 
+  claim every method except [hand_over] { keeps_authors(old @changes, @changes) }
+
 // No change is removed or replaced, each only moves on as its own rules allow, and a published one
 // keeps its position.
 pub spec fn keeps_history(before: Desk, after: Desk) -> Bool {
@@ -128,6 +130,10 @@ pub spec fn keeps_history(before: Desk, after: Desk) -> Bool {
 pub spec fn remembers_holders(before: Desk, after: Desk) -> Bool {
   before.changes.size <= after.changes.size
     and every i in 0..before.changes.size { remembers_holder(before.changes[i], after.changes[i]) }
+}
+
+pub spec fn keeps_authors(before: [Change], after: [Change]) -> Bool {
+  before.size <= after.size and every i in 0..before.size { after[i].author == before[i].author }
 }
 
 // Those of `ids` that are changes to this snapshot.
@@ -244,7 +250,7 @@ fn Desk.add(edit self, take added: Change) -> Id {
   require added.stage is :blocked | :waiting
   require if added.follows is some(followed) { followed <= @changes.size }
 
-  if @pending_count(added.author) >= max_pending_per_author { fail Refusal.quota }
+  @check_quota(added.author)
   id = @changes.size + 1
   if added.base is not none { @versioned.get_or_insert(added.snapshot, []).push(id) }
   if added.stage is :waiting { _ = @unblocked.put(id, ()) }
@@ -277,6 +283,37 @@ pub fn Desk.withdraw(edit self, person: Name, id: Id) {
   _ = @pending.remove(id)
   _ = @unblocked.remove(id)
   @reassess(@changes[id - 1].snapshot)
+}
+
+pub spec fn Desk.can_hand_over(self, person: Name, id: Id, colleague: Name) -> Bool {
+  colleague != person
+    and @changes.get(id - 1) is some(handed)
+    and handed.author == person
+    and handed.is_pending()
+    and @can_submit(colleague)
+    and not handed.is_with(colleague)
+    and every review in handed.reviews { review.reviewer != colleague or review.verdict is none }
+}
+
+pub fn Desk.hand_over(edit self, person: Name, id: Id, colleague: Name) {
+  claim succeeds == (old self).can_hand_over(person, id, colleague)
+  claim if succeeds {
+    differs_only_at(id, old @changes, @changes)
+      and is_handover(colleague, (old @changes)[id - 1], @changes[id - 1])
+  }
+
+  claim if fails { identical(self, old self) }
+
+  if colleague == person { fail Refusal.bad }
+  handed = @at(id)
+  if handed.author != person { fail Refusal.missing }
+  if not handed.is_pending() { fail Refusal.final }
+  @check_quota(colleague)
+  @changes[id - 1].hand_over(colleague)
+}
+
+fn Desk.check_quota(self, author: Name) {
+  if @pending_count(author) >= max_pending_per_author { fail Refusal.quota }
 }
 
 fn Desk.pending_count(self, author: Name) -> Int {
@@ -336,6 +373,7 @@ pub spec fn Desk.can_give(self, reviewer: Name, id: Id, now: Moment) -> Bool {
     :claimed(holder, deadline) => holder == reviewer and now < deadline
     :waiting => @is_free(reviewer)
       and reviewer != @changes[id - 1].author
+      and reviewer != @changes[id - 1].submitter()
       and every review in @changes[id - 1].reviews { review.reviewer != reviewer }
     :blocked | :published | :returned | :withdrawn(_) | :stale(_) => false
   }

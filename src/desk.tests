@@ -67,6 +67,24 @@ test "a change with a base uses quota until it's stale, and any other refusal co
   expect desk.follow("ann", each(1001, 1004), "+a") fails :missing
 }
 
+test "a handover's refusals come in order, and it moves a change from one quota to the other" {
+  var desk = desk_of(List.filled(1000, Name("ann")) + List.filled(1000, Name("bob")))
+  expect desk.ask("bob", start) == 1
+  desk.withdraw("ann", 2)
+  expect desk.submit("ann", "web", "+a") == 2001
+
+  expect desk.hand_over("ann", each(1, 2, 1001, 2002), "ann") fails :bad
+  expect desk.hand_over("cy", each(1, 2, 2002), "bob") fails :missing
+  expect desk.hand_over("ann", 2, "bob") fails :final
+  expect desk.hand_over("ann", each(1, 3), "bob") fails :quota
+
+  desk.hand_over("bob", 1001, "cy")
+  expect desk.hand_over("ann", 1, "bob") fails :reviewer
+  desk.hand_over("ann", 3, "bob")
+  expect desk.submit("bob", "web", "+a") fails :quota
+  expect desk.submit("ann", "web", "+a") == 2002
+}
+
 // ## A model, written from the spec
 
 type Person = ann | bob | cy | di

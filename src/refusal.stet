@@ -2,12 +2,13 @@
 pub type Refusal =
   | unknown      // The line isn't a command.
   | bad          // The command's arguments aren't valid.
-  | quota        // The author has too many pending changes.
-  | missing      // There's no such change, or it's someone else's to withdraw or follow.
+  | quota        // The author, or the colleague who'd become it, has too many pending changes.
+  | missing      // There's no such change, or it's someone else's to withdraw, follow or hand over.
   | unversioned  // The change has no base, so it can't be followed.
   | unclaimed    // The change isn't with this reviewer.
   | judged       // This reviewer has already given their verdict.
   | expired      // This reviewer's deadline has passed.
   | withdrawn    // The author withdrew the change while this reviewer had it.
   | stale        // A new change's base is out of date, or this reviewer's change went stale.
-  | final        // The change is published, returned or stale, so it can't be withdrawn.
+  | final        // The change has ended, so it can't be withdrawn or handed over.
+  | reviewer     // The colleague has approved the change or has it, so can't become its author.
