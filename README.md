@@ -56,11 +56,12 @@ more could hide a hang-up.
 | `PROPOSE snapshot version diff` | `OK id`, for a change whose *base* is that version. It has to be the present one. |
 | `FOLLOW id diff` | `OK id`, for a change on top of one of yours, to the same snapshot. Its base is that change's base plus one. |
 | `WITHDRAW id` | `OK withdrawn`, for a change of yours that's pending or already withdrawn. |
+| `HANDOVER id name` | `OK name`. That person is now the author of a pending change that was yours. |
 | `NEXT [seconds]` | Blocks, and then `CHANGE id snapshot author deadline diff`. It's `NONE` if the seconds (1 or more) run out, or the server stops. |
 | `APPROVE id [reason]` | `OK waiting` or `OK published` |
 | `REJECT id reason` | `OK returned` |
 | `LIST [after-id]` | Lists up to 100 of your changes, as `id snapshot stage approvals`. The stage is `blocked`, `waiting`, `stuck`, `claimed`, `published`, `returned`, `withdrawn` or `stale`. A claimed one adds its reviewer, and a returned one its reviewer and reason. |
-| `SHOW id` | For a change that's yours or published, lists its `LIST` line, `author name`, `diff text`, `base n` and `follows id` if it has them, and then each review as `approved name [reason]`, `rejected name reason` or `timed-out name`. |
+| `SHOW id` | For a change that's yours or published, lists its `LIST` line, `author name`, `submitted-by name` if someone else first submitted it, `diff text`, `base n` and `follows id` if it has them, and then each review as `approved name [reason]`, `rejected name reason` or `timed-out name`. |
 | `PUBLISHED [after-position]` | Lists up to 100 changes in the order that they were published, as `position id snapshot`. |
 | `VERSION snapshot` | `OK n`, where n is how many changes to that snapshot have been published. Names have to match exactly. |
 | `HISTORY snapshot [after-version]` | Lists up to 100 versions, oldest first, as `version id author first-approver second-approver`. |

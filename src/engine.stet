@@ -3,7 +3,7 @@ import bytes { Bytes }
 import error
 import server/state_machine
 import ./change {
-  Change, Id, Review, Verdict, Version, is_expiry_at, is_taking_back, is_withdrawal,
+  Change, Id, Review, Verdict, Version, is_expiry_at, is_handover, is_taking_back, is_withdrawal,
 }
 import ./desk {
   Cursor, Desk, Offer, adds_follower, differs_only_at, keeps_history, remembers_holders,
@@ -22,6 +22,7 @@ pub type Command =
   | withdraw(person: Name, id: Id)
   | propose(author: Name, snapshot: Snapshot, base: Version, diff: Diff)
   | follow(author: Name, id: Id, diff: Diff)
+  | hand_over(person: Name, id: Id, colleague: Name)
 
 pub Command is Bytes
 
@@ -124,6 +125,19 @@ fn apply(edit state: Desk, command: Command) -> Text fails Refusal {
     fails Refusal.missing
   }
 
+  // Nor does trying to hand it over.
+  claim if command is :hand_over(person, id, colleague)
+      and colleague != person
+      and (old state).changes.get(id - 1)?.author != person {
+    fails Refusal.missing
+  }
+
+  // A change only ever gets a new author at the request of the one that it has.
+  claim every i, was in (old state).changes {
+    state.changes[i].author == was.author
+      or command == :hand_over(was.author, i + 1, state.changes[i].author)
+  }
+
   // A change is only ever withdrawn at its author's request.
   claim every i in 0..state.changes.size {
     if state.changes[i].stage is :withdrawn(_) {
@@ -156,6 +170,10 @@ fn apply(edit state: Desk, command: Command) -> Text fails Refusal {
       state.withdraw(person, id)
       "OK withdrawn"
     }
+    :hand_over(person, id, colleague) => {
+      state.hand_over(person, id, colleague)
+      "OK {colleague}"
+    }
   }
 }
 
@@ -170,6 +188,7 @@ spec fn is_allowed(command: Command, state: Desk) -> Bool {
     :judge(reviewer, id, _, now) => state.can_judge(reviewer, id, now)
     :expire_claims(_) => true
     :withdraw(person, id) => state.can_withdraw(person, id)
+    :hand_over(person, id, colleague) => state.can_hand_over(person, id, colleague)
   }
 }
 
@@ -190,6 +209,8 @@ spec fn carries_out(command: Command, before: [Change], after: [Change]) -> Bool
       and every i in 0..before.size { is_expiry_at(now, before[i], after[i]) }
     :withdraw(_, id) =>
       spreads_only_from(id, before, after) and is_withdrawal(before[id - 1], after[id - 1])
+    :hand_over(_, id, colleague) =>
+      differs_only_at(id, before, after) and is_handover(colleague, before[id - 1], after[id - 1])
   }
 }
 

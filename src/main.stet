@@ -45,7 +45,7 @@ pub fn main() {
   options = cli.read<Options>("desk")
   tokens = config.tokens_from_env("TOKENS")
   team = team_of(tokens)
-  settings = talk.Settings { tokens, claim_time: options.claim_time }
+  settings = talk.Settings { tokens, team, claim_time: options.claim_time }
   folder: Path = options.data?.path() else "data"
   with Engine = state_machine.new(), Line = line.new() {
     engine.run(folder, team, () => serve(options.listen, settings))

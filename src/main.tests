@@ -1072,6 +1072,89 @@ test "a publication unblocks its own followers, oldest first, and they're then r
   })
 }
 
+// ## Handing over
+
+test "wherever a change stands, only its author can hand it over, and only while it's pending" {
+  with_server(() => {
+    standing = each(Standing.all)
+    bring_to(standing)
+    shown = send("ann", "SHOW 1")
+    for person in ["bob", "cy"] { expect send(person, "HANDOVER 1 di") == "ERR missing" }
+    if standing is :published | :returned {
+      for person in team[1..] { expect send("ann", "HANDOVER 1 {person}") == "ERR final" }
+      expect send("ann", "SHOW 1") == shown
+      return
+    }
+
+    expect send("ann", "HANDOVER 1 di") == "OK di"
+    if each(false, true) { power_loss() }
+    restart()
+    listed = shown.lines()[1]
+    expect team.map(person => send(person, "LIST")) == ["OK 0", "OK 0", "OK 0", "OK 1\n{listed}"]
+    expect send("di", "SHOW 1").lines()[1..]
+      == [listed, "author di", "submitted-by ann"] + shown.lines()[3..]
+    expect send("ann", "SHOW 1") == "ERR missing"
+  })
+}
+
+test "nobody can approve their own diff by handing it over first" {
+  with_server(() => {
+    bring_to(:new)
+    expect send("ann", "HANDOVER 1 bob") == "OK bob"
+    restart()
+    expect send("ann", "APPROVE 1") == "ERR unclaimed"
+    for person in ["ann", "bob"] { expect send(person, "NEXT") == "" }
+    review("cy", 1, "APPROVE")
+    expect receive("ann") == "" and receive("bob") == ""
+
+    // It was never bob's diff, so he may review it once he has handed it on.
+    connect("bob-again", "bob")
+    expect send("bob-again", "HANDOVER 1 di") == "OK di"
+    expect receive("ann") == "" and id_in(receive("bob")) == 1
+  })
+}
+
+test "a handover can't make a change's reviewer its author" {
+  with_server(() => {
+    bring_to(:claimed_again)
+    shown = send("ann", "SHOW 1")
+    for person in ["bob", "cy"] { expect send("ann", "HANDOVER 1 {person}") == "ERR reviewer" }
+    expect send("ann", "SHOW 1") == shown
+
+    wait(62s)
+    expect send("ann", "HANDOVER 1 cy") == "OK cy"
+    expect send("cy", "APPROVE 1") == "ERR expired"
+    review("di", 1, "APPROVE")
+    expect send("ann", "HISTORY web") == "OK 1\n1 1 cy bob di"
+  })
+}
+
+test "a reviewer keeps a change that's handed over, and gets no more time" {
+  with_server(() => {
+    bring_to(:new)
+    work = send("cy", "NEXT")
+    wait(30s)
+    expect send("ann", "HANDOVER 1 bob") == "OK bob"
+    expect send("cy", "NEXT") == work.replace(" ann ", " bob ")
+    wait(30s)
+    expect send("cy", "APPROVE 1") == "ERR expired"
+  })
+}
+
+test "a handover stands when its colleague leaves the team, but they can't be handed another" {
+  with_server(() => {
+    for id in 1..=2 { expect send("ann", "SUBMIT web +a") == "OK {id}" }
+    close("di")
+    expect send("ann", "HANDOVER 1 di") == "OK di"
+    if each(false, true) { power_loss() }
+    change_team(trio, trio)
+    expect send("ann", "HANDOVER 2 di") == "ERR bad"
+    expect send("ann", "LIST") == "OK 1\n2 web waiting 0"
+    change_team(trio, team)
+    expect send("di", "LIST") == "OK 1\n1 web waiting 0"
+  })
+}
+
 // ## One desk over time
 
 // Each step carries on from the data that the last one left.

@@ -3,7 +3,7 @@ import ./change { Id, Verdict, Version }
 import ./desk { Cursor }
 import ./engine { Question }
 import ./refusal { Refusal }
-import ./words { Reason, Snapshot, VisibleDiff }
+import ./words { Name, Reason, Snapshot, VisibleDiff }
 
 pub const max_line_size = words.max_diff_size + 1024
 
@@ -12,6 +12,7 @@ pub type Request =
   | propose(snapshot: Snapshot, base: Version, diff: VisibleDiff)
   | follow(id: Id, diff: VisibleDiff)
   | withdraw(id: Id)
+  | hand_over(id: Id, colleague: Name)
   | next(timeout: Duration)
   | judge(id: Id, verdict: Verdict)
   | ask(Question)
@@ -26,6 +27,7 @@ pub fn parse(line: [u8]) -> Request fails Refusal {
     "PROPOSE" => parse_propose(arguments)
     "FOLLOW" => parse_follow(arguments)
     "WITHDRAW" => parse_id(arguments).map(id => Request.withdraw(id))
+    "HANDOVER" => parse_hand_over(arguments)
     "NEXT" => parse_next(arguments)
     "APPROVE" => parse_approve(arguments)
     "REJECT" => parse_reject(arguments)
@@ -55,6 +57,11 @@ fn parse_propose(arguments: Str) -> Request? {
 fn parse_follow(arguments: Str) -> Request? {
   (id, diff) = first_word(arguments)
   :follow(try parse_id(id), try VisibleDiff.of(diff))
+}
+
+fn parse_hand_over(arguments: Str) -> Request? {
+  (id, colleague) = first_word(arguments)
+  :hand_over(try parse_id(id), try Name.of(colleague))
 }
 
 fn parse_next(arguments: Str) -> Request? {

@@ -65,6 +65,12 @@ test "a withdrawal needs an id and nothing else" {
   expect parse("WITHDRAW{each("", " ", " 0", " -1", " x", " 7 now")}") fails :bad
 }
 
+test "a handover needs an id and one name" {
+  expect parse("HANDOVER 7 bob") == :hand_over(7, "bob")
+  expect parse("HANDOVER{each("", " 7", " 7 ", " bob", " 0 bob", " bob 7", " 7  bob")}") fails :bad
+  expect parse("HANDOVER 7 {each("bob cy", "bob ", "Bob", "b".repeat(65))}") fails :bad
+}
+
 test "a wait is endless, or a whole number of seconds" {
   expect parse("NEXT") == :next(forever)
   expect parse("NEXT 5") == :next(5s)

@@ -66,7 +66,9 @@ pub fn show(state: Desk, team: Team, person: Name, id: Id) -> Text {
 }
 
 fn details(id: Id, shown: Change, team: Team) -> Text {
-  var header: List<Text> = [standing(id, shown, team), "author {shown.author}", "diff {shown.diff}"]
+  var header: List<Text> = [standing(id, shown, team), "author {shown.author}"]
+  if shown.submitted_by is some(submitter) { header.push("submitted-by {submitter}") }
+  header.push("diff {shown.diff}")
   if shown.base is some(base) { header.push("base {base}") }
   if shown.follows is some(followed) { header.push("follows {followed}") }
   listing(header + shown.reviews.map(review => describe(review)))

@@ -10,11 +10,11 @@ import ./engine { Engine }
 import ./line
 import ./protocol { Request }
 import ./refusal { Refusal }
-import ./words { Name }
+import ./words { Name, Team }
 
 const max_sign_in_size = 1024
 
-pub data Settings { tokens: config.Tokens, claim_time: Duration }
+pub data Settings { tokens: config.Tokens, team: Team, claim_time: Duration }
 
 pub const options: listener.Options = listener.Options {
   shutdown_timeout: 4s,
@@ -93,6 +93,8 @@ fn respond(
         author == person and request == :propose(snapshot, base, diff)
       :follow(author, id, diff) => author == person and request == :follow(id, diff)
       :withdraw(asker, id) => asker == person and request == :withdraw(id)
+      :hand_over(asker, id, colleague) =>
+        asker == person and request == :hand_over(id, colleague) and settings.team.has(colleague)
       :judge(reviewer, id, verdict, _) => reviewer == person and request == :judge(id, verdict)
       :give(_, _, _, _) => request is :next(_)
       :take_back(_, _) | :expire_claims(_) => false
@@ -111,6 +113,11 @@ fn respond(
     :propose(snapshot, base, diff) => engine.execute(:propose(person, snapshot, base, diff))
     :follow(id, diff) => engine.execute(:follow(person, id, diff))
     :withdraw(id) => engine.execute(:withdraw(person, id))
+    :hand_over(id, colleague) => {
+      // The engine can't check this, since it may replay the command once the team has changed.
+      if not settings.team.has(colleague) { fail Refusal.bad }
+      engine.execute(:hand_over(person, id, colleague))
+    }
     :next(timeout) =>
       line.wait_for_change(edit connection, person, timeout, settings.claim_time) else "NONE"
     :judge(id, verdict) => engine.execute(:judge(person, id, verdict, Clock.now()))
