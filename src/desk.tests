@@ -98,6 +98,7 @@ type Action =
   | approve
   | reject
   | withdraw
+  | hand_over
   | wait
   | reload
 
@@ -105,13 +106,14 @@ const snapshots: List<Snapshot> = ["web", "db"]
 
 type Entry {
   author: Person,
+  submitter: Person,
   snapshot: Snapshot,
   base: Version? = none,
   follows: Id? = none,
   seen_by: List<Person> = [],
   holder: Person? = none,
   seconds_left: Int = 0,
-  approvals: Int = 0,
+  approvers: List<Person> = [],
   is_rejected: Bool = false,
   is_withdrawn: Bool = false,
   is_stale: Bool = false,
@@ -119,7 +121,7 @@ type Entry {
 }
 
 fn Entry.is_pending(self) -> Bool {
-  @approvals < 2 and not @is_rejected and not @is_withdrawn and not @is_stale
+  @approvers.size < 2 and not @is_rejected and not @is_withdrawn and not @is_stale
 }
 
 fn Entry.is_blocked(self, model: [Entry]) -> Bool {
@@ -131,6 +133,7 @@ fn Entry.is_open_to(self, person: Person, model: [Entry]) -> Bool {
     and @is_pending()
     and not @is_blocked(model)
     and @author != person
+    and @submitter != person
     and not @seen_by.has(person)
 }
 
@@ -146,7 +149,7 @@ fn mark_stale(edit model: List<Entry>, id: Id) {
     if not model[index].is_pending() or model[index].base is none { continue }
     is_on_top = model[index].builds_on(id, model)
     is_rival = model[index].snapshot == ended.snapshot and not is_on_top
-    goes_stale = if ended.approvals == 2 { is_rival } else { is_on_top }
+    goes_stale = if ended.approvers.size == 2 { is_rival } else { is_on_top }
     if goes_stale {
       model[index].is_stale = true
       model[index].taken_from = model[index].holder.take()
@@ -167,7 +170,7 @@ fn Entry.expect_matches(self, actual: Change, model: [Entry], now: Moment) {
     :stale(@taken_from.map(person => Name(person.name)))
   } else if @is_rejected {
     :returned
-  } else if @approvals == 2 {
+  } else if @approvers.size == 2 {
     :published
   } else if @is_blocked(model) {
     :blocked
@@ -175,8 +178,32 @@ fn Entry.expect_matches(self, actual: Change, model: [Entry], now: Moment) {
     :waiting
   }
 
-  expect actual.stage == stage and actual.approvals() == @approvals
+  expect actual.stage == stage and actual.approvals() == @approvers.size
+  expect actual.author == @author.name
+  expect actual.submitted_by
+    == if @submitter == @author { none } else { some(Name(@submitter.name)) }
   expect actual.snapshot == @snapshot and actual.base == @base and actual.follows == @follows
+}
+
+fn hand_over_in_both(
+  edit desk: Desk,
+  edit model: List<Entry>,
+  person: Person,
+  id: Id,
+  colleague: Person,
+) {
+  if colleague == person {
+    expect desk.hand_over(person.name, id, colleague.name) fails :bad
+  } else if model.get(id - 1)?.author != person {
+    expect desk.hand_over(person.name, id, colleague.name) fails :missing
+  } else if not model[id - 1].is_pending() {
+    expect desk.hand_over(person.name, id, colleague.name) fails :final
+  } else if model[id - 1].holder == colleague or model[id - 1].approvers.has(colleague) {
+    expect desk.hand_over(person.name, id, colleague.name) fails :reviewer
+  } else {
+    desk.hand_over(person.name, id, colleague.name)
+    model[id - 1].author = colleague
+  }
 }
 
 // Each step is taken by one person, and asking and approving are the likeliest.
@@ -187,14 +214,14 @@ test "the desk agrees with the model" (seed: u64) {
     + [:follow, :follow]
     + List.filled(6, Action.ask)
     + List.filled(5, Action.approve)
-  for _ in 0..250 {
+  for _ in 0..265 {
     person = Person.all[rng.below(Person.all.size)]
     snapshot = snapshots[rng.below(snapshots.size)]
     held = model.find_where(entry => entry.holder == person)
     action = actions[rng.below(actions.size)]
     match action {
       :submit => {
-        model.push(Entry { author: person, snapshot })
+        model.push(Entry { author: person, submitter: person, snapshot })
         expect desk.submit(person.name, snapshot, "+a") == model.size
       }
       :propose => {
@@ -205,7 +232,7 @@ test "the desk agrees with the model" (seed: u64) {
           }
         }
 
-        model.push(Entry { author: person, snapshot, base: version })
+        model.push(Entry { author: person, submitter: person, snapshot, base: version })
         expect desk.propose(person.name, snapshot, version, "+a") == model.size
       }
       :follow => {
@@ -220,7 +247,14 @@ test "the desk agrees with the model" (seed: u64) {
           expect desk.follow(author.name, id, "+a") fails :unversioned
         } else if followed.is_pending()
             or history_in(model, published, followed.snapshot).last() == id {
-          model.push(Entry { author, snapshot: followed.snapshot, base: base + 1, follows: id })
+          model.push(Entry {
+            author,
+            submitter: author,
+            snapshot: followed.snapshot,
+            base: base + 1,
+            follows: id,
+          })
+
           expect desk.follow(author.name, id, "+a") == model.size
         } else {
           expect desk.follow(author.name, id, "+a") fails :stale
@@ -251,8 +285,8 @@ test "the desk agrees with the model" (seed: u64) {
           desk.judge(person.name, index + 1, verdict, now)
           edit entry = model[index]
           entry.holder = none
-          if action is :approve { entry.approvals += 1 } else { entry.is_rejected = true }
-          if entry.approvals == 2 { published.push(index + 1) }
+          if action is :approve { entry.approvers.push(person) } else { entry.is_rejected = true }
+          if entry.approvers.size == 2 { published.push(index + 1) }
           if not entry.is_pending() { mark_stale(edit model, index + 1) }
         }
       }
@@ -260,7 +294,9 @@ test "the desk agrees with the model" (seed: u64) {
         index = rng.below(model.size + 1)
         if model.get(index)?.author != person {
           expect desk.withdraw(person.name, index + 1) fails :missing
-        } else if model[index].is_rejected or model[index].approvals == 2 or model[index].is_stale {
+        } else if model[index].is_rejected
+            or model[index].approvers.size == 2
+            or model[index].is_stale {
           expect desk.withdraw(person.name, index + 1) fails :final
         } else {
           desk.withdraw(person.name, index + 1)
@@ -268,6 +304,9 @@ test "the desk agrees with the model" (seed: u64) {
           if model[index].holder.take() is some(holder) { model[index].taken_from = holder }
           mark_stale(edit model, index + 1)
         }
+      }
+      :hand_over => for id in 1..=model.size + 1 {
+        hand_over_in_both(edit desk, edit model, person, id, Person.all[rng.below(Person.all.size)])
       }
       :wait => {
         now += 5s
@@ -281,6 +320,8 @@ test "the desk agrees with the model" (seed: u64) {
     }
 
     for index, entry in model { entry.expect_matches(desk.at(index + 1), model, now) }
+    expect desk.changes_by(person.name, 0, model.size)
+      == List.filled_by(model.size, i => Id(i + 1)).filter(id => model[id - 1].author == person)
     expect desk.published == published
     expect desk.history(snapshot) == history_in(model, published, snapshot)
   }
