@@ -12,6 +12,7 @@ import server/scenarios {
 with scenarios
 
 const team: List<Text> = ["ann", "bob", "cy", "di"]
+const quintet: List<Text> = ["ann", "bob", "cy", "di", "ed"]
 const trio: List<Text> = ["ann", "bob", "cy"]
 
 fn token_of(person: Str) -> Text { "{person}-0123456789abcdef" }
@@ -1155,6 +1156,30 @@ test "a handover stands when its colleague leaves the team, but they can't be ha
   })
 }
 
+// What a build from before handovers saved, after ann had sent `PROPOSE web 0 +a` and
+// `FOLLOW 1 +b`.
+const chain_records: List<Text> = [
+  "31303638353133313431202332203136340a0a39363539383431393920302052c12073",
+  "877712398f2ea104a976f42cf57ffac072e8e04377656200422b6143616e6e60c12073",
+  "877712398f2ea104a976f42cf57ffac0ee34014377656201422b6243616e6e600a0a32",
+  "3138343231333439362031200a",
+]
+
+test "a follower that an older build stored can be handed over, and still goes stale" {
+  scenarios.run(main, autostart: false, () => {
+    write_old_data(chain_records, padding: 46)
+    start(settings_for(quintet, 15m))
+    for person in quintet { connect(person, person) }
+
+    expect send("ann", "HANDOVER 2 bob") == "OK bob"
+    expect send("bob", "SHOW 2").lines() == [
+      "OK 6", "2 web blocked 0", "author bob", "submitted-by ann", "diff +b", "base 1", "follows 1",
+    ]
+    expect send("ann", "WITHDRAW 1") == "OK withdrawn"
+    expect send("bob", "LIST") == "OK 1\n2 web stale 0"
+  })
+}
+
 // ## One desk over time
 
 // Each step carries on from the data that the last one left.
@@ -1291,6 +1316,92 @@ test "on one desk, changes are published in the order of their bases, and the re
     publish_a_change_without_a_base()
     withdraw_and_reject_parts_of_a_tree()
     withdraw_the_longest_chain()
+  })
+}
+
+fn hand_over_the_start_of_a_chain() {
+  for i, line in ["PROPOSE web 0 +a", "FOLLOW 1 +b", "SUBMIT db +c"] {
+    expect send("ann", line) == "OK {i + 1}"
+  }
+
+  expect send("ann", "HANDOVER 1 bob") == "OK bob"
+  expect send("ann", "LIST") == "OK 2\n2 web blocked 0\n3 db waiting 0"
+  for line in ["SHOW 1", "WITHDRAW 1", "FOLLOW 1 +x", "HANDOVER 1 cy"] {
+    expect send("ann", line) == "ERR missing"
+  }
+
+  expect send("bob", "LIST") == "OK 1\n1 web waiting 0"
+  expect send("bob", "SHOW 1").lines()
+    == ["OK 5", "1 web waiting 0", "author bob", "submitted-by ann", "diff +a", "base 0"]
+}
+
+fn publish_it_under_its_new_author() {
+  work = send("cy", "NEXT")
+  expect work.words().list() is ["CHANGE", "1", "web", "bob", _, "+a"]
+  expect send("cy", "APPROVE 1") == "OK waiting"
+  review("di", 1, "APPROVE")
+  expect send("ann", "HISTORY web") == "OK 1\n1 1 bob cy di"
+  expect send("ann", "LIST") == "OK 2\n2 web waiting 0\n3 db waiting 0"
+}
+
+fn hand_over_a_claimed_change() {
+  review("cy", 2, "APPROVE")
+  expect id_in(send("di", "NEXT")) == 2
+  expect send("ann", "HANDOVER 2 ed") == "OK ed"
+
+  kill()
+  restart(quintet)
+  expect send("ed", "LIST") == "OK 1\n2 web claimed 1 di"
+  expect send("ed", "FOLLOW 2 +d") == "OK 4"
+  expect send("di", "APPROVE 2") == "OK published"
+  expect send("ann", "HISTORY web 1") == "OK 1\n2 2 ed cy di"
+  expect send("ed", "SHOW 4").lines()
+    == ["OK 5", "4 web waiting 0", "author ed", "diff +d", "base 2", "follows 2"]
+}
+
+fn fail_to_hand_over() {
+  for arguments in ["3", "3 zed", "3 ann", "3 bob cy", "99 zed"] {
+    expect send("ann", "HANDOVER {arguments}") == "ERR bad"
+  }
+
+  for id in [99, 4] { expect send("ann", "HANDOVER {id} bob") == "ERR missing" }
+  expect send("bob", "HANDOVER 1 ed") == "ERR final"
+}
+
+fn hand_one_back_and_withdraw_another() {
+  expect send("ann", "HANDOVER 3 bob") == "OK bob"
+  expect send("bob", "HANDOVER 3 ann") == "OK ann"
+  expect send("ann", "SHOW 3") == "OK 3\n3 db waiting 0\nauthor ann\ndiff +c"
+  expect send("ed", "HANDOVER 4 bob") == "OK bob"
+  expect send("bob", "WITHDRAW 4") == "OK withdrawn"
+  expect send("bob", "HANDOVER 4 cy") == "ERR final"
+}
+
+// Submits `count` changes, the first of which is to get `first_id`.
+fn submit_many(person: Str, count: Size, first_id: Int) {
+  replies = write_bytes_until(person, "SUBMIT db +d\n".repeat(count), 1m, reply => {
+    reply.bytes().count(byte => byte == '\n') == count
+  })
+
+  expect replies.bytes() == List.filled_by(count, i => "OK {first_id + i}\n").join("")
+}
+
+fn hand_over_to_a_full_quota() {
+  submit_many("bob", 1000, first_id: 5)
+  expect send("ann", "HANDOVER 3 bob") == "ERR quota"
+  expect send("bob", "HANDOVER 5 cy") == "OK cy"
+  expect send("ann", "HANDOVER 3 bob") == "OK bob"
+  expect send("bob", "SUBMIT db +e") == "ERR quota"
+}
+
+test "on one desk, changes are handed over, and are then their new authors' own" {
+  with_server(quintet, 15m, () => {
+    hand_over_the_start_of_a_chain()
+    publish_it_under_its_new_author()
+    hand_over_a_claimed_change()
+    fail_to_hand_over()
+    hand_one_back_and_withdraw_another()
+    hand_over_to_a_full_quota()
   })
 }
 
