@@ -1507,6 +1507,71 @@ test "a reviewer who asks as a change is withdrawn either loses it or keeps thei
   })
 }
 
+// Sends two requests at once, with either of them first. The replies are in the arguments' order.
+fn race(first: (Str, Str), second: (Str, Str)) -> (Text, Text) {
+  is_swapped = each(false, true)
+  requests = if is_swapped { [second, first] } else { [first, second] }
+  replies = simulate(only: [], () => tasks.map(requests, ((person, text)) => send(person, text)))
+  if is_swapped { (replies[1], replies[0]) } else { (replies[0], replies[1]) }
+}
+
+test "of two handovers of one change at once, exactly one succeeds" {
+  with_server(() => {
+    bring_to(:new)
+    connect("ann-again", "ann")
+    replies = race(("ann", "HANDOVER 1 bob"), ("ann-again", "HANDOVER 1 cy"))
+    expect replies is ("OK bob", "ERR missing") | ("ERR missing", "OK cy")
+    author = if replies.0 == "OK bob" { "bob" } else { "cy" }
+    expect team.filter(person => send(person, "LIST") != "OK 0") == [author]
+  })
+}
+
+test "of a handover and a submission at once, exactly one gets the last of a quota" {
+  with_server(() => {
+    bring_to(:new)
+    submit_many("bob", 999, first_id: 2)
+    replies = race(("ann", "HANDOVER 1 bob"), ("bob", "SUBMIT db +e"))
+    expect replies is ("OK bob", "ERR quota") | ("ERR quota", "OK 1001")
+  })
+}
+
+test "a colleague who asks for work as they're handed a change gets it in only one of those ways" {
+  with_server(() => {
+    bring_to(:new)
+    (reply, work) = race(("ann", "HANDOVER 1 bob"), ("bob", "NEXT"))
+    if reply == "OK bob" {
+      // He keeps his place in the line.
+      expect work == "" and send("cy", "SUBMIT db +b") == "OK 2" and id_in(receive("bob")) == 2
+    } else {
+      expect reply == "ERR reviewer" and id_in(work) == 1
+    }
+  })
+}
+
+test "a change that's handed over as it's published has one author in every listing" {
+  with_server(() => {
+    bring_to(:claimed_again)
+    (reply, verdict) = race(("ann", "HANDOVER 1 di"), ("cy", "APPROVE 1"))
+    expect verdict == "OK published" and reply is "OK di" | "ERR final"
+    author = if reply == "OK di" { "di" } else { "ann" }
+    expect send("bob", "HISTORY web") == "OK 1\n1 1 {author} bob cy"
+    expect team.filter(person => send(person, "LIST") != "OK 0") == [author]
+  })
+}
+
+test "a claim that was never sent is still taken back if its change is handed over" {
+  with_server(() => {
+    bring_to(:new)
+    ask_and_leave("bob")
+    expect send("ann", "HANDOVER 1 di") == ""
+    set_disk_fault(:ok)
+    wait(5s)
+    expect receive("ann") == "OK di"
+    expect send("di", "LIST") == "OK 1\n1 web waiting 0"
+    expect id_in(send("bob", "NEXT")) == 1
+  })
+}
+
 test "a reviewer whose offer no longer stands keeps their place in the line" {
   with_server(() => {
     expect send("ann", "SUBMIT web +a") == "OK 1"
@@ -1573,6 +1638,19 @@ test "whatever fails, a confirmed withdrawal is kept, and one that was refused i
     was_kept = verdict == "ERR withdrawn" and reply != "ERR down"
     expect was_kept or (verdict == "OK published" and reply != "OK withdrawn")
     expect send("ann", "WITHDRAW 1") == if was_kept { "OK withdrawn" } else { "ERR final" }
+  })
+}
+
+test "whatever fails, a confirmed handover is kept, and one that was refused isn't" {
+  with_server(claim_time: 1h, () => {
+    bring_to(:claimed_again)
+    reply = simulate(() => send("ann", "HANDOVER 1 di"))
+    power_loss()
+    restart()
+    lists = (send("ann", "LIST"), send("di", "LIST"))
+    listed = "OK 1\n1 web claimed 1 cy"
+    was_kept = lists == ("OK 0", listed) and reply != "ERR down"
+    expect was_kept or (lists == (listed, "OK 0") and reply != "OK di")
   })
 }
 
