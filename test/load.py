@@ -150,6 +150,37 @@ def check_chains():
     assert Client(loser).ask(f"PROPOSE {SNAPSHOT} {base + QUOTA} +a").startswith("OK ")
 
 
+def check_handovers():
+    """Both authors race to hand a full quota of the largest changes to one colleague."""
+    colleague, changes = REVIEWERS[0], {}
+    for person in AUTHORS:
+        author = Client(person)
+        for row in author.all_pages("LIST"):
+            if row[2] == "waiting":
+                assert author.ask(f"WITHDRAW {row[0]}") == "OK withdrawn"
+        changes[person] = [int(author.ask(f"SUBMIT {SNAPSHOT} {DIFF}")[3:]) for _ in range(QUOTA)]
+
+    def hand_over_all(person):
+        author = Client(person)
+        return {change: author.ask(f"HANDOVER {change} {colleague}") for change in changes[person]}
+
+    with ThreadPoolExecutor(len(AUTHORS)) as pool:
+        replies = dict(zip(AUTHORS, pool.map(hand_over_all, AUTHORS)))
+
+    def answered(person, reply):
+        return [change for change, got in replies[person].items() if got == reply]
+
+    pending = {person: answered(person, "ERR quota") for person in AUTHORS}
+    pending[colleague] = [change for person in AUTHORS for change in answered(person, f"OK {colleague}")]
+    assert len(pending[colleague]) == QUOTA and sum(map(len, pending.values())) == 2 * QUOTA
+    return pending
+
+
+def check_pending(pending):
+    for person, changes in pending.items():
+        assert [int(row[0]) for row in Client(person).all_pages("LIST") if row[2] == "waiting"] == changes
+
+
 def check_published():
     reader = Client(REVIEWERS[0])
     assert sorted(int(row[1]) for row in reader.all_pages("PUBLISHED")) == [*range(1, QUOTA + 1)]
@@ -167,6 +198,12 @@ try:
     check_hang_up(4)
     check_withdrawals()
     check_chains()
+    pending = check_handovers()
+    server.kill()
+    server.wait()
+
+    server = start()
+    check_pending(pending)
     server.terminate()
     assert server.wait(30) == 0
 finally:
