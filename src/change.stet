@@ -35,9 +35,11 @@ pub type Change {
 }
   claim @submitted_by != @author
 
-  // Nobody reviews their own change, though one who timed out may be handed it afterwards.
+  // Nobody reviews their own change, though one who timed out may be handed it afterwards. These
+  // claims are tested as a change is read, so they can't call its methods.
   claim every review in @reviews {
-    review.reviewer != @submitter() and (review.reviewer != @author or review.verdict is none)
+    review.reviewer != @submitted_by
+      and (review.reviewer != @author or (review.verdict is none and @submitted_by is not none))
   }
 
   // Nobody reviews a change twice.
@@ -49,7 +51,7 @@ pub type Change {
   // A change is never with its author or submitter, or with someone who has judged it or timed out.
   claim if @stage is :claimed(holder, _) {
     holder != @author
-      and holder != @submitter()
+      and holder != @submitted_by
       and every review in @reviews { review.reviewer != holder }
   }
 

@@ -59,6 +59,7 @@ proof fn reassessing_is_exact(id: Id, a: Desk, new_a: Desk, b: Desk, new_b: Desk
   require identical(new_a.histories, new_b.histories)
   require reassesses_others(id, a, new_a) and reassesses_others(id, b, new_b)
   require keeps_history(a, new_a) and keeps_history(b, new_b)
+  require keeps_authors(a.changes, new_a.changes) and keeps_authors(b.changes, new_b.changes)
   require remembers_holders(a, new_a) and remembers_holders(b, new_b)
   require new_a.changes[id - 1].stage is :withdrawn(_)
   require new_b.changes[id - 1].stage is :withdrawn(_)
