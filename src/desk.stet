@@ -158,6 +158,7 @@ fn ids_for(index: Map<Snapshot, List<Id>>, snapshot: Snapshot) -> [Id] {
 
 pub fn Desk.new() -> Desk {
   claim result.changes.is_empty() and result.is_whole() and result.is_in_order()
+  claim is_within_quota(result.changes)
 
   Desk {}
 }
@@ -187,6 +188,12 @@ pub fn Desk.version(self, snapshot: Snapshot) -> Version { @history(snapshot).si
 
 pub spec fn Desk.can_submit(self, author: Name) -> Bool {
   @changes.count(each => each.is_pending() and each.author == author) < 1000
+}
+
+pub spec fn is_within_quota(changes: [Change]) -> Bool {
+  every author: Name {
+    changes.count(each => each.is_pending() and each.author == author) <= 1000
+  }
 }
 
 pub fn Desk.submit(edit self, author: Name, snapshot: Snapshot, diff: Diff) -> Id {
@@ -359,6 +366,14 @@ pub fn Desk.changes_by(self, author: Name, after: Cursor, limit: Size) -> List<I
   }
 
   ids
+}
+
+// A change is in its author's list, and in nobody else's.
+pub proof fn lists_each_change_once(desk: Desk, id: Id, person: Name, limit: Size) {
+  require id <= desk.changes.size and limit >= 1
+
+  claim (desk.changes_by(person, id - 1, limit).first() == id)
+    == (desk.changes[id - 1].author == person)
 }
 
 // ## Reviewing

@@ -6,8 +6,8 @@ import ./change {
   Change, Id, Review, Verdict, Version, is_expiry_at, is_handover, is_taking_back, is_withdrawal,
 }
 import ./desk {
-  Cursor, Desk, Offer, adds_follower, differs_only_at, keeps_history, remembers_holders,
-  respects_bases, spreads_only_from,
+  Cursor, Desk, Offer, adds_follower, differs_only_at, is_within_quota, keeps_history,
+  remembers_holders, respects_bases, spreads_only_from,
 }
 import ./replies
 import ./refusal { Refusal }
@@ -99,6 +99,8 @@ fn apply(edit state: Desk, command: Command) -> Text fails Refusal {
   claim if succeeds { carries_out(command, (old state).changes, state.changes) }
 
   claim if (old state).is_in_order() { state.is_in_order() and respects_bases(old state, state) }
+
+  claim if is_within_quota((old state).changes) { is_within_quota(state.changes) }
 
   // No change can be added when memory is short.
   claim is_submission(command) or state.changes.size == (old state).changes.size
