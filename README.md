@@ -3,8 +3,8 @@
 A TCP server where two people check each change to a configuration snapshot before it's published.
 Authors submit changes, and reviewers block until one needs them. A second approval publishes a
 change, a rejection returns it to its author, and a reviewer who goes quiet loses it to another.
-Until a change is decided, its author can withdraw it. An author who says which version a diff was
-written against is protected from conflicting changes.
+Until a change is decided, its author can withdraw it or hand it over to a colleague. An author who
+says which version a diff was written against is protected from conflicting changes.
 
 ## Running it
 
@@ -16,7 +16,7 @@ written against is protected from conflicting changes.
 make each token from 16 random bytes. There's no TLS, so listen only on a network that you trust.
 `--claim-time` is how long a reviewer has to judge a change. `--data` and `--claim-time` are shown
 with their defaults. Stop the server with SIGTERM before you start a newer build on its data.
-Builds from before `PROPOSE` can't open data once this one has run on it, so copy the folder first
+Builds from before `HANDOVER` can't open data once this one has run on it, so copy the folder first
 if you might go back.
 
 Here are three connections, made with a tool such as `nc 127.0.0.1 7000`:
@@ -73,6 +73,16 @@ again if the server is restarted with enough new people.
 A withdrawn change keeps its reviews, stays private, and no longer counts toward your quota. A
 reviewer who has it loses it at once, with no timeout recorded.
 
+`HANDOVER` takes the name of anyone else in `TOKENS`, who needn't be connected or agree. The change
+is then in their `LIST` and uses their quota, and only they can see, withdraw, follow or hand it over.
+`CHANGE`, `SHOW` and `HISTORY` name them as its author. Nothing else about it changes, and the changes
+before and after it in a chain stay with their authors. Its refusals come in the order `bad`,
+`missing`, `final`, `quota`, `reviewer`.
+
+Nobody reviews their own change, so you can't hand one to someone who has it or has approved it.
+**Whoever submitted a change is never given it,** even after handing it over. So a handover can leave
+one reviewer fewer, and in a team of three the change is `stuck` until it's handed back.
+
 A change with a base is only published as the version just after that base. `FOLLOW` takes a change
 of yours that has a base, and is pending or is its snapshot's latest publication. Several changes
 may follow one. A follower is `blocked` while the change that it follows is pending, even if that
@@ -97,16 +107,17 @@ as before. Look-alike characters, such as a Cyrillic `а` for a Latin `a`, aren'
 
 | `ERR` | Meaning |
 |-|-|
-| `bad` | The arguments aren't valid. |
-| `missing` | There's no such change, or it isn't yours to see, follow or withdraw. |
+| `bad` | The arguments aren't valid, or the name to hand a change to is yours or isn't in `TOKENS`. |
+| `missing` | There's no such change, or it isn't yours to see, follow, withdraw or hand over. |
 | `unversioned` | Your change has no base, so it can't be followed. |
 | `unclaimed`, `judged`, `expired` | The change isn't with you, you've already judged it, or your deadline has passed. |
 | `withdrawn` | Its author withdrew the change while you had it. |
 | `stale` | The version isn't the present one, the change to follow is neither pending nor the latest, or the change went stale while you had it. |
-| `final` | Your change is published, returned or stale, so it can't be withdrawn. |
-| `quota` | You already have 1,000 pending changes. The refusals above come first. |
+| `final` | Your change is published, returned or stale, so it can't be withdrawn or handed over. Nor can a withdrawn one be handed over. |
+| `quota` | You already have 1,000 pending changes, or for a handover, your colleague does. The refusals above come first. |
+| `reviewer` | Your colleague has the change for review, or has approved it. |
 | `down` | The disk is failing, or it or memory is full. Nothing was done. |
-| `unsure` | The request may or may not have been saved. Check `LIST` before you submit again. `NEXT`, `WITHDRAW` and verdicts are safe to repeat. |
+| `unsure` | The request may or may not have been saved. Check `LIST` before you submit or hand over again. `NEXT`, `WITHDRAW` and verdicts are safe to repeat. |
 | `auth`, `unknown`, `long`, `busy` | The token is wrong, the line isn't a command or is too long, too much was sent behind a `NEXT`, or there are too many connections or wrong tokens. The server then closes the connection. |
 
 ## Limits
@@ -120,7 +131,10 @@ as before. Look-alike characters, such as a Cyrillic `а` for a Latin `a`, aren'
   restarted with more.
 - Withdrawn and stale changes aren't limited, so a runaway script can fill memory with them. To stop
   it, remove its token from `TOKENS` and restart the server.
-- The number of changes isn't private within a team, since ids are consecutive.
+- The number of changes isn't private within a team, since ids are consecutive. `HANDOVER` tells
+  whether a colleague's quota is full, and a follower's stage tells whether the change before it has
+  ended, even if that's now someone else's.
+- Anyone can fill a colleague's quota by handing them changes. The colleague can withdraw those.
 - The desk doesn't apply or interpret diffs, so it takes an author's word for their base. Two
   changes with one base are rivals even if they touch different settings.
 - A client that has sent more than 65 KiB behind a `NEXT` gets `ERR long` when a change is ready.
@@ -129,8 +143,8 @@ as before. Look-alike characters, such as a Cyrillic `а` for a Latin `a`, aren'
 
 These are proved of the stored changes, for every command that the server runs on them
 (src/change.stet, src/desk.stet and src/engine.stet). They leave out commands that get `ERR down`.
-- A change is published exactly when two different people approved it, neither of them its author,
-  and nobody rejected it.
+- A change is published exactly when two different people approved it, neither of them its author or
+  the person who submitted it, and nobody rejected it.
 - The list of published changes holds each of them exactly once, holds no others, and keeps its
   earlier positions.
 - A snapshot's history is exactly its part of that list, in the same order, and its version is the
@@ -138,8 +152,13 @@ These are proved of the stored changes, for every command that the server runs o
 - A new change is accepted exactly when its author has fewer than 1,000 pending changes, a proposal
   names the present version, and a follower follows a change of theirs that has a base and is
   pending or the latest publication. It's stored with the author, snapshot, diff and base that were
-  given, or that come from the change that it follows, and those never change. Nor does a published
-  or returned change.
+  given, or that come from the change that it follows, and only its author can ever be
+  replaced. A published or returned change never changes.
+- A change only gets a new author when its present one hands it over. That succeeds exactly when the
+  change is pending, and the colleague is someone else, has fewer than 1,000 pending changes, doesn't
+  have the change and has given no verdict on it. It alters nothing else, in that change or any other.
+- Nobody ever has more than 1,000 pending changes.
+- Each change is among those that `LIST` finds for its author, and for nobody else.
 - A change with a base is only published as the version just after that base, and a follower only
   straight after the change that it follows.
 - After each command, every pending change could be published next, or is blocked behind a pending
@@ -151,9 +170,9 @@ These are proved of the stored changes, for every command that the server runs o
 - A change is only withdrawn at its author's request, which succeeds exactly when it isn't
   published, returned or stale. It then keeps its reviews, gains none, isn't pending, and is never
   claimed or published.
-- A change is never with its author, or with someone whose verdict or timeout it records, and no
-  such record is ever removed. A claim can only end without such a record by being taken back, or by
-  its change being withdrawn or going stale.
+- A change is never with its author, the person who submitted it, or someone whose verdict or timeout
+  it records, and no such record is ever removed. A claim can only end without such a record by being
+  taken back, or by its change being withdrawn or going stale.
 - A round of expiry records a timeout for every claim that's due, and touches nothing else.
 - A change has at most one reviewer, and never passes straight from one to another. A reviewer has
   at most one change. A verdict is accepted exactly when it's that reviewer's and comes before their
@@ -170,8 +189,8 @@ These are proved of the stored changes, for every command that the server runs o
 
 These are proved of a connection (src/talk.stet, src/line.stet, src/replies.stet and
 src/privacy.stet):
-- Its new changes, withdrawals, verdicts, waits and listings are in the name of the person whom
-  sign-in returned.
+- Its new changes, withdrawals, handovers, verdicts, waits and listings are in the name of the person
+  whom sign-in returned. It only hands a change to someone on the team.
 - No diff that it submits, by any of the three commands, holds a character that Stet's unicode
   library calls default-ignorable. That those are the right ones is tested, for every character.
 - The word for a change's stage in a listing is `stuck` exactly when it's waiting, and there aren't
@@ -184,8 +203,9 @@ src/privacy.stet):
 - The replies to `LIST`, `SHOW`, `PUBLISHED`, `VERSION` and `HISTORY` don't depend on anyone else's
   unpublished changes. A verdict on someone else's change that you never had is refused as
   `unclaimed`, whatever its stage, unless a claim that you were never sent still stands. Withdrawing
-  or following someone else's change is refused as `missing`. The proof says nothing of timing, and
-  ids do tell how many changes there are.
+  or following someone else's change is refused as `missing`, and so is handing it to a colleague.
+  The proof says nothing of timing, and takes your own changes' ids and stages as given. "Limits"
+  says what those tell.
 
 These are proved of the task that hands out changes (src/line.stet):
 - It takes back a claim that's marked as unsent before it records any timeout or makes another
@@ -201,7 +221,8 @@ faults, and on the built server:
   when an unsent claim stands.
 - that the team is the people in `TOKENS`, and that a reviewer's verdict on a change that was
   withdrawn or went stale while they had it is refused with that word
-- which of `unversioned`, `stale` and `quota` a refused change gets
+- which of `unversioned`, `stale` and `quota` a refused change gets, and which of `bad`, `final`,
+  `quota` and `reviewer` a refused handover does
 - that a round of expiry runs each second, and that commands carry the right time and deadline
 - checking tokens, reading requests, and the text and paging of replies
 - that whatever was confirmed survives a crash, and that a restart is given all of the saved rows
