@@ -74,10 +74,10 @@ A withdrawn change keeps its reviews, stays private, and no longer counts toward
 reviewer who has it loses it at once, with no timeout recorded.
 
 `HANDOVER` takes the name of anyone else in `TOKENS`, who needn't be connected or agree. The change
-is then in their `LIST` and uses their quota, and only they can see, withdraw, follow or hand it over.
-`CHANGE`, `SHOW` and `HISTORY` name them as its author. Nothing else about it changes, and the changes
-before and after it in a chain stay with their authors. Its refusals come in the order `bad`,
-`missing`, `final`, `quota`, `reviewer`.
+is then in their `LIST` and uses their quota, and it's theirs, and not yours, to show, withdraw,
+follow or hand over. `CHANGE`, `SHOW` and `HISTORY` name them as its author. Nothing else about it
+changes, and the changes before and after it in a chain stay with their authors. A handover's
+refusals come in the order `bad`, `missing`, `final`, `quota`, `reviewer`.
 
 Nobody reviews their own change, so you can't hand one to someone who has it or has approved it.
 **Whoever submitted a change is never given it,** even after handing it over. So a handover can leave

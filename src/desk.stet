@@ -113,6 +113,11 @@ pub type Desk {
     if (old self).is_in_order() { @is_in_order() and respects_bases(old self, self) }
   }
 
+  // A restore only reads back what was saved.
+  claim every method except [restore, restore_change] {
+    if is_within_quota(old @changes) { is_within_quota(@changes) }
+  }
+
   // Only taking a claim back can end it with nothing on the record.
   claim every method except [take_back] { remembers_holders(old self, self) }
 
@@ -448,6 +453,7 @@ fn Desk.work_for(self, reviewer: Name, now: Moment) -> Id? {
     return if @changes[id - 1].is_overdue(now) { none } else { id }
   }
 
+  // The index is in the order of ids, so the first change that needs them is the oldest.
   proof @unblocked.is_ascending_when_valid()
   spec var done = 0
   for entry in @unblocked.iter() {
