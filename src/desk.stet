@@ -459,6 +459,8 @@ fn Desk.work_for(self, reviewer: Name, now: Moment) -> Id? {
   for entry in @unblocked.iter() {
     invariant 0 <= done <= @unblocked.entries().size
       and identical(_rest.entries(), @unblocked.entries()[done..])
+
+    // None of the older changes needs them.
     invariant every k in 0..done { not @can_give(reviewer, @unblocked.entries()[k].key, now) }
 
     spec done += 1
