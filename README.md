@@ -141,92 +141,101 @@ as before. Look-alike characters, such as a Cyrillic `а` for a Latin `a`, aren'
 
 ## What's proved
 
-These are proved of the stored changes, for every command that the server runs on them
-(src/change.stet, src/desk.stet and src/engine.stet). They leave out commands that get `ERR down`.
-- A change is published exactly when two different people approved it, neither of them its author or
-  the person who submitted it, and nobody rejected it.
-- The list of published changes holds each of them exactly once, holds no others, and keeps its
-  earlier positions.
-- A snapshot's history is exactly its part of that list, in the same order, and its version is the
-  length of that history.
-- A new change is accepted exactly when its author has fewer than 1,000 pending changes, a proposal
-  names the present version, and a follower follows a change of theirs that has a base and is
-  pending or the latest publication. It's stored with the author, snapshot, diff and base that were
-  given, or that come from the change that it follows, and only its author can ever be
-  replaced. A published or returned change never changes.
-- A change only gets a new author when its present one hands it over. That succeeds exactly when the
-  change is pending, and the colleague is someone else, has fewer than 1,000 pending changes, doesn't
-  have the change and has given no verdict on it. It alters nothing else, in that change or any other.
+A reviewer *claims* a change when `NEXT` picks it for them. The server saves the claim and then
+sends the change. If it can't be sent, the server *takes the claim back*. A change's *author* is
+whoever owns it now, and its *submitter* is whoever first sent it.
+
+The proofs cover what a valid request does to the stored changes, unless it gets `ERR down`. Reading
+the request, passing it on and writing its reply are only tested, except as "Connections" says.
+
+### Reviews
+- A change is published exactly when two different people approved it and nobody rejected it.
+  Neither of them is its author or submitter. Someone who only owned it in between may be one.
+- A change is never with its author, its submitter, or someone who has judged it or timed out on it.
+  No verdict or timeout is ever removed.
+- A change has at most one reviewer, and never passes straight from one to another. A reviewer has
+  at most one change.
+- A verdict is accepted exactly when it comes from that reviewer, before their deadline.
+- A claim only ends in a verdict or a timeout, by being taken back, or because its change is
+  withdrawn or goes stale.
+- A check for overdue claims records a timeout for each of them, and touches nothing else.
+- The search for work picks the first reviewer who has any, of those that it's asked about. It picks
+  the change that they already have, or else the oldest that needs them.
+- Taking back a new claim puts every change exactly as it was. If the change was withdrawn in
+  between, it's as if it had never been claimed. If it went stale, it no longer names that reviewer.
+
+### Authors
+- A new change is accepted exactly when its author has fewer than 1,000 pending changes, and:
+  - for `PROPOSE`, the version is the present one
+  - for `FOLLOW`, the change to follow is theirs, has a base, and is pending or its snapshot's
+    latest publication
+- It's stored as it was given, and a follower's snapshot and base come from the change that it
+  follows. Its snapshot, diff, base and submitter never change.
+- A change only gets a new author when its present one hands it over, which alters nothing else.
+- A handover to someone else on the team succeeds exactly when the change is yours and pending, and
+  they have fewer than 1,000 pending changes, aren't reviewing it and haven't judged it.
 - Nobody ever has more than 1,000 pending changes.
-- Each change is among those that `LIST` finds for its author, and for nobody else.
+- The search behind `LIST` finds each change for its author, and for nobody else.
+- Only its author can withdraw a change, and they can unless it's published, returned or stale.
+
+### Versions
+- The published list holds each published change exactly once, and no others. No position changes.
+- A snapshot's history is its part of that list, in the same order. Its version is that history's
+  length.
 - A change with a base is only published as the version just after that base, and a follower only
   straight after the change that it follows.
-- After each command, every pending change could be published next, or is blocked behind a pending
-  change to the same snapshot whose base is one less. A change only goes stale in a command that
-  leaves its snapshot past its base, or for a follower, leaves the change that it follows neither
-  pending nor the latest publication. One with no base is never blocked or stale.
-- A blocked change is never claimed. A stale one stays stale, keeps its reviews, gains none, and
-  isn't pending.
-- A change is only withdrawn at its author's request, which succeeds exactly when it isn't
-  published, returned or stale. It then keeps its reviews, gains none, isn't pending, and is never
-  claimed or published.
-- A change is never with its author, the person who submitted it, or someone whose verdict or timeout
-  it records, and no such record is ever removed. A claim can only end without such a record by being
-  taken back, or by its change being withdrawn or going stale.
-- A round of expiry records a timeout for every claim that's due, and touches nothing else.
-- A change has at most one reviewer, and never passes straight from one to another. A reviewer has
-  at most one change. A verdict is accepted exactly when it's that reviewer's and comes before their
-  deadline.
-- Giving, taking back, judging or withdrawing a change leaves every other change alone, except that
-  ending one may unblock others to its snapshot or make them stale. A refused command changes
-  nothing. Taking back a new claim puts every change exactly as it was. If the change was withdrawn
-  in between, it's as if it had never been given, and if it went stale, it no longer names that
-  reviewer.
-- Of a list of reviewers, the first who has work is offered it: the change that they hold, or else
-  the oldest that needs them. No waiting change is overlooked.
-- Restoring the rows that a desk saves gives the same changes and the same published list, for up to
-  four billion changes. All of the above then still holds.
+- A pending change with a base is either on its snapshot's present version, or blocked behind the
+  pending change that would make that base. A blocked change is never claimed.
+- A change only goes stale when its snapshot moves past its base, or for a follower, when the
+  change that it follows is neither pending nor the latest publication.
+- A change with no base is never blocked or stale.
 
-These are proved of a connection (src/talk.stet, src/line.stet, src/replies.stet and
-src/privacy.stet):
-- Its new changes, withdrawals, handovers, verdicts, waits and listings are in the name of the person
-  whom sign-in returned. It only hands a change to someone on the team.
-- No diff that it submits, by any of the three commands, holds a character that Stet's unicode
-  library calls default-ignorable. That those are the right ones is tested, for every character.
-- The word for a change's stage in a listing is `stuck` exactly when it's waiting, and there aren't
-  two people who have each approved it, or are on the team and may still review it. Putting that
-  word in the reply is only tested.
-- Each reply is sent before the next request is run.
-- A wait that ends with `NONE` had no claim confirmed. One that fails leaves any new claim marked as
-  unsent, even if it's unsure whether that was saved. One that returns a change clears the mark,
-  and has checked that the connection was still open.
+### Any request
+- A published or returned change never changes. A withdrawn or stale one stays so, keeps its
+  reviews, gains none, and uses no quota.
+- Claiming, taking back, judging or withdrawing a change leaves the others alone, except that ending
+  it may unblock others to its snapshot or make them stale.
+- A refused request changes nothing.
+- Rebuilding the desk from the records that it saves gives the same changes and published list, for
+  up to four billion changes. All of the above then still holds.
+
+### Connections
+- A connection only submits, withdraws, hands over, judges, waits and lists as the person who signed
+  in. It only hands a change to someone on the team.
+- No new diff holds a character that Stet's unicode library calls default-ignorable.
 - The replies to `LIST`, `SHOW`, `PUBLISHED`, `VERSION` and `HISTORY` don't depend on anyone else's
-  unpublished changes. A verdict on someone else's change that you never had is refused as
-  `unclaimed`, whatever its stage, unless a claim that you were never sent still stands. Withdrawing
-  or following someone else's change is refused as `missing`, and so is handing it to a colleague.
-  The proof says nothing of timing, and takes your own changes' ids and stages as given. "Limits"
-  says what those tell.
+  unpublished changes. This leaves out timing, and what your own changes' ids and stages tell you
+  (see "Limits").
+- Withdrawing, following or handing over someone else's change is refused as `missing`, unless it's
+  `bad`. Judging one that you never claimed is refused as `unclaimed`, whatever its stage.
+- The word chosen for a change's stage is `stuck` exactly when it's waiting, and its approvers,
+  plus the people on the team who may still review it, come to fewer than two.
+- No reply is held back while the next request is run.
+- A `NEXT` that gets `NONE` had no claim confirmed. One that gets a change keeps it, and has checked
+  that the connection was still open. One that fails leaves any new claim marked to be taken back.
+- The server takes back a marked claim before it records a timeout or offers another change, and
+  tries to before it stops. It takes back no other claim. "Limits" says when an unsent claim stands.
+- It checks for overdue claims before each search for work, so having one doesn't cost a reviewer
+  their place.
 
-These are proved of the task that hands out changes (src/line.stet):
-- It takes back a claim that's marked as unsent before it records any timeout or makes another
-  offer, and it takes back no other. After its last turn, it tries to do so before it stops.
-- It runs a round of expiry before each offer, so nobody is passed over for an overdue claim.
+The proofs are in src/change.stet, src/desk.stet and src/engine.stet, and for connections, in
+src/talk.stet, src/line.stet, src/replies.stet and src/privacy.stet.
 
-The proofs stop at the engine that logs and runs commands, and at the line of waiting reviewers.
-These are only tested, against a model, with racing clients, under simulated crashes and disk
-faults, and on the built server:
-- that the line is kept in arrival order, has one turn out at a time, and hands each offer to the
-  reviewer it's for
-- that a hang-up or a reset is noticed, and that the take-back at a shutdown is saved. "Limits" says
-  when an unsent claim stands.
-- that the team is the people in `TOKENS`, and that a reviewer's verdict on a change that was
-  withdrawn or went stale while they had it is refused with that word
-- which of `unversioned`, `stale` and `quota` a refused change gets, and which of `bad`, `final`,
-  `quota` and `reviewer` a refused handover does
-- that a round of expiry runs each second, and that commands carry the right time and deadline
-- checking tokens, reading requests, and the text and paging of replies
-- that whatever was confirmed survives a crash, and that a restart is given all of the saved rows
+### Only tested
+These are tested against a model, with racing clients, under simulated crashes and disk faults, and
+on the built server:
+- that whatever was confirmed survives a crash, that a restart reads back all that was saved, and
+  that an older build's data still opens
+- checking tokens, and that the team is the people in `TOKENS`
+- reading requests, that each valid one is run and answered, and the text and paging of replies
+- that a waiting reviewer is woken when there's work, and that reviewers are served one at a time,
+  in arrival order, each with the change that was picked for them
+- that a hang-up or a reset is noticed, and that a take-back at a shutdown is saved
+- that overdue claims are checked for each second, and that the right time and deadline are used
+- which `ERR` a refused request gets, other than `missing` and `unclaimed` above
+- that the library's default-ignorable characters are Unicode's, which is tested for every character
 
-These are checked at run time, and the server stops if its saved data breaks one: each change meets
-its own rules, no reviewer has two, a follower comes after the change that it follows, and only
-published changes are listed, none of them twice.
+### Checked at each start
+The server stops if its saved data breaks one of these: each change meets its own rules, no reviewer
+has two, a follower comes after the change that it follows, and only published changes are listed,
+none of them twice.
