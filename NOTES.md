@@ -1,13 +1,7 @@
 # Notes
 
 ## Open questions
-The handover ticket doesn't say how it meets rule 2, so that rule wins where they clash.
-- Should a change be handed to someone who has approved it, or has it for review? The ticket lists
-  no refusal for that, but it keeps their approval or their claim, so they'd review their own change.
-  For now it gets `ERR reviewer`, after the ticket's four refusals. Someone who only timed out can
-  be handed it, since they gave no verdict.
-- May a former author review a change? For now, whoever submitted it never may, or they could hand
-  it over and approve their own diff. Someone who was only handed it, and has handed it on, may.
+None.
 
 ## Rules that must always hold
 1. A change is published only when two different reviewers approved it and nobody rejected it.
@@ -60,6 +54,8 @@ The handover ticket doesn't say how it meets rule 2, so that rule wins where the
   name.
 - A reviewer can't be handed the change that they have until their timeout is recorded, or their
   unsent claim is taken back.
+- Someone who only timed out on a change can be handed it, since they gave no verdict. Someone who
+  was only handed a change, and has handed it on, may review it.
 - A follower that's unblocked is as old as its id, so it's given out ahead of later changes.
 - Being stuck doesn't make a change stale, since new people could still publish it. Nor is a
   handover refused for leaving a change stuck.
