@@ -1405,6 +1405,52 @@ test "on one desk, changes are handed over, and are then their new authors' own"
   })
 }
 
+fn show_a_reviewer_who_submitted_their_change() {
+  expect send("ann", "PROPOSE web 0 +a") == "OK 1"
+  expect send("ann", "HANDOVER 1 bob") == "OK bob"
+  expect send("cy", "SHOW 1") == "ERR missing"
+  expect id_in(send("cy", "NEXT")) == 1
+  connect("cy-again", "cy")
+  for connection in ["cy", "cy-again"] {
+    expect send(connection, "SHOW 1").lines()
+      == ["OK 5", "1 web claimed 0 cy", "author bob", "submitted-by ann", "diff +a", "base 0"]
+  }
+
+  for person in ["ann", "di"] { expect send(person, "SHOW 1") == "ERR missing" }
+  for line in ["WITHDRAW 1", "FOLLOW 1 +x", "HANDOVER 1 ed"] {
+    expect send("cy", line) == "ERR missing"
+  }
+
+  expect send("cy", "LIST") == "OK 0"
+}
+
+fn show_the_next_reviewer_until_it_is_withdrawn() {
+  expect send("cy", "APPROVE 1 fine") == "OK waiting"
+  expect send("cy", "SHOW 1") == "ERR missing"
+  expect id_in(send("di", "NEXT")) == 1
+
+  kill()
+  restart(quintet)
+  expect send("di", "SHOW 1").lines() == [
+    "OK 6",
+    "1 web claimed 1 di",
+    "author bob",
+    "submitted-by ann",
+    "diff +a",
+    "base 0",
+    "approved cy fine",
+  ]
+  expect send("bob", "WITHDRAW 1") == "OK withdrawn"
+  expect send("di", "SHOW 1") == "ERR missing"
+}
+
+test "on one desk, a handover doesn't hide who submitted a change" {
+  with_server(quintet, 15m, () => {
+    show_a_reviewer_who_submitted_their_change()
+    show_the_next_reviewer_until_it_is_withdrawn()
+  })
+}
+
 // ## Races and failures
 
 test "when reviewers ask at once, exactly one gets the change" {
