@@ -35,7 +35,7 @@ pub type Question =
   | history(snapshot: Snapshot, after: Cursor)
 
 pub type Query =
-  | ask(person: Name, question: Question)
+  | ask(person: Name, question: Question, now: Moment)
   | first_offer(reviewers: List<Name>, now: Moment)
 
 pub type Finding = reply(Text) | offer(Offer?)
@@ -68,13 +68,13 @@ pub fn execute(command: Command) -> Text {
   state_machine.execute(Engine, command)
 }
 
-pub fn ask(person: Name, question: Question) -> Text {
+pub fn ask(person: Name, question: Question, now: Moment) -> Text {
   claim before state_machine.look_up<Desk, Command, Query, Text, Refusal, Finding>(_, query) {
-    query == :ask(person, question)
+    query == :ask(person, question, now)
   }
 
   :reply(reply) =
-    state_machine.look_up(Engine, :ask(person, question)) else panic("a question gets a reply")
+    state_machine.look_up(Engine, :ask(person, question, now)) else panic("a question gets a reply")
   reply
 }
 
@@ -218,11 +218,11 @@ spec fn carries_out(command: Command, before: [Change], after: [Change]) -> Bool
 
 pub fn find(state: Desk, team: Team, query: Query) -> Finding {
   match query {
-    :ask(person, :list(after)) => :reply(replies.list(state, team, person, after))
-    :ask(person, :show(id)) => :reply(replies.show(state, team, person, id))
-    :ask(_, :published(after)) => :reply(replies.published(state, after))
-    :ask(_, :version(snapshot)) => :reply("OK {state.version(snapshot)}")
-    :ask(_, :history(snapshot, after)) => :reply(replies.history(state, snapshot, after))
+    :ask(person, :list(after), _) => :reply(replies.list(state, team, person, after))
+    :ask(person, :show(id), now) => :reply(replies.show(state, team, person, id, now))
+    :ask(_, :published(after), _) => :reply(replies.published(state, after))
+    :ask(_, :version(snapshot), _) => :reply("OK {state.version(snapshot)}")
+    :ask(_, :history(snapshot, after), _) => :reply(replies.history(state, snapshot, after))
     :first_offer(reviewers, now) => :offer(state.first_offer(reviewers, now))
   }
 }

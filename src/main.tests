@@ -1115,6 +1115,39 @@ test "nobody can approve their own diff by handing it over first" {
   })
 }
 
+type Ending = ongoing | approval | rejection | withdrawal | timeout | unsaved_timeout
+
+test "whatever happens to a change, a reviewer sees it as its author does while they can judge it" {
+  with_server(quintet, () => {
+    standing = each(Standing.claimed, Standing.claimed_again)
+    bring_to(standing, "PROPOSE web 0 +a")
+    author = each("ann", "ed")
+    if author != "ann" { expect send("ann", "HANDOVER 1 {author}") == "OK {author}" }
+
+    ending = each(Ending.all)
+    match ending {
+      :ongoing => {}
+      :approval => expect send("cy", "APPROVE 1").starts_with("OK ")
+      :rejection => expect send("cy", "REJECT 1 no") == "OK returned"
+      :withdrawal => expect send(author, "WITHDRAW 1") == "OK withdrawn"
+      :timeout => wait(1m)
+      :unsaved_timeout => {
+        set_disk_fault(:full)
+        wait(90s)
+      }
+    }
+
+    shown = send(author, "SHOW 1")
+    expect shown.contains("submitted-by ann") == (author != "ann")
+    expect shown.contains("claimed") == (ending is :ongoing | :unsaved_timeout)
+    is_published = standing is :claimed_again and ending is :approval
+    for person in quintet {
+      may_see = person == author or is_published or (person == "cy" and ending is :ongoing)
+      expect send(person, "SHOW 1") == if may_see { shown } else { "ERR missing" }
+    }
+  })
+}
+
 test "a handover can't make a change's reviewer its author" {
   with_server(() => {
     bring_to(:claimed_again)

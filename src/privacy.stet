@@ -20,17 +20,25 @@ pub spec fn look_alike(person: Name, a: Desk, b: Desk) -> Bool {
 
 // This covers LIST, SHOW, PUBLISHED, VERSION and HISTORY, their refusals, and any question that's
 // added later.
-pub proof fn answers_agree(person: Name, a: Desk, b: Desk, team: Team, question: Question) {
+pub proof fn answers_agree(
+  person: Name,
+  a: Desk,
+  b: Desk,
+  team: Team,
+  question: Question,
+  now: Moment,
+) {
   require look_alike(person, a, b)
 
-  claim engine.find(a, team, :ask(person, question)) == engine.find(b, team, :ask(person, question))
+  claim engine.find(a, team, :ask(person, question, now))
+    == engine.find(b, team, :ask(person, question, now))
 
   match question {
     :list(after) => {
       same_page(person, a, b, after, max(a.changes.size, b.changes.size))
       prove replies.list(a, team, person, after) == replies.list(b, team, person, after)
     }
-    :show(id) => prove replies.show(a, team, person, id) == replies.show(b, team, person, id)
+    :show(id) => prove replies.show(a, team, person, id, now) == replies.show(b, team, person, id, now)
     :published(after) => prove replies.published(a, after) == replies.published(b, after)
     :version(snapshot) => prove a.history(snapshot) == b.history(snapshot)
     :history(snapshot, after) => {

@@ -51,13 +51,15 @@ pub fn history(state: Desk, snapshot: Snapshot, after: Cursor) -> Text {
 }
 
 // Until it's published, only its author can look a change up. Reviewers get it from NEXT alone.
-pub fn show(state: Desk, team: Team, person: Name, id: Id) -> Text {
-  claim result == "ERR missing"
-    or (id <= state.changes.size
-      and (state.changes[id - 1].author == person or state.changes[id - 1].stage is :published))
+pub fn show(state: Desk, team: Team, person: Name, id: Id, now: Moment) -> Text {
+  // Whoever could give a verdict now sees all that the author does.
   claim if state.changes.get(id - 1) is some(found)
-      and (found.author == person or found.stage is :published) {
+      and (found.author == person
+        or found.stage is :published
+        or state.can_judge(person, id, now)) {
     result == details(id, found, team)
+  } else {
+    result == "ERR missing"
   }
 
   shown = state.changes.get(id - 1) else return "ERR missing"

@@ -84,7 +84,7 @@ fn respond(
   settings: Settings,
 ) -> Text {
   claim never uses Engine except [engine.ask, engine.execute, line.wait_for_change]
-  claim before engine.ask(asker, _) { asker == person }
+  claim before engine.ask(asker, _, _) { asker == person }
   claim before line.wait_for_change(_, reviewer, _, _) { reviewer == person }
   claim before engine.execute(command) {
     match command {
@@ -121,7 +121,7 @@ fn respond(
     :next(timeout) =>
       line.wait_for_change(edit connection, person, timeout, settings.claim_time) else "NONE"
     :judge(id, verdict) => engine.execute(:judge(person, id, verdict, Clock.now()))
-    :ask(question) => engine.ask(person, question)
+    :ask(question) => engine.ask(person, question, Clock.now())
   }
 }
 
