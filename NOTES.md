@@ -15,6 +15,7 @@ None.
 7. A submission, a claim, a verdict, a withdrawal or a handover that the server confirmed survives a
    crash, and so does all that it unblocked or made stale.
 8. Until it's published, only a change's author and the reviewers who are given it see what's in it.
+   `SHOW` gives it only to its author, and to the reviewer who has it at that moment.
 9. Each published change is listed exactly once, and never moves from its position.
 10. A waiting change shows as `stuck` exactly when the present team can't publish it under its
     present author.
@@ -44,6 +45,8 @@ None.
 - Deadlines go by the date, so they pass while the server is down. A late verdict is refused at
   once, and the change is passed on within about a second. No other change is given out until the
   timeout has been saved, so on a failing disk reviewers wait.
+- A reviewer can `SHOW` a change for as long as their verdict would count. That's from when their
+  claim is saved, and it ends at their deadline, even if the timeout isn't recorded yet.
 - One rejection is final, even after an approval. Submitting again makes a new change, which anyone
   but its author may review.
 - A reviewer isn't told that their change is withdrawn or stale until they give a verdict. That gets

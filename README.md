@@ -61,7 +61,7 @@ more could hide a hang-up.
 | `APPROVE id [reason]` | `OK waiting` or `OK published` |
 | `REJECT id reason` | `OK returned` |
 | `LIST [after-id]` | Lists up to 100 of your changes, as `id snapshot stage approvals`. The stage is `blocked`, `waiting`, `stuck`, `claimed`, `published`, `returned`, `withdrawn` or `stale`. A claimed one adds its reviewer, and a returned one its reviewer and reason. |
-| `SHOW id` | For a change that's yours or published, lists its `LIST` line, `author name`, `submitted-by name` if someone else first submitted it, `diff text`, `base n` and `follows id` if it has them, and then each review as `approved name [reason]`, `rejected name reason` or `timed-out name`. |
+| `SHOW id` | For a change that's yours, published or with you for review, lists its `LIST` line, `author name`, `submitted-by name` if someone else first submitted it, `diff text`, `base n` and `follows id` if it has them, and then each review as `approved name [reason]`, `rejected name reason` or `timed-out name`. |
 | `PUBLISHED [after-position]` | Lists up to 100 changes in the order that they were published, as `position id snapshot`. |
 | `VERSION snapshot` | `OK n`, where n is how many changes to that snapshot have been published. Names have to match exactly. |
 | `HISTORY snapshot [after-version]` | Lists up to 100 versions, oldest first, as `version id author first-approver second-approver`. |
@@ -78,6 +78,9 @@ is then in their `LIST` and uses their quota, and it's theirs, and not yours, to
 follow or hand over. `CHANGE`, `SHOW` and `HISTORY` name them as its author. Nothing else about it
 changes, and the changes before and after it in a chain stay with their authors. A handover's
 refusals come in the order `bad`, `missing`, `final`, `quota`, `reviewer`.
+
+`CHANGE` names only the author, so use `SHOW` before you judge a change, to see who first submitted
+it, its base and its earlier reviews. Once it's no longer with you, it's hidden until it's published.
 
 Nobody reviews their own change, so you can't hand one to someone who has it or has approved it.
 **Whoever submitted a change is never given it,** even after handing it over. So a handover can leave
@@ -203,9 +206,10 @@ the request, passing it on and writing its reply are only tested, except as "Con
 - A connection only submits, withdraws, hands over, judges, waits and lists as the person who signed
   in. It only hands a change to someone on the team.
 - No new diff holds a character that Stet's unicode library calls default-ignorable.
-- The replies to `LIST`, `SHOW`, `PUBLISHED`, `VERSION` and `HISTORY` don't depend on anyone else's
-  unpublished changes. This leaves out timing, and what your own changes' ids and stages tell you
-  (see "Limits").
+- `SHOW` gives a change exactly when it's yours, it's published, or it's with you and your deadline
+  hasn't come. Everyone who's given it gets the same lines.
+- The replies to `LIST`, `SHOW`, `PUBLISHED`, `VERSION` and `HISTORY` don't depend on any other
+  change. This leaves out timing, and what those changes' ids and stages tell you (see "Limits").
 - Withdrawing, following or handing over someone else's change is refused as `missing`, unless it's
   `bad`. Judging one that you never claimed is refused as `unclaimed`, whatever its stage.
 - The word chosen for a change's stage is `stuck` exactly when it's waiting, and its approvers,

@@ -233,6 +233,11 @@ pub fn Change.is_overdue(self, now: Moment) -> Bool {
   @stage is :claimed(_, deadline) and now >= deadline
 }
 
+// Whether the change is with this reviewer, and they still have time.
+pub fn Change.is_held_by(self, reviewer: Name, now: Moment) -> Bool {
+  @stage is :claimed(holder, deadline) and holder == reviewer and now < deadline
+}
+
 // Whether the change could be given to this reviewer now.
 pub fn Change.needs(self, reviewer: Name) -> Bool {
   @stage is :waiting

@@ -1,18 +1,21 @@
-// Proves that nothing a person can ask to see depends on other people's unpublished changes.
+// Proves that nothing a person can ask to see depends on the changes that are hidden from them.
 import ./desk { Cursor, Desk, ids_by }
 import ./engine { Question }
 import ./replies { page_size }
 import ./words { Name, Team }
 
-// A person may see their own changes, and those that are published.
-spec fn may_see(person: Name, state: Desk, index: Int) -> Bool {
-  state.changes.get(index) is some(seen) and (seen.author == person or seen.stage is :published)
+// A person may see their own changes, those that are published, and the one that they could judge.
+spec fn may_see(person: Name, state: Desk, index: Int, now: Moment) -> Bool {
+  state.changes.get(index) is some(seen)
+    and (seen.author == person
+      or seen.stage is :published
+      or state.can_judge(person, index + 1, now))
 }
 
 // The desks may differ in any change that's hidden from this person, and in how many they have.
-pub spec fn look_alike(person: Name, a: Desk, b: Desk) -> Bool {
+pub spec fn look_alike(person: Name, a: Desk, b: Desk, now: Moment) -> Bool {
   identical(a.published, b.published) and every i in 0..max(a.changes.size, b.changes.size) {
-    if may_see(person, a, i) or may_see(person, b, i) {
+    if may_see(person, a, i, now) or may_see(person, b, i, now) {
       i < a.changes.size and i < b.changes.size and identical(a.changes[i], b.changes[i])
     }
   }
@@ -28,17 +31,19 @@ pub proof fn answers_agree(
   question: Question,
   now: Moment,
 ) {
-  require look_alike(person, a, b)
+  require look_alike(person, a, b, now)
 
   claim engine.find(a, team, :ask(person, question, now))
     == engine.find(b, team, :ask(person, question, now))
 
   match question {
     :list(after) => {
-      same_page(person, a, b, after, max(a.changes.size, b.changes.size))
+      same_page(person, a, b, now, after, max(a.changes.size, b.changes.size))
       prove replies.list(a, team, person, after) == replies.list(b, team, person, after)
     }
-    :show(id) => prove replies.show(a, team, person, id, now) == replies.show(b, team, person, id, now)
+    :show(id) => {
+      prove replies.show(a, team, person, id, now) == replies.show(b, team, person, id, now)
+    }
     :published(after) => prove replies.published(a, after) == replies.published(b, after)
     :version(snapshot) => prove a.history(snapshot) == b.history(snapshot)
     :history(snapshot, after) => {
@@ -49,12 +54,12 @@ pub proof fn answers_agree(
   }
 }
 
-proof fn same_page(person: Name, a: Desk, b: Desk, after: Cursor, last: Int) {
-  require look_alike(person, a, b)
+proof fn same_page(person: Name, a: Desk, b: Desk, now: Moment, after: Cursor, last: Int) {
+  require look_alike(person, a, b, now)
   decreases last - after
 
   claim ids_by(a.changes, person, after, page_size, min(last, a.changes.size))
     == ids_by(b.changes, person, after, page_size, min(last, b.changes.size))
 
-  if last > after { same_page(person, a, b, after, last - 1) }
+  if last > after { same_page(person, a, b, now, after, last - 1) }
 }

@@ -50,7 +50,7 @@ pub fn history(state: Desk, snapshot: Snapshot, after: Cursor) -> Text {
   listing(lines)
 }
 
-// Until it's published, only its author can look a change up. Reviewers get it from NEXT alone.
+// Until it's published, only its author and the reviewer who has it can look a change up.
 pub fn show(state: Desk, team: Team, person: Name, id: Id, now: Moment) -> Text {
   // Whoever could give a verdict now sees all that the author does.
   claim if state.changes.get(id - 1) is some(found)
@@ -63,8 +63,8 @@ pub fn show(state: Desk, team: Team, person: Name, id: Id, now: Moment) -> Text 
   }
 
   shown = state.changes.get(id - 1) else return "ERR missing"
-  if shown.author != person and shown.stage is not :published { return "ERR missing" }
-  details(id, shown, team)
+  may_see = shown.author == person or shown.stage is :published or shown.is_held_by(person, now)
+  if may_see { details(id, shown, team) } else { "ERR missing" }
 }
 
 fn details(id: Id, shown: Change, team: Team) -> Text {
