@@ -1213,6 +1213,33 @@ test "a follower that an older build stored can be handed over, and still goes s
   })
 }
 
+// What a build with no quota for submitters saved, after ann had sent `SUBMIT db +d` 1,001 times,
+// and handed the changes to cy and bob in turn.
+fn handed_out_records() -> List<Text> {
+  to_cy = "c1207388b0027712398f2ea104a976f42cf57ffa43616e6ec072e8e0426462e0422b6442637960"
+  to_bob = "c1207388b0027712398f2ea104a976f42cf57ffa43616e6ec072e8e0426462e0422b6443626f6260"
+  [
+    "323736363137343933372023322033393633340a0a3232353532383630353020302052",
+    (to_cy + to_bob).repeat(500) + to_cy,
+    "0a0a323138343231333439362031200a",
+  ]
+}
+
+test "someone whom an older build let over the quota keeps their changes, and has to get under it" {
+  scenarios.run(main, autostart: false, () => {
+    write_old_data(handed_out_records(), padding: 44)
+    start(settings_for(quintet, 15m))
+    for person in quintet { connect(person, person) }
+
+    expect send("cy", "LIST 999") == "OK 1\n1001 db waiting 0"
+    expect send("ann", "SUBMIT db +x") == "ERR quota"
+    expect send("cy", "WITHDRAW 1") == "OK withdrawn"
+    expect send("ann", "SUBMIT db +x") == "ERR quota"
+    expect send("bob", "WITHDRAW 2") == "OK withdrawn"
+    expect send("ann", "SUBMIT db +x") == "OK 1002"
+  })
+}
+
 // ## One desk over time
 
 // Each step carries on from the data that the last one left.
@@ -1477,10 +1504,39 @@ fn show_the_next_reviewer_until_it_is_withdrawn() {
   expect send("di", "SHOW 1") == "ERR missing"
 }
 
-test "on one desk, a handover doesn't hide who submitted a change" {
+// Hands each of ann's changes with these ids to bob if it's even, and otherwise to cy.
+fn hand_out(first_id: Int, count: Size) {
+  colleagues = List.filled_by(count, i => if (first_id + i) % 2 == 0 { "bob" } else { "cy" })
+  lines = List.filled_by(count, i => "HANDOVER {first_id + i} {colleagues[i]}\n").join("")
+  replies = write_bytes_until("ann", lines, 1m, reply => {
+    reply.bytes().count(byte => byte == '\n') == count
+  })
+
+  expect replies.bytes() == colleagues.map(colleague => "OK {colleague}\n").join("")
+}
+
+fn count_handed_changes_against_their_submitter() {
+  submit_many("ann", 1000, first_id: 2)
+  hand_out(first_id: 2, count: 1000)
+  expect send("ann", "LIST") == "OK 0"
+  for line in ["SUBMIT db +x", "PROPOSE web 0 +x"] { expect send("ann", line) == "ERR quota" }
+  expect send("ann", "PROPOSE web 7 +x") == "ERR stale"
+  expect send("bob", "PROPOSE web 0 +y") == "OK 1002"
+  expect send("bob", "HANDOVER 1002 ann") == "OK ann"
+
+  kill()
+  restart(quintet)
+  expect send("ann", "FOLLOW 1002 +z") == "ERR quota"
+  expect send("cy", "WITHDRAW 3") == "OK withdrawn"
+  expect send("ann", "FOLLOW 1002 +z") == "OK 1003"
+  expect send("ann", "SUBMIT db +x") == "ERR quota"
+}
+
+test "on one desk, a handover neither hides who submitted a change nor frees their quota" {
   with_server(quintet, 15m, () => {
     show_a_reviewer_who_submitted_their_change()
     show_the_next_reviewer_until_it_is_withdrawn()
+    count_handed_changes_against_their_submitter()
   })
 }
 
