@@ -118,6 +118,8 @@ pub type Desk {
     if is_within_quota(old @changes) { is_within_quota(@changes) }
   }
 
+  claim every method except [restore, restore_change] { limits_submitters(old @changes, @changes) }
+
   // Only taking a claim back can end it with nothing on the record.
   claim every method except [take_back] { remembers_holders(old self, self) }
 
@@ -191,13 +193,27 @@ pub fn Desk.history(self, snapshot: Snapshot) -> [Id] {
 
 pub fn Desk.version(self, snapshot: Snapshot) -> Version { @history(snapshot).size }
 
-pub spec fn Desk.can_submit(self, author: Name) -> Bool {
+pub spec fn Desk.can_own_more(self, author: Name) -> Bool {
   @changes.count(each => each.is_pending() and each.author == author) < 1000
+}
+
+pub spec fn Desk.can_submit(self, author: Name) -> Bool {
+  @can_own_more(author)
+    and @changes.count(each => each.is_pending() and each.submitter() == author) < 1000
 }
 
 pub spec fn is_within_quota(changes: [Change]) -> Bool {
   every author: Name {
     changes.count(each => each.is_pending() and each.author == author) <= 1000
+  }
+}
+
+// However changes are passed around, one person's submissions can't take up more than one quota.
+// An older build may have let them take more, and then they take no more than they did.
+pub spec fn limits_submitters(before: [Change], after: [Change]) -> Bool {
+  every person: Name {
+    after.count(each => each.is_pending() and each.submitter() == person)
+      <= max(1000, before.count(each => each.is_pending() and each.submitter() == person))
   }
 }
 
@@ -302,7 +318,7 @@ pub spec fn Desk.can_hand_over(self, person: Name, id: Id, colleague: Name) -> B
     and @changes.get(id - 1) is some(handed)
     and handed.author == person
     and handed.is_pending()
-    and @can_submit(colleague)
+    and @can_own_more(colleague)
     and not handed.is_with(colleague)
     and every review in handed.reviews { review.reviewer != colleague or review.verdict is none }
 }

@@ -7,7 +7,7 @@ import ./change {
 }
 import ./desk {
   Cursor, Desk, Offer, adds_follower, differs_only_at, is_within_quota, keeps_history,
-  remembers_holders, respects_bases, spreads_only_from,
+  limits_submitters, remembers_holders, respects_bases, spreads_only_from,
 }
 import ./replies
 import ./refusal { Refusal }
@@ -101,6 +101,7 @@ fn apply(edit state: Desk, command: Command) -> Text fails Refusal {
   claim if (old state).is_in_order() { state.is_in_order() and respects_bases(old state, state) }
 
   claim if is_within_quota((old state).changes) { is_within_quota(state.changes) }
+  claim limits_submitters((old state).changes, state.changes)
 
   // No change can be added when memory is short.
   claim is_submission(command) or state.changes.size == (old state).changes.size
