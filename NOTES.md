@@ -30,6 +30,8 @@ None.
     tells nothing of unpublished ones.
 16. Every change is in exactly one person's `LIST`, and only that person can hand it over.
 17. Nobody ever has more than 1,000 pending changes.
+18. No new change is accepted from someone who has 1,000 pending changes, or who first submitted
+    1,000 that are still pending.
 
 ## Other rules
 - A reviewer has one change at a time. Until it's judged, timed out, withdrawn or stale, `NEXT` on

@@ -79,6 +79,10 @@ follow or hand over. `CHANGE`, `SHOW` and `HISTORY` name them as its author. Not
 changes, and the changes before and after it in a chain stay with their authors. A handover's
 refusals come in the order `bad`, `missing`, `final`, `quota`, `reviewer`.
 
+While it's pending, a change also counts against whoever first submitted it, so handing yours over
+doesn't let you submit more. If an older build let you submit more than 1,000, they all stay, and you
+can submit again once fewer than 1,000 of them are pending.
+
 `CHANGE` names only the author, so use `SHOW` before you judge a change, to see who first submitted
 it, its base and its earlier reviews. Once it's no longer with you, it's hidden until it's published.
 
@@ -117,7 +121,7 @@ as before. Look-alike characters, such as a Cyrillic `а` for a Latin `a`, aren'
 | `withdrawn` | Its author withdrew the change while you had it. |
 | `stale` | The version isn't the present one, the change to follow is neither pending nor the latest, or the change went stale while you had it. |
 | `final` | Your change is published, returned or stale, so it can't be withdrawn or handed over. Nor can a withdrawn one be handed over. |
-| `quota` | You already have 1,000 pending changes, or for a handover, your colleague does. The refusals above come first. |
+| `quota` | You already have 1,000 pending changes, or first submitted 1,000 that are still pending. For a handover, your colleague has 1,000. The refusals above come first. |
 | `reviewer` | Your colleague has the change for review, or has approved it. |
 | `down` | The disk is failing, or it or memory is full. Nothing was done. |
 | `unsure` | The request may or may not have been saved. Check `LIST` before you submit or hand over again. `NEXT`, `WITHDRAW` and verdicts are safe to repeat. |
@@ -137,7 +141,8 @@ as before. Look-alike characters, such as a Cyrillic `а` for a Latin `a`, aren'
 - The number of changes isn't private within a team, since ids are consecutive. `HANDOVER` tells
   whether a colleague's quota is full, and a follower's stage tells whether the change before it has
   ended, even if that's now someone else's.
-- Anyone can fill a colleague's quota by handing them changes. The colleague can withdraw those.
+- Anyone can fill one colleague's quota by handing them changes. The colleague can withdraw those.
+  If you hand a change over, you can't withdraw it to make room for another of your own.
 - The desk doesn't apply or interpret diffs, so it takes an author's word for their base. Two
   changes with one base are rivals even if they touch different settings.
 - A client that has sent more than 65 KiB behind a `NEXT` gets `ERR long` when a change is ready.
@@ -168,7 +173,8 @@ the request, passing it on and writing its reply are only tested, except as "Con
   between, it's as if it had never been claimed. If it went stale, it no longer names that reviewer.
 
 ### Authors
-- A new change is accepted exactly when its author has fewer than 1,000 pending changes, and:
+- A new change is accepted exactly when its author has fewer than 1,000 pending changes, first
+  submitted fewer than 1,000 that are still pending, and:
   - for `PROPOSE`, the version is the present one
   - for `FOLLOW`, the change to follow is theirs, has a base, and is pending or its snapshot's
     latest publication
@@ -178,6 +184,8 @@ the request, passing it on and writing its reply are only tested, except as "Con
 - A handover to someone else on the team succeeds exactly when the change is yours and pending, and
   they have fewer than 1,000 pending changes, aren't reviewing it and haven't judged it.
 - Nobody ever has more than 1,000 pending changes.
+- No request takes anyone past 1,000 pending changes that they first submitted, or further past it
+  than an older build left them.
 - The search behind `LIST` finds each change for its author, and for nobody else.
 - Only its author can withdraw a change, and they can unless it's published, returned or stale.
 

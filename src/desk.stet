@@ -12,8 +12,9 @@ import ./change {
 import ./refusal { Refusal }
 import ./words { Diff, Name, Snapshot }
 
-// So that a script that keeps submitting can't fill the server, or bury everyone else's changes.
-const max_pending_per_author = 1000
+// So that a script that keeps submitting can't fill the server, or bury everyone else's changes. It
+// limits the changes that a person has, and also those that they first submitted.
+const max_pending_per_person = 1000
 
 // The last number that a client has seen in a listing, or 0 to start from the beginning.
 pub type Cursor = Int where it >= 0
@@ -275,10 +276,11 @@ pub fn Desk.follow(edit self, author: Name, id: Id, diff: Diff) -> Id {
 }
 
 fn Desk.add(edit self, take added: Change) -> Id {
-  require added.stage is :blocked | :waiting
+  require added.stage is :blocked | :waiting and added.submitted_by is none
   require if added.follows is some(followed) { followed <= @changes.size }
 
-  @check_quota(added.author)
+  usage = @quota_usage(added.author)
+  if max(usage.owned, usage.submitted) >= max_pending_per_person { fail Refusal.quota }
   id = @changes.size + 1
   if added.base is not none { @versioned.get_or_insert(added.snapshot, []).push(id) }
   if added.stage is :waiting { _ = @unblocked.put(id, ()) }
@@ -336,27 +338,31 @@ pub fn Desk.hand_over(edit self, person: Name, id: Id, colleague: Name) {
   handed = @at(id)
   if handed.author != person { fail Refusal.missing }
   if not handed.is_pending() { fail Refusal.final }
-  @check_quota(colleague)
+  if @quota_usage(colleague).owned >= max_pending_per_person { fail Refusal.quota }
   @changes[id - 1].hand_over(colleague)
 }
 
-fn Desk.check_quota(self, author: Name) {
-  if @pending_count(author) >= max_pending_per_author { fail Refusal.quota }
-}
+// How many pending changes a person has, and how many they first submitted.
+data QuotaUsage { owned: Int, submitted: Int }
 
-fn Desk.pending_count(self, author: Name) -> Int {
-  claim result == @changes.count(each => each.is_pending() and each.author == author)
+fn Desk.quota_usage(self, person: Name) -> QuotaUsage {
+  claim result.owned == @changes.count(each => each.is_pending() and each.author == person)
+  claim result.submitted == @changes.count(each => each.is_pending() and each.submitter() == person)
 
-  var count = 0
+  var owned = 0, submitted = 0
   for entry in @pending.iter() {
-    invariant count + _rest.entries().count(each => @changes.get(each.key - 1)?.author == author)
-      == @pending.entries().count(each => @changes.get(each.key - 1)?.author == author)
+    invariant owned + count_owned(@changes, _rest.entries(), person)
+      == count_owned(@changes, @pending.entries(), person)
+    invariant submitted + count_submitted(@changes, _rest.entries(), person)
+      == count_submitted(@changes, @pending.entries(), person)
 
-    if @changes[entry.key - 1].author == author { count += 1 }
+    counted = @changes[entry.key - 1]
+    if counted.author == person { owned += 1 }
+    if counted.submitter() == person { submitted += 1 }
   }
 
-  proof index_counts_alike(@changes, @pending.entries(), author)
-  count
+  proof index_counts_alike(@changes, @pending.entries(), person)
+  QuotaUsage { owned, submitted }
 }
 
 // The first `limit` of an author's ids that are over `after`, and at most `last`.

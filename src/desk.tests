@@ -81,8 +81,30 @@ test "a handover's refusals come in order, and it moves a change from one quota 
   desk.hand_over("bob", 1001, "cy")
   expect desk.hand_over("ann", 1, "bob") fails :reviewer
   desk.hand_over("ann", 3, "bob")
-  expect desk.submit("bob", "web", "+a") fails :quota
-  expect desk.submit("ann", "web", "+a") == 2002
+  expect desk.submit(each("ann", "bob"), "web", "+a") fails :quota
+  desk.hand_over("cy", 1001, "ann")
+}
+
+test "a change counts against whoever submitted it until it ends, and other refusals come first" {
+  var desk = desk_of(List.filled(1000, Name("ann")) + ["bob"])
+  expect desk.propose("bob", "db", 0, "+a") == 1002
+  for id in 1..=1000 {
+    desk.hand_over("ann", id, if id <= 500 { "cy" } else { "di" })
+  }
+
+  for id in 1001..=1002 { desk.hand_over("bob", id, "ann") }
+  desk = desk.reloaded()
+
+  expect desk.submit("ann", "db", "+a") fails :quota
+  expect desk.propose("ann", "db", 0, "+a") fails :quota
+  expect desk.follow("ann", 1002, "+a") fails :quota
+  expect desk.propose("ann", "db", 1, "+a") fails :stale
+  expect desk.follow("ann", 1001, "+a") fails :unversioned
+  expect desk.follow("ann", 1, "+a") fails :missing
+
+  expect desk.ask("bob", start) == 1
+  desk.judge("bob", 1, :rejected("no"), start)
+  expect desk.follow("ann", 1002, "+a") == 1003
 }
 
 // ## A model, written from the spec

@@ -1,8 +1,16 @@
 // Facts that the proofs in desk.stet use.
 part of desk
 
-// Counting an author's changes in the index is the same as counting their pending ones in the list.
-proof fn index_counts_alike(changes: [Change], index: [sorted.Entry<Id, ()>], author: Name) {
+spec fn count_owned(changes: [Change], index: [sorted.Entry<Id, ()>], person: Name) -> Int {
+  index.count(entry => changes.get(entry.key - 1)?.author == person)
+}
+
+spec fn count_submitted(changes: [Change], index: [sorted.Entry<Id, ()>], person: Name) -> Int {
+  index.count(entry => changes.get(entry.key - 1) is some(found) and found.submitter() == person)
+}
+
+// Counting a person's changes in the index is the same as counting their pending ones in the list.
+proof fn index_counts_alike(changes: [Change], index: [sorted.Entry<Id, ()>], person: Name) {
   require sorted.is_ascending(index)
   require every entry in index {
     entry.key <= changes.size and changes[entry.key - 1].is_pending()
@@ -14,13 +22,15 @@ proof fn index_counts_alike(changes: [Change], index: [sorted.Entry<Id, ()>], au
     }
   }
 
-  claim index.count(entry => changes.get(entry.key - 1)?.author == author)
-    == changes.count(each => each.is_pending() and each.author == author)
+  claim count_owned(changes, index, person)
+    == changes.count(each => each.is_pending() and each.author == person)
+  claim count_submitted(changes, index, person)
+    == changes.count(each => each.is_pending() and each.submitter() == person)
 
   if changes.last() is some(last) {
     earlier = changes[..changes.size - 1]
     rest = if last.is_pending() { index[..index.size - 1] } else { index }
-    index_counts_alike(earlier, rest, author)
+    index_counts_alike(earlier, rest, person)
   }
 }
 

@@ -1670,6 +1670,16 @@ test "of a handover and a submission at once, exactly one gets the last of a quo
   })
 }
 
+test "of two submissions at once, exactly one gets the last of a quota that was handed out" {
+  with_server(() => {
+    submit_many("ann", 999, first_id: 1)
+    hand_out(first_id: 1, count: 2)
+    connect("ann-again", "ann")
+    replies = race(("ann", "SUBMIT db +e"), ("ann-again", "PROPOSE db 0 +e"))
+    expect replies is ("OK 1000", "ERR quota") | ("ERR quota", "OK 1000")
+  })
+}
+
 test "a colleague who asks for work as they're handed a change gets it in only one of those ways" {
   with_server(() => {
     bring_to(:new)

@@ -2,7 +2,7 @@
 pub type Refusal =
   | unknown      // The line isn't a command.
   | bad          // The command's arguments aren't valid.
-  | quota        // The author, or the colleague who'd become it, has too many pending changes.
+  | quota        // The would-be author has too many pending changes, or has submitted too many.
   | missing      // There's no such change, or it's someone else's to withdraw, follow or hand over.
   | unversioned  // The change has no base, so it can't be followed.
   | unclaimed    // The change isn't with this reviewer.

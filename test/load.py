@@ -173,6 +173,8 @@ def check_handovers():
     pending = {person: answered(person, "ERR quota") for person in AUTHORS}
     pending[colleague] = [change for person in AUTHORS for change in answered(person, f"OK {colleague}")]
     assert len(pending[colleague]) == QUOTA and sum(map(len, pending.values())) == 2 * QUOTA
+    for person in AUTHORS:
+        assert Client(person).ask("SUBMIT web +a") == "ERR quota"
     return pending
 
 
