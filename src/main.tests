@@ -108,6 +108,45 @@ test "the server won't start if one person could have two spellings" {
   })
 }
 
+// ## Many connections
+
+// Signs in on `count` new connections, named `{prefix}0` and so on.
+fn connect_many(prefix: Str, person: Str, token: Str, count: Size) {
+  for i in 0..count { expect send("{prefix}{i}", "AUTH {token}") == "OK {person}" }
+}
+
+fn expect_busy(person: Str) {
+  reply = write_bytes("refused", "AUTH {token_of(person)}\nSUBMIT web +a\n", 1s)
+  expect reply.bytes() == "ERR busy\n" and reply.is_closed()
+  close("refused")
+}
+
+test "a person may have 100 connections across their tokens, and one that ends makes room" {
+  scenarios.run(main, autostart: false, () => {
+    start(settings_for(quintet + ["ann"], 15m))
+    connect_many("first", "ann", token_of("ann"), 50)
+    connect_many("second", "ann", token_of("ann") + "x", 50)
+    for _ in 0..30 { expect_busy("ann") }
+    connect("bob", "bob")
+    for i in 0..50 {
+      for prefix in ["first", "second"] { expect send("{prefix}{i}", "VERSION web") == "OK 0" }
+    }
+
+    expect send("first0", "NEXT") == ""
+    close("first0")
+    wait(1s)
+    connect("after-hang-up", "ann")
+    expect_busy("ann")
+
+    unknown = write_bytes("second0", "HELLO\n", 1s)
+    expect unknown.bytes() == "ERR unknown\n" and unknown.is_closed()
+    wait(1s)
+    connect("after-unknown", "ann")
+    expect_busy("ann")
+    expect send("after-unknown", "LIST") == "OK 0"
+  })
+}
+
 // ## Waiting for work
 
 test "a reviewer blocks until there's a change, and gets it with their deadline" {

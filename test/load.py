@@ -1,6 +1,7 @@
 #!/usr/bin/env python3
 """Runs the built server on real sockets, with the largest lines, a full quota and many reviewers."""
 import os
+import resource
 import socket
 import subprocess
 import time
@@ -25,14 +26,19 @@ def start():
         [os.environ["PROGRAM"], "--listen", f"127.0.0.1:{PORT}", "--data", "saved"],
         env={**os.environ, "TOKENS": tokens},
         stdout=subprocess.PIPE,
+        preexec_fn=lambda: resource.setrlimit(resource.RLIMIT_NOFILE, (1024, 1024)),
     )
     assert server.stdout.readline().startswith(b"listening")
     return server
 
 
+def connect():
+    return socket.create_connection(("127.0.0.1", PORT), timeout=60)
+
+
 class Client:
     def __init__(self, person):
-        with socket.create_connection(("127.0.0.1", PORT), timeout=60) as connection:
+        with connect() as connection:
             self.file = connection.makefile("rw", encoding="utf-8")
         assert self.ask(f"AUTH {token_of(person)}") == f"OK {person}"
 
@@ -183,6 +189,19 @@ def check_pending(pending):
         assert [int(row[0]) for row in Client(person).all_pages("LIST") if row[2] == "waiting"] == changes
 
 
+def check_leaked_connections():
+    """A script signs in on as many connections as the server has room for, and never closes any."""
+    leaked = [connect() for _ in range(704)]
+    for connection in leaked:
+        connection.sendall(f"AUTH {token_of('ann')}\n".encode())
+    assert sorted(connection.recv(100) for connection in leaked) == [b"ERR busy\n"] * 604 + [b"OK ann\n"] * 100
+    assert Client("bob").ask("VERSION db") == "OK 0"
+    for connection in leaked:
+        connection.close()
+    time.sleep(1)
+    assert Client("ann").ask("VERSION db") == "OK 0"
+
+
 def check_published():
     reader = Client(REVIEWERS[0])
     assert sorted(int(row[1]) for row in reader.all_pages("PUBLISHED")) == [*range(1, QUOTA + 1)]
@@ -191,6 +210,7 @@ def check_published():
 
 server = start()
 try:
+    check_leaked_connections()
     check_reviews()
     server.kill()
     server.wait()
