@@ -4,6 +4,7 @@ import fake_net
 import random
 import tasks
 import time
+import server/listener
 import server/scenarios {
   checkpoint, close, kill, move_clock, power_loss, send_sigterm, set_disk_fault, start, wait,
   write_bytes, write_bytes_until,
@@ -144,6 +145,92 @@ test "a person may have 100 connections across their tokens, and one that ends m
     connect("after-unknown", "ann")
     expect_busy("ann")
     expect send("after-unknown", "LIST") == "OK 0"
+  })
+}
+
+type Exit =
+  | stay
+  | keep_waiting
+  | hang_up
+  | hang_up_waiting
+  | hang_up_saving
+  | hang_up_in_line
+  | unknown_line
+  | long_line
+  | unfinished_line
+  | stop_reading
+
+fn begin_exit(connection: Str, exit: Exit) {
+  sent = match exit {
+    :stay | :hang_up => ""
+    :keep_waiting | :hang_up_waiting => "NEXT\n"
+    :hang_up_saving => "SUBMIT web +a\n"
+    :hang_up_in_line | :unfinished_line => "LIST"
+    :unknown_line => "HELLO\n"
+    :long_line => "x".repeat(70_000)
+    :stop_reading => "SHOW 1\n".repeat(5)
+  }
+
+  expect write_bytes(connection, sent, 100ms).bytes() == match exit {
+    :unknown_line => "ERR unknown\n"
+    :long_line => "ERR long\n"
+    else => ""
+  }
+
+  if exit is :hang_up | :hang_up_waiting | :hang_up_saving | :hang_up_in_line { close(connection) }
+}
+
+test "however a person's connections end, they can have exactly 100, and others still get in" (
+  exits: [Exit; 3],
+) {
+  with_server(["ann", "bob"], () => {
+    expect send("ann", "SUBMIT web {"+".repeat(60_000)}") == "OK 1"
+    connect_many("ann", "ann", token_of("ann"), 99)
+
+    // This holds up replies until the clients have stopped listening for them.
+    set_disk_fault(:slow(5s))
+    expect send("ann", "SUBMIT web +a") == ""
+    for i, exit in exits { begin_exit("ann{i}", exit) }
+    set_disk_fault(:ok)
+    wait(70s)
+
+    ended = exits.count(exit => exit is not :stay | :keep_waiting)
+    replies = tasks.map_index(5, i => send("late{i}", "AUTH {token_of("ann")}"))
+    expect replies.sorted().map(reply => reply[..])
+      == List.filled(5 - ended, "ERR busy") + List.filled(ended, "OK ann")
+    connect("bob-again", "bob")
+  })
+}
+
+test "a reset frees the places of a person's connections, whatever they were doing" {
+  with_server(["ann"], () => {
+    connect_many("early", "ann", token_of("ann"), 99)
+    for i, exit in [Exit.keep_waiting, Exit.unfinished_line] { begin_exit("early{i}", exit) }
+    fake_net.reset_connections()
+    wait(1s)
+    connect_many("late", "ann", token_of("ann"), 100)
+    expect_busy("ann")
+  })
+}
+
+// Sends a first line from an Internet address, whose wrong tokens are limited.
+fn send_from_outside(line: Str) -> Text {
+  fake_net.at("8.8.8.8")
+  :ok(socket) = Net.connect("127.0.0.1", scenarios.port) else panic("it's listening")
+  var connection = listener.wrap_outgoing(socket.id(), 1s)
+  connection.send("{line}\n")
+  connection.read_line(100).utf8_lossy()
+}
+
+test "being refused for too many connections doesn't count as a wrong token" {
+  with_server(["ann"], () => {
+    connect_many("ann", "ann", token_of("ann"), 99)
+    for _ in 0..40 {
+      expect send_from_outside("AUTH {token_of("ann")}") == "ERR busy"
+    }
+
+    for _ in 0..30 { expect send_from_outside("AUTH wrong") == "ERR auth" }
+    expect List.filled_by(10, _ => send_from_outside("AUTH wrong")).has("ERR busy")
   })
 }
 
