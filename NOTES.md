@@ -32,6 +32,8 @@ None.
 17. Nobody ever has more than 1,000 pending changes.
 18. No new change is accepted from someone who has 1,000 pending changes, or who first submitted
     1,000 that are still pending.
+19. Nobody has more than 100 signed-in connections, and nobody is refused for connections that the
+    server has seen end.
 
 ## Other rules
 - A reviewer has one change at a time. Until it's judged, timed out, withdrawn or stale, `NEXT` on

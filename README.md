@@ -49,6 +49,9 @@ A request is one line of UTF-8, with single spaces between its parts. A listing 
 n lines. You may send requests ahead of their replies, but no more than 65 KiB behind a `NEXT`, since
 more could hide a hang-up.
 
+You may have 100 signed-in connections at once, across all your tokens. A further `AUTH` gets
+`ERR busy`, which doesn't count as a wrong token or disturb your other connections.
+
 | Request | Reply |
 |-|-|
 | `AUTH token` | `OK name`. This has to be the first line. |
@@ -143,6 +146,10 @@ as before. Look-alike characters, such as a Cyrillic `а` for a Latin `a`, aren'
   ended, even if that's now someone else's.
 - Anyone can fill one colleague's quota by handing them changes. The colleague can withdraw those.
   If you hand a change over, you can't withdraw it to make room for another of your own.
+- Several people can still fill the server between them, or one if it has room for no more than 100
+  connections. A limit of 1,024 files leaves room for 704, and each 100 need about 51 MiB of memory.
+- A connection keeps its place until the server sees it end. It doesn't look while a request waits
+  for the disk, and may not see past more than 65 KiB behind a `NEXT` until that wait ends.
 - The desk doesn't apply or interpret diffs, so it takes an author's word for their base. Two
   changes with one base are rivals even if they touch different settings.
 - A client that has sent more than 65 KiB behind a `NEXT` gets `ERR long` when a change is ready.
@@ -213,6 +220,8 @@ the request, passing it on and writing its reply are only tested, except as "Con
 ### Connections
 - A connection only submits, withdraws, hands over, judges, waits and lists as the person who signed
   in. It only hands a change to someone on the team.
+- A connection's requests are only run while it has one of that person's places. Nobody has more
+  than 100 places, and they're given one exactly when they have fewer.
 - No new diff holds a character that Stet's unicode library calls default-ignorable.
 - `SHOW` gives a change exactly when it's yours, it's published, or it's with you and your deadline
   hasn't come. Everyone who's given it gets the same lines.
@@ -231,7 +240,7 @@ the request, passing it on and writing its reply are only tested, except as "Con
   their place.
 
 The proofs are in src/change.stet, src/desk.stet and src/engine.stet, and for connections, in
-src/talk.stet, src/line.stet, src/replies.stet and src/privacy.stet.
+src/talk.stet, src/seats.stet, src/line.stet, src/replies.stet and src/privacy.stet.
 
 ### Only tested
 These are tested against a model, with racing clients, under simulated crashes and disk faults, and
@@ -243,6 +252,7 @@ on the built server:
 - that a waiting reviewer is woken when there's work, and that reviewers are served one at a time,
   in arrival order, each with the change that was picked for them
 - that a hang-up or a reset is noticed, and that a take-back at a shutdown is saved
+- that a connection frees its own place, and no other, however it ends
 - that overdue claims are checked for each second, and that the right time and deadline are used
 - which `ERR` a refused request gets, other than `missing` and `unclaimed` above
 - that the library's default-ignorable characters are Unicode's, which is tested for every character

@@ -10,6 +10,7 @@ import server/state_machine
 import ./engine { Engine }
 import ./line { Line }
 import ./privacy
+import ./seats { Seats }
 import ./talk
 import ./words { Name, Team }
 
@@ -47,7 +48,7 @@ pub fn main() {
   team = team_of(tokens)
   settings = talk.Settings { tokens, team, claim_time: options.claim_time }
   folder: Path = options.data?.path() else "data"
-  with Engine = state_machine.new(), Line = line.new() {
+  with Engine = state_machine.new(), Line = line.new(), Seats = seats.new() {
     engine.run(folder, team, () => serve(options.listen, settings))
   }
 }

@@ -10,6 +10,7 @@ import ./engine { Engine }
 import ./line
 import ./protocol { Request }
 import ./refusal { Refusal }
+import ./seats { Seats }
 import ./words { Name, Team }
 
 const max_sign_in_size = 1024
@@ -29,12 +30,19 @@ pub fn handle_connection(edit connection: listener.Connection, settings: Setting
   claim before respond(_, asker, _, _) { last sign_in returned some(name) and name == asker }
   claim never uses Engine except [respond]
 
+  // The connection has one of that person's seats for as long as it's served.
+  claim before respond(_, asker, _, _) {
+    Seats.occupy(asker) returned some(_) and Seats.release never called
+  }
+
   // No reply waits for a later request, which could take longer than a reviewer's deadline.
   claim before respond(_, _, _, _) {
     after listener.Connection.send(_, _) returned _ { listener.Connection.flush returned _ }
   }
 
   person = sign_in(edit connection, settings.tokens) else return
+  _seat = Seats.occupy(person) else return connection.send("ERR busy\n")
+  connection.send("OK {person}\n")
 
   // A reviewer is silent while they read a change. TCP keepalive drops a dead connection.
   connection.idle_timeout = forever
@@ -56,7 +64,7 @@ pub fn handle_connection(edit connection: listener.Connection, settings: Setting
   }
 }
 
-// Reads and answers the connection's first line.
+// Reads the connection's first line. If that has no valid token, this answers it and returns none.
 fn sign_in(edit connection: listener.Connection, tokens: config.Tokens) -> Name? {
   connection.mark_idle()
   text = connection.read_line(max_sign_in_size)
@@ -66,10 +74,7 @@ fn sign_in(edit connection: listener.Connection, tokens: config.Tokens) -> Name?
   }
 
   match outcome {
-    :valid(name) => {
-      connection.send("OK {name}\n")
-      return Name.of(name) else panic("main has checked the names")
-    }
+    :valid(name) => return Name.of(name) else panic("main has checked the names")
     :invalid => connection.send("ERR auth\n")
     :try_later => connection.send("ERR busy\n")
   }
