@@ -683,6 +683,34 @@ test "however much a reviewer sent ahead, hanging up leaves the change as it was
   })
 }
 
+fn submission_behind(next: Str, line_count: Size) -> Text {
+  "{next}\nSUBMIT w +late\n{"VERSION w\n".repeat(line_count)}"
+}
+
+test "a wait that runs out or is stopped runs nothing behind it, if that's too much" {
+  with_server(quintet, 15m, () => {
+    reply = write_bytes("bob", submission_behind("NEXT 1", 7000), 2s)
+    expect reply.bytes() == "ERR long\n" and reply.is_closed()
+
+    for next in ["NEXT 1", "NEXT"] {
+      connect("leaver", "bob")
+      _ = write_bytes("leaver", submission_behind(next, 25_000), 100ms)
+      close("leaver")
+      wait(2s)
+    }
+
+    send_sigterm()
+    restart(quintet)
+    expect send("bob", "LIST") == "OK 0"
+
+    replies = write_bytes_until("bob", submission_behind("NEXT 1", 6000), 1m, heard => {
+      heard.bytes().count(byte => byte == '\n') == 6002
+    })
+
+    expect replies.bytes() == "NONE\nOK 1\n" + "OK 0\n".repeat(6000)
+  })
+}
+
 test "a reviewer may send the largest request behind a NEXT" {
   with_server(() => {
     is_pending = each(false, true)

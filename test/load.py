@@ -106,6 +106,14 @@ def check_hang_up(lines_ahead):
     assert reviewer.ask(f"REJECT {change} no") == "OK returned"
 
 
+def leave_requests_behind(wait):
+    """A reviewer with no work to do sends a submission and 250 KB more behind a NEXT, and hangs up."""
+    leaver = Client(REVIEWERS[2])
+    leaver.send(f"{wait}\nSUBMIT w +late" + "\nVERSION w" * 25000)
+    leaver.file.close()
+    time.sleep(2)
+
+
 def check_withdrawals():
     """An author withdraws a full quota of the largest changes, as reviewers race to approve them."""
     author = Client("ann")
@@ -211,6 +219,13 @@ def check_published():
 server = start()
 try:
     check_leaked_connections()
+    leave_requests_behind("NEXT 1")
+    leave_requests_behind("NEXT")
+    server.terminate()
+    assert server.wait(30) == 0
+
+    server = start()
+    assert Client(REVIEWERS[2]).listing("LIST") == []
     check_reviews()
     server.kill()
     server.wait()
