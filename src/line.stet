@@ -225,6 +225,11 @@ pub fn wait_for_change(
     or Line.settle never called
     or (last use_turn returned some(:failed(failure)) and failure.had_no_effect())
 
+  // However the wait ends, the connection only goes on if it was still open, with all of its input
+  // read and no more than 65 KiB of that.
+  claim fails listener.EndReason(_)
+    or (last Net.peek returned :quiet and connection.buffered_size() <= 65 << 10)
+
   claim never uses Engine except [use_turn]
 
   visit = Line.join(reviewer)

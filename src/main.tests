@@ -711,6 +711,43 @@ test "a wait that runs out or is stopped runs nothing behind it, if that's too m
   })
 }
 
+type WaitEnd = change | timeout | stop | full_disk | failed_sync
+
+test "however a wait ends, what's behind it is run exactly if that's within the limit" {
+  with_server(() => {
+    ending = each(WaitEnd.all)
+    size = each(100, 65 << 10, (65 << 10) + 1, 100_000)
+    next = if ending is :timeout { "NEXT 3" } else { "NEXT" }
+    if ending is :change | :full_disk | :failed_sync {
+      expect send("ann", "SUBMIT web +a") == "OK 1"
+    }
+
+    if ending is :full_disk { set_disk_fault(:full) }
+    if ending is :failed_sync { set_disk_fault(:error) }
+
+    // The padding is one more request, which is refused as `bad`.
+    behind = "VERSION w\nSHOW ".pad_end(size - 1, 'x') + "\n"
+    var heard = write_bytes("bob", "{next}\n{behind}", 1s).bytes().utf8_lossy()
+    if ending is :stop { send_sigterm() } else { wait(1m) }
+    if ending is :full_disk | :failed_sync { set_disk_fault(:ok) }
+    wait(1m)
+    heard += receive("bob")
+
+    if size > 65 << 10 {
+      expect heard.trim_end() == "ERR long"
+    } else {
+      first = match ending {
+        :change => "CHANGE 1 web ann "
+        :timeout | :stop => "NONE\n"
+        :full_disk => "ERR down\n"
+        :failed_sync => "ERR unsure\n"
+      }
+
+      expect heard.starts_with(first) and heard.lines()[1..] == ["OK 0", "ERR bad"]
+    }
+  })
+}
+
 test "a reviewer may send the largest request behind a NEXT" {
   with_server(() => {
     is_pending = each(false, true)

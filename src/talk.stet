@@ -35,6 +35,9 @@ pub fn handle_connection(edit connection: listener.Connection, settings: Setting
     Seats.occupy(asker) returned some(_) and Seats.release never called
   }
 
+  // Nothing behind a wait is run once that has found the client gone, or too far ahead.
+  claim before respond(_, _, _, _) { line.wait_for_change never failed listener.EndReason(_) }
+
   // No reply waits for a later request, which could take longer than a reviewer's deadline.
   claim before respond(_, _, _, _) {
     after listener.Connection.send(_, _) returned _ { listener.Connection.flush returned _ }
