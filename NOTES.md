@@ -44,8 +44,9 @@ None.
 - While a claim is being saved or taken back, other reviewers wait and no timeout is recorded. If
   the disk is failing, a take-back is tried again until it recovers.
 - A client that closes its sending side during `NEXT` counts as having hung up.
-- A client that has sent too much behind a `NEXT` is refused when a change is ready for it. Neither
-  then nor after a hang-up are the requests behind that `NEXT` run.
+- A client that has sent too much behind a `NEXT` gets `ERR long` when that wait ends, in place of a
+  change, `NONE`, `ERR down` or `ERR unsure`. Neither then nor after a hang-up are the requests
+  behind that `NEXT` run.
 - Deadlines go by the date, so they pass while the server is down. A late verdict is refused at
   once, and the change is passed on within about a second. No other change is given out until the
   timeout has been saved, so on a failing disk reviewers wait.

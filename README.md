@@ -152,7 +152,8 @@ as before. Look-alike characters, such as a Cyrillic `а` for a Latin `a`, aren'
   for the disk, and may not see past more than 65 KiB behind a `NEXT` until that wait ends.
 - The desk doesn't apply or interpret diffs, so it takes an author's word for their base. Two
   changes with one base are rivals even if they touch different settings.
-- A client that has sent more than 65 KiB behind a `NEXT` gets `ERR long` when a change is ready.
+- A client that has sent more than 65 KiB behind a `NEXT` gets `ERR long` when that wait ends,
+  however it does, and nothing behind it is run.
 
 ## What's proved
 
@@ -232,8 +233,10 @@ the request, passing it on and writing its reply are only tested, except as "Con
 - The word chosen for a change's stage is `stuck` exactly when it's waiting, and its approvers,
   plus the people on the team who may still review it, come to fewer than two.
 - No reply is held back while the next request is run.
-- A `NEXT` that gets `NONE` had no claim confirmed. One that gets a change keeps it, and has checked
-  that the connection was still open. One that fails leaves any new claim marked to be taken back.
+- A `NEXT` that gets `NONE` had no claim confirmed. One that gets a change keeps it. One that fails
+  leaves any new claim marked to be taken back.
+- However a wait ends, the requests behind it are only run if the connection was then seen to be
+  open, with no more than 65 KiB behind that `NEXT`.
 - The server takes back a marked claim before it records a timeout or offers another change, and
   tries to before it stops. It takes back no other claim. "Limits" says when an unsent claim stands.
 - It checks for overdue claims before each search for work, so having one doesn't cost a reviewer

@@ -233,7 +233,7 @@ pub fn wait_for_change(
   claim never uses Engine except [use_turn]
 
   visit = Line.join(reviewer)
-  attempt = try waiters.wait_in_queue(
+  attempt = waiters.wait_in_queue(
     edit connection,
     [key_of(visit.ticket)],
     timeout,
@@ -242,16 +242,14 @@ pub fn wait_for_change(
     _ => use_turn(visit.ticket, claim_time),
   )
 
-  match attempt {
+  if attempt is some(:failed(failure)) and failure.had_no_effect() { Line.settle() }
+  check_still_waiting(edit connection)
+  match try attempt {
     :claimed(reply) => {
-      check_still_waiting(edit connection)
       Line.settle()
       reply
     }
-    :failed(failure) => {
-      if failure.had_no_effect() { Line.settle() }
-      fail failure
-    }
+    :failed(failure) => fail failure
   }
 }
 
@@ -275,8 +273,8 @@ fn use_turn(ticket: Ticket, claim_time: Duration) -> Attempt? {
   :claimed(reply)
 }
 
-// Saving a claim takes time, and the reviewer may have left meanwhile. A hang-up only arrives after
-// all that they've sent, so this also fails if that's too much to read.
+// Fails if the reviewer has left, during the wait or as their claim was saved. A hang-up only
+// arrives after all that they've sent, so this also fails if that's too much to read.
 fn check_still_waiting(edit connection: listener.Connection) {
   // It only returns on seeing that the connection is open, with nothing left to read.
   claim if succeeds { last Net.peek returned :quiet }

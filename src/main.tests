@@ -743,7 +743,8 @@ test "however a wait ends, what's behind it is run exactly if that's within the 
         :failed_sync => "ERR unsure\n"
       }
 
-      expect heard.starts_with(first) and heard.lines()[1..] == ["OK 0", "ERR bad"]
+      version = if ending is :failed_sync { "ERR down" } else { "OK 0" }
+      expect heard.starts_with(first) and heard.lines()[1..] == [version, "ERR bad"]
     }
   })
 }
