@@ -109,6 +109,30 @@ test "the server won't start if one person could have two spellings" {
   })
 }
 
+// ## The minute to sign in
+
+// Waits until this long after `since`.
+fn wait_until(since: scenarios.Checkpoint, time: Duration) {
+  wait(time - Duration.from_ms(checkpoint().at - since.at))
+}
+
+test "the minute to sign in doesn't start again when a client begins its line" {
+  with_server(quintet, 15m, () => {
+    since = checkpoint()
+    for name in ["prompt", "slow"] { expect write_bytes(name, "", 10ms).bytes() == "" }
+    wait_until(since, 55s)
+    for name in ["prompt", "slow"] { expect write_bytes(name, "AUTH ", 10ms).bytes() == "" }
+    wait_until(since, 57s)
+    expect send("prompt", token_of("ann")) == "OK ann"
+
+    wait_until(since, 62s)
+    reply = write_bytes("slow", "", 10ms)
+    expect reply.bytes() == "" and reply.is_closed()
+    wait_until(since, 130s)
+    expect send("prompt", "VERSION web") == "OK 0"
+  })
+}
+
 // ## Many connections
 
 // Signs in on `count` new connections, named `{prefix}0` and so on.
