@@ -133,6 +133,21 @@ test "the minute to sign in doesn't start again when a client begins its line" {
   })
 }
 
+test "however late a client signed in, it may then be silent, and has a minute for a line" {
+  with_server(() => {
+    expect write_bytes("slow", "AUTH ", 10ms).bytes() == ""
+    wait(each(0s, 58s))
+    expect send("slow", token_of("ann")) == "OK ann"
+    wait(each(0s, 5m))
+    expect write_bytes("slow", "LIST", 10ms).bytes() == ""
+    pause = each(59s, 61s)
+    wait(pause)
+    reply = write_bytes("slow", "\n", 1s)
+    expect reply.bytes() == if pause < 1m { "OK 0\n" } else { "" }
+    expect reply.is_closed() == (pause > 1m)
+  })
+}
+
 // ## Many connections
 
 // Signs in on `count` new connections, named `{prefix}0` and so on.

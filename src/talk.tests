@@ -170,3 +170,32 @@ test "a public address that keeps guessing tokens is told to come back later" {
   expect replies.map(reply => reply[..])
     == List.filled(30, "ERR auth") + List.filled(10, "ERR busy")
 }
+
+type Pause = Int where 0 <= it <= 70  // In seconds.
+
+test "however a client spreads out its first line, it has exactly a minute" (pauses: [Pause; 3]) {
+  var steps: List<Step> = [Step { after_ms: 500, action: :dial(port) }]
+  for i, piece in ["AUTH ", token_of("ann"), "\n"] {
+    steps.push(test_peers.send(1000 * pauses[i] + 100, piece))  // None arrives on the deadline.
+  }
+
+  var heard = "", ending: PeerEvent? = none
+  _ = with_peers(
+    90s,
+    [],
+    [Client { name: "slow", steps }],
+    (event, received) => {
+      if ending is none and event.kind is :ended | :reset { ending = event }
+      heard = received.utf8_lossy()
+      []
+    },
+    () => main.main(),
+  )
+
+  if pauses.sum() < 60 {
+    expect heard == "OK ann\n" and ending is none
+  } else {
+    expect heard == ""
+    expect ending is some(event) and event.kind is :ended and 60_500 <= event.at_ms <= 61_500
+  }
+}
