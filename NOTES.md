@@ -73,5 +73,6 @@ None.
 - A name is 1 to 64 of a-z, 0-9 and `. _ - @`. Several tokens with one name are one person.
 - A token of more than about 1,000 bytes can't be used to sign in, and gets `ERR long`. Its owner
   still counts as one of the team.
-- A client has a minute to sign in, and a minute to finish any line that it has begun. Once signed
-  in, it may stay silent for as long as it likes.
+- A client has a minute from being accepted to finish its `AUTH` line. Once signed in, it may stay
+  silent for as long as it likes, and has a minute to finish any line that it has begun. If either
+  minute runs out, it's closed with no reply.

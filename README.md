@@ -250,7 +250,7 @@ These are tested against a model, with racing clients, under simulated crashes a
 on the built server:
 - that whatever was confirmed survives a crash, that a restart reads back all that was saved, and
   that an older build's data still opens
-- checking tokens, and that the team is the people in `TOKENS`
+- checking tokens, the minute to sign in, and that the team is the people in `TOKENS`
 - reading requests, that each valid one is run and answered, and the text and paging of replies
 - that a waiting reviewer is woken when there's work, and that reviewers are served one at a time,
   in arrival order, each with the change that was picked for them

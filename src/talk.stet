@@ -14,6 +14,7 @@ import ./seats { Seats }
 import ./words { Name, Team }
 
 const max_sign_in_size = 1024
+const sign_in_time = 60s  // In all. The listener's limits start again at a line's first byte.
 
 pub data Settings { tokens: config.Tokens, team: Team, claim_time: Duration }
 
@@ -70,7 +71,7 @@ pub fn handle_connection(edit connection: listener.Connection, settings: Setting
 // Reads the connection's first line. If that has no valid token, this answers it and returns none.
 fn sign_in(edit connection: listener.Connection, tokens: config.Tokens) -> Name? {
   connection.mark_idle()
-  text = connection.read_line(max_sign_in_size)
+  text = tasks.limit_waits(sign_in_time, () => connection.read_line(max_sign_in_size))
   outcome: auth_throttle.Outcome<Text> = match protocol.parse_sign_in(text) {
     some(token) => auth_throttle.verify_token_text(connection.socket, token, tokens)
     none => :invalid
