@@ -144,10 +144,10 @@ as before. Look-alike characters, such as a Cyrillic `а` for a Latin `a`, aren'
 - The number of changes isn't private within a team, since ids are consecutive. `HANDOVER` tells
   whether a colleague's quota is full, and a follower's stage tells whether the change before it has
   ended, even if that's now someone else's.
-- Anyone can fill one colleague's quota by handing them changes. The colleague can withdraw those.
+- Anyone can fill a colleague's quota by handing them changes. The colleague can withdraw those.
   If you hand a change over, you can't withdraw it to make room for another of your own.
-- Several people can still fill the server between them, or one if it has room for no more than 100
-  connections. A limit of 1,024 files leaves room for 704, and each 100 need about 51 MiB of memory.
+- A team can fill the server unless it has room for 100 connections each. A limit of 1,024 files
+  leaves room for 704, and each 100 need about 51 MiB of the memory limit.
 - A connection keeps its place until the server sees it end. It doesn't look while a request waits
   for the disk, and may not see past more than 65 KiB behind a `NEXT` until that wait ends.
 - The desk doesn't apply or interpret diffs, so it takes an author's word for their base. Two
@@ -226,15 +226,16 @@ the request, passing it on and writing its reply are only tested, except as "Con
 - No new diff holds a character that Stet's unicode library calls default-ignorable.
 - `SHOW` gives a change exactly when it's yours, it's published, or it's with you and your deadline
   hasn't come. Everyone who's given it gets the same lines.
-- The replies to `LIST`, `SHOW`, `PUBLISHED`, `VERSION` and `HISTORY` don't depend on any other
-  change. This leaves out timing, and what those changes' ids and stages tell you (see "Limits").
+- The replies to `LIST`, `SHOW`, `PUBLISHED`, `VERSION` and `HISTORY` don't depend on any change
+  that you can't `SHOW`. This leaves out timing, and what the ids and stages that you can see tell
+  you (see "Limits").
 - Withdrawing, following or handing over someone else's change is refused as `missing`, unless it's
   `bad`. Judging one that you never claimed is refused as `unclaimed`, whatever its stage.
 - The word chosen for a change's stage is `stuck` exactly when it's waiting, and its approvers,
   plus the people on the team who may still review it, come to fewer than two.
 - No reply is held back while the next request is run.
-- A `NEXT` that gets `NONE` had no claim confirmed. One that gets a change keeps it. One that fails
-  leaves any new claim marked to be taken back.
+- A `NEXT` that gets `NONE` had no claim confirmed. One that gets a change keeps it, and has checked
+  that the connection was still open. One that fails leaves any new claim marked to be taken back.
 - However a wait ends, the requests behind it are only run if the connection was then seen to be
   open, with no more than 65 KiB behind that `NEXT`.
 - The server takes back a marked claim before it records a timeout or offers another change, and
