@@ -9,63 +9,13 @@ import server/scenarios {
   checkpoint, close, kill, move_clock, power_loss, send_sigterm, set_disk_fault, start, wait,
   write_bytes, write_bytes_until,
 }
+import ./scenes/helpers {
+  Standing, ask_and_leave, bring_to, change_team, connect, hand_out, id_in, quintet, race, receive,
+  restart, review, send, set_up_rivals, settings_for, submit_many, team, token_of, trio,
+  with_server,
+}
 
 with scenarios
-
-const team: List<Text> = ["ann", "bob", "cy", "di"]
-const quintet: List<Text> = ["ann", "bob", "cy", "di", "ed"]
-const trio: List<Text> = ["ann", "bob", "cy"]
-
-fn token_of(person: Str) -> Text { "{person}-0123456789abcdef" }
-
-// Someone who's listed twice gets a second token.
-fn settings_for(people: [Text], claim_time: Duration) -> List<Text> {
-  tokens = List.filled_by(people.size, i => {
-    "{people[i]}:{token_of(people[i])}{"x".repeat(people[..i].count(other => other == people[i]))}"
-  })
-
-  ["TOKENS={tokens.join(",")}", "--listen", "127.0.0.1:8090", "--claim-time", "{claim_time}"]
-}
-
-// Runs `scenario` with each of `people` signed in, on a connection that has their name.
-fn with_server(people: [Text] = team, claim_time: Duration = 1m, scenario: fn()) {
-  settings = settings_for(people, claim_time)
-  scenarios.run(main, settings: settings.map(setting => setting[..]), () => {
-    for person in people { connect(person, person) }
-    scenario()
-  })
-}
-
-fn restart(people: [Text] = team) {
-  start([])
-  for person in people {
-    close(person)
-    connect(person, person)
-  }
-}
-
-// Restarts the server for a new team. All of `was` are signed in beforehand.
-fn change_team(was: [Text], people: [Text], claim_time: Duration = 1m) {
-  for person in Set.of(was) { close(person) }
-  start(settings_for(people, claim_time))
-  for person in Set.of(people) { connect(person, person) }
-}
-
-fn connect(connection: Str, person: Str) {
-  expect send(connection, "AUTH {token_of(person)}") == "OK {person}"
-}
-
-// Sends a line, and returns what arrives within a second.
-fn send(connection: Str, line: Str) -> Text {
-  write_bytes(connection, "{line}\n", 1s).bytes().utf8_lossy().trim_end()
-}
-
-fn receive(connection: Str) -> Text {
-  write_bytes(connection, "", 1s).bytes().utf8_lossy().trim_end()
-}
-
-// Returns the number of the change that a reply gives to a reviewer.
-fn id_in(reply: Str) -> Int? { (try reply.strip_prefix("CHANGE ")).cut(' ').0.to_int() }
 
 test "submissions are numbered, and are kept through a power failure and a shutdown" {
   with_server(() => {
@@ -470,14 +420,6 @@ test "an idle server writes nothing, and keeps a silent reviewer's connection" {
 
 // ## Leaving at the last moment
 
-// Asks for a change, and hangs up while the claim is being saved.
-fn ask_and_leave(person: Str) {
-  connect("leaver", person)
-  set_disk_fault(:slow(3s))
-  expect send("leaver", "NEXT") == ""
-  close("leaver")
-}
-
 test "a reviewer who hangs up as their claim is saved leaves the change as it was" {
   with_server(() => {
     expect send("ann", "SUBMIT web +a") == "OK 1"
@@ -819,12 +761,6 @@ test "a request that arrives as a long wait's claim is saved is answered after i
 
 // ## Listings
 
-// Has a reviewer ask for work, get change `id`, and answer with `verdict`.
-fn review(person: Str, id: Int, verdict: Str, reason: Str = "") {
-  expect id_in(send(person, "NEXT")) == id
-  expect send(person, "{verdict} {id} {reason}").starts_with("OK ")
-}
-
 test "an author sees where each of their own changes stands" {
   with_server(() => {
     for id in 1..=5 { expect send("ann", "SUBMIT s{id} +a") == "OK {id}" }
@@ -1028,26 +964,6 @@ fn withdraw_from_a_full_quota() {
   expect send("ann", "SUBMIT db +c") == "OK 1004"
 }
 
-type Standing = new | claimed | approved | claimed_again | stuck | published | returned
-
-// Submits ann's change 1, and brings it that far. If anyone then has it, it's cy.
-fn bring_to(standing: Standing, submission: Str = "SUBMIT web +a") {
-  expect send("ann", submission) == "OK 1"
-  if standing is :approved | :claimed_again | :published { review("bob", 1, "APPROVE") }
-  match standing {
-    :new | :approved => {}
-    :claimed | :claimed_again => expect id_in(send("cy", "NEXT")) == 1
-    :stuck => for person in ["bob", "cy"] {
-      expect id_in(send(person, "NEXT")) == 1
-      move_clock(1m)
-    }
-    :published => review("cy", 1, "APPROVE")
-    :returned => review("cy", 1, "REJECT", "no")
-  }
-
-  wait(2s)
-}
-
 test "wherever a change stands, only its author can end it, and only while it's pending" {
   with_server(() => {
     standing = each(Standing.all)
@@ -1206,14 +1122,6 @@ test "only a snapshot's present version can be proposed against" {
     expect send("di", "PROPOSE web 1 +b") == "OK 2"
     expect send("di", "SHOW 2") == "OK 4\n2 web waiting 0\nauthor di\ndiff +b\nbase 1"
   })
-}
-
-// Change 1 needs only di's approval, and he has it. Change 2 is its rival, and bob has approved it.
-fn set_up_rivals(first: Str = "PROPOSE web 0 +a") {
-  expect send("ann", first) == "OK 1"
-  expect send("ann", "PROPOSE web 0 +b") == "OK 2"
-  for id in 1..=2 { review("bob", id, "APPROVE") }
-  expect id_in(send("di", "NEXT")) == 1
 }
 
 test "any publication makes a rival stale for good, and its reviewer loses it" {
@@ -1668,15 +1576,6 @@ fn hand_one_back_and_withdraw_another() {
   expect send("bob", "HANDOVER 4 cy") == "ERR final"
 }
 
-// Submits `count` changes, the first of which is to get `first_id`.
-fn submit_many(person: Str, count: Size, first_id: Int) {
-  replies = write_bytes_until(person, "SUBMIT db +d\n".repeat(count), 1m, reply => {
-    reply.bytes().count(byte => byte == '\n') == count
-  })
-
-  expect replies.bytes() == List.filled_by(count, i => "OK {first_id + i}\n").join("")
-}
-
 fn hand_over_to_a_full_quota() {
   submit_many("bob", 1000, first_id: 5)
   expect send("ann", "HANDOVER 3 bob") == "ERR quota"
@@ -1733,17 +1632,6 @@ fn show_the_next_reviewer_until_it_is_withdrawn() {
   ]
   expect send("bob", "WITHDRAW 1") == "OK withdrawn"
   expect send("di", "SHOW 1") == "ERR missing"
-}
-
-// Hands each of ann's changes with these ids to bob if it's even, and otherwise to cy.
-fn hand_out(first_id: Int, count: Size) {
-  colleagues = List.filled_by(count, i => if (first_id + i) % 2 == 0 { "bob" } else { "cy" })
-  lines = List.filled_by(count, i => "HANDOVER {first_id + i} {colleagues[i]}\n").join("")
-  replies = write_bytes_until("ann", lines, 1m, reply => {
-    reply.bytes().count(byte => byte == '\n') == count
-  })
-
-  expect replies.bytes() == colleagues.map(colleague => "OK {colleague}\n").join("")
 }
 
 fn count_handed_changes_against_their_submitter() {
@@ -1871,14 +1759,6 @@ test "a reviewer who asks as a change is withdrawn either loses it or keeps thei
     expect id_in(receive("bob")) == 2 and receive("cy") == ""
     expect send("ann", "LIST") == "OK 2\n1 web withdrawn 0\n2 web claimed 0 bob"
   })
-}
-
-// Sends two requests at once, with either of them first. The replies are in the arguments' order.
-fn race(first: (Str, Str), second: (Str, Str)) -> (Text, Text) {
-  is_swapped = each(false, true)
-  requests = if is_swapped { [second, first] } else { [first, second] }
-  replies = simulate(only: [], () => tasks.map(requests, ((person, text)) => send(person, text)))
-  if is_swapped { (replies[1], replies[0]) } else { (replies[0], replies[1]) }
 }
 
 test "of two handovers of one change at once, exactly one succeeds" {
