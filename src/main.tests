@@ -1687,12 +1687,10 @@ test "a reviewer who approves on two connections at once counts once" {
 test "of a withdrawal and a second approval at once, exactly one succeeds" {
   with_server(() => {
     bring_to(:claimed_again)
-    var requests = [("ann", "WITHDRAW 1"), ("cy", "APPROVE 1")]
-    if each(false, true) { requests.reverse() }
-    replies = simulate(only: [], () => tasks.map(requests, ((person, text)) => send(person, text)))
-    outcome = (replies.sorted().join(", "), send("ann", "LIST"), send("di", "PUBLISHED"))
-    expect outcome is ("ERR withdrawn, OK withdrawn", "OK 1\n1 web withdrawn 1", "OK 0")
-      | ("ERR final, OK published", "OK 1\n1 web published 2", "OK 1\n1 1 web")
+    replies = race(("ann", "WITHDRAW 1"), ("cy", "APPROVE 1"))
+    outcome = (replies, send("ann", "LIST"), send("di", "PUBLISHED"))
+    expect outcome is (("OK withdrawn", "ERR withdrawn"), "OK 1\n1 web withdrawn 1", "OK 0")
+      | (("ERR final", "OK published"), "OK 1\n1 web published 2", "OK 1\n1 1 web")
   })
 }
 
@@ -1700,16 +1698,14 @@ test "of two rivals that get their second approvals at once, exactly one is publ
   with_server(() => {
     set_up_rivals()
     expect id_in(send("cy", "NEXT")) == 2
-    var requests = [("di", "APPROVE 1"), ("cy", "APPROVE 2")]
-    if each(false, true) { requests.reverse() }
-    replies = simulate(only: [], () => tasks.map(requests, ((person, text)) => send(person, text)))
-    expect replies.sorted() == ["ERR stale", "OK published"]
-    winner = requests[if replies[0] == "OK published" { 0 } else { 1 }].0
-    expect (winner, send("ann", "LIST"), send("ann", "HISTORY web")) is (
-      "di",
-      "OK 2\n1 web published 2\n2 web stale 1",
-      "OK 1\n1 1 ann bob di",
-    ) | ("cy", "OK 2\n1 web stale 1\n2 web published 2", "OK 1\n1 2 ann bob cy")
+    replies = race(("di", "APPROVE 1"), ("cy", "APPROVE 2"))
+    listings = (send("ann", "LIST"), send("ann", "HISTORY web"))
+    if replies is ("OK published", "ERR stale") {
+      expect listings is ("OK 2\n1 web published 2\n2 web stale 1", "OK 1\n1 1 ann bob di")
+    } else {
+      expect replies is ("ERR stale", "OK published")
+      expect listings is ("OK 2\n1 web stale 1\n2 web published 2", "OK 1\n1 2 ann bob cy")
+    }
   })
 }
 
@@ -1717,39 +1713,30 @@ test "a follower that's made as its change is decided is never left blocked" {
   with_server(() => {
     bring_to(:claimed_again, "PROPOSE web 0 +a")
     verdict = each("APPROVE 1", "REJECT 1 no")
-    var requests = [("ann", "FOLLOW 1 +b"), ("cy", verdict)]
-    if each(false, true) { requests.reverse() }
-    replies = simulate(only: [], () => tasks.map(requests, ((person, text)) => send(person, text)))
-    expect (replies.sorted().join(", "), send("ann", "LIST 1")) is (
-      "OK 2, OK published",
-      "OK 1\n2 web waiting 0",
-    )
-      | ("OK 2, OK returned", "OK 1\n2 web stale 0")
-      | ("ERR stale, OK returned", "OK 0")
+    replies = race(("ann", "FOLLOW 1 +b"), ("cy", verdict))
+    outcome = (replies, send("ann", "LIST 1"))
+    expect outcome is (("OK 2", "OK published"), "OK 1\n2 web waiting 0")
+      | (("OK 2", "OK returned"), "OK 1\n2 web stale 0")
+      | (("ERR stale", "OK returned"), "OK 0")
   })
 }
 
 test "a proposal that's made as its snapshot moves on is refused or goes stale" {
   with_server(() => {
     bring_to(:claimed_again)
-    var requests = [("di", "PROPOSE web 0 +b"), ("cy", "APPROVE 1")]
-    if each(false, true) { requests.reverse() }
-    replies = simulate(only: [], () => tasks.map(requests, ((person, text)) => send(person, text)))
-    expect (replies.sorted().join(", "), send("di", "LIST")) is (
-      "OK 2, OK published",
-      "OK 1\n2 web stale 0",
-    ) | ("ERR stale, OK published", "OK 0")
+    replies = race(("di", "PROPOSE web 0 +b"), ("cy", "APPROVE 1"))
+    outcome = (replies, send("di", "LIST"))
+    expect outcome is (("OK 2", "OK published"), "OK 1\n2 web stale 0")
+      | (("ERR stale", "OK published"), "OK 0")
   })
 }
 
 test "a reviewer who asks as a change is withdrawn either loses it or keeps their place" {
   with_server(() => {
     bring_to(:new)
-    var requests = [("ann", "WITHDRAW 1"), ("bob", "NEXT")]
-    if each(false, true) { requests.reverse() }
-    replies = simulate(only: [], () => tasks.map(requests, ((person, text)) => send(person, text)))
-    expect replies.has("OK withdrawn")
-    if replies.any(reply => id_in(reply) == 1) {
+    (reply, work) = race(("ann", "WITHDRAW 1"), ("bob", "NEXT"))
+    expect reply == "OK withdrawn"
+    if id_in(work) == 1 {
       expect send("bob", "APPROVE 1") == "ERR withdrawn"
       expect send("bob", "NEXT") == ""
     }
