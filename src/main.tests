@@ -7,12 +7,12 @@ import time
 import server/listener
 import server/scenarios {
   checkpoint, close, kill, move_clock, power_loss, send_sigterm, set_disk_fault, start, wait,
-  write_bytes, write_bytes_until,
+  write_bytes,
 }
 import ./scenes/helpers {
-  Standing, ask_and_leave, bring_to, change_team, connect, hand_out, id_in, quintet, race, receive,
-  restart, review, send, set_up_rivals, settings_for, submit_many, team, token_of, trio,
-  with_server,
+  Standing, acceptances, send_many, ask_and_leave, bring_to, change_team, connect, hand_out, id_in,
+  quintet, race, receive, restart, review, send, set_up_rivals, settings_for, submit_many, team,
+  token_of, trio, with_server,
 }
 
 with scenarios
@@ -684,11 +684,8 @@ test "a wait that runs out or is stopped runs nothing behind it, if that's too m
     restart(quintet)
     expect send("bob", "LIST") == "OK 0"
 
-    replies = write_bytes_until("bob", submission_behind("NEXT 1", 6000), 1m, heard => {
-      heard.bytes().count(byte => byte == '\n') == 6002
-    })
-
-    expect replies.bytes() == "NONE\nOK 1\n" + "OK 0\n".repeat(6000)
+    replies = send_many("bob", submission_behind("NEXT 1", 6000))
+    expect replies == "NONE\nOK 1\n" + "OK 0\n".repeat(6000)
   })
 }
 
@@ -955,11 +952,8 @@ fn fail_to_withdraw_a_published_change() {
 }
 
 fn withdraw_from_a_full_quota() {
-  replies = write_bytes_until("ann", "SUBMIT db +c\n".repeat(1001), 1m, reply => {
-    reply.bytes().count(byte => byte == '\n') == 1001
-  })
-
-  expect replies.bytes() == List.filled_by(1000, i => "OK {i + 4}\n").join("") + "ERR quota\n"
+  replies = send_many("ann", "SUBMIT db +c\n".repeat(1001))
+  expect replies == acceptances(1000, first_id: 4) + "ERR quota\n"
   expect send("ann", "WITHDRAW 4") == "OK withdrawn"
   expect send("ann", "SUBMIT db +c") == "OK 1004"
 }
@@ -1494,11 +1488,7 @@ fn withdraw_and_reject_parts_of_a_tree() {
 fn withdraw_the_longest_chain() {
   expect send("ann", "PROPOSE big 0 +a") == "OK 12"
   chain = List.filled_by(999, i => "FOLLOW {i + 12} +a\n").join("")
-  replies = write_bytes_until("ann", chain, 1m, reply => {
-    reply.bytes().count(byte => byte == '\n') == 999
-  })
-
-  expect replies.bytes() == List.filled_by(999, i => "OK {i + 13}\n").join("")
+  expect send_many("ann", chain) == acceptances(999, first_id: 13)
   expect send("ann", "FOLLOW 1011 +a") == "ERR quota"
   expect send("ann", "PROPOSE big 5 +a") == "ERR stale"
   expect send("ann", "WITHDRAW 12") == "OK withdrawn"

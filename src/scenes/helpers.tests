@@ -62,6 +62,17 @@ pub fn receive(connection: Str) -> Text {
   write_bytes(connection, "", 1s).bytes().utf8_lossy().trim_end()
 }
 
+// Sends requests without waiting for their replies, which have to be one line each. Returns all
+// that arrives until each is answered.
+pub fn send_many(connection: Str, requests: Str) -> Text {
+  count = requests.count("\n")
+  replies = write_bytes_until(connection, requests, 1m, heard => {
+    heard.bytes().count(byte => byte == '\n') == count
+  })
+
+  replies.bytes().utf8_lossy()
+}
+
 // Sends two requests at once, with either of them first. The replies are in the arguments' order.
 pub fn race(first: (Str, Str), second: (Str, Str)) -> (Text, Text) {
   is_swapped = each(false, true)
@@ -111,22 +122,19 @@ pub fn set_up_rivals(first: Str = "PROPOSE web 0 +a") {
 
 // Submits `count` changes, the first of which is to get `first_id`.
 pub fn submit_many(person: Str, count: Size, first_id: Int) {
-  replies = write_bytes_until(person, "SUBMIT db +d\n".repeat(count), 1m, reply => {
-    reply.bytes().count(byte => byte == '\n') == count
-  })
+  expect send_many(person, "SUBMIT db +d\n".repeat(count)) == acceptances(count, first_id)
+}
 
-  expect replies.bytes() == List.filled_by(count, i => "OK {first_id + i}\n").join("")
+// The replies to `count` new changes in a row.
+pub fn acceptances(count: Size, first_id: Int) -> Text {
+  List.filled_by(count, i => "OK {first_id + i}\n").join("")
 }
 
 // Hands each of ann's changes with these ids to bob if it's even, and otherwise to cy.
 pub fn hand_out(first_id: Int, count: Size) {
   colleagues = List.filled_by(count, i => if (first_id + i) % 2 == 0 { "bob" } else { "cy" })
   lines = List.filled_by(count, i => "HANDOVER {first_id + i} {colleagues[i]}\n").join("")
-  replies = write_bytes_until("ann", lines, 1m, reply => {
-    reply.bytes().count(byte => byte == '\n') == count
-  })
-
-  expect replies.bytes() == colleagues.map(colleague => "OK {colleague}\n").join("")
+  expect send_many("ann", lines) == colleagues.map(colleague => "OK {colleague}\n").join("")
 }
 
 // Asks for a change, and hangs up while the claim is being saved.
