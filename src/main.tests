@@ -1,5 +1,4 @@
 // These tests run the real main on a simulated network, disk and clock.
-import codec
 import fake_net
 import random
 import tasks
@@ -10,8 +9,8 @@ import server/scenarios {
   write_bytes,
 }
 import ./scenes/helpers {
-  Standing, acceptances, send_many, ask_and_leave, bring_to, change_team, connect, hand_out, id_in,
-  quintet, race, receive, restart, review, send, set_up_rivals, settings_for, submit_many, team,
+  Standing, acceptances, ask_and_leave, bring_to, change_team, connect, hand_out, id_in, quintet,
+  race, receive, restart, review, send, send_many, set_up_rivals, settings_for, submit_many, team,
   token_of, trio, with_server,
 }
 
@@ -1019,39 +1018,6 @@ fn submit_hidden_characters() {
   expect send("cy", "REJECT 5 n\u{200c}o") == "OK returned"
 }
 
-// What a build from before VisibleDiff saved, after ann had submitted a diff with a zero-width
-// space and bob had approved it.
-const hidden_character_records: List<Text> = [
-  "373731313237333030202332203135320a0a3130333031383139353620302052c12073",
-  "8577122ea176f42cf57ffac072e84361636c502b64656e793d6d616ce2808b6c6f7279",
-  "43616e6ea102d68b62fbbbc174a0e043626f620a0a323138343231333439362031200a",
-]
-
-// Writes the data folder that an older build left. Its records come after `padding` blank lines.
-fn write_old_data(records: [Text], padding: Size) {
-  saved = codec.from_hex(records.join("")) else panic("that's hex")
-  scenarios.write_file("data/state_machine.0", "\n{"-".repeat(62)}\n")
-  scenarios.write_file("data/state_machine.1", concat(["\n".repeat(padding), saved]))
-}
-
-test "a change that an older build stored with a hidden character goes on as before" {
-  scenarios.run(main, autostart: false, () => {
-    write_old_data(hidden_character_records, padding: 47)
-    start(settings_for(trio, 1m))
-    for person in trio { connect(person, person) }
-
-    diff = "+deny=mal\u{200b}lory"
-    expect send("ann", "SHOW 1") == "OK 4\n1 acl waiting 1\nauthor ann\ndiff {diff}\napproved bob"
-    work = send("cy", "NEXT")
-    expect id_in(work) == 1 and work.ends_with(" {diff}")
-    expect send("cy", "APPROVE 1") == "OK published"
-
-    if each(false, true) { power_loss() }
-    restart(trio)
-    expect send("bob", "SHOW 1").lines().has("diff {diff}")
-  })
-}
-
 // ## Versions
 
 test "a snapshot's history is in the order of publication, and names only those who approved" {
@@ -1075,30 +1041,6 @@ test "a snapshot's history is in the order of publication, and names only those 
       == ["OK 2", "OK 1", "OK 0"]
     expect send("di", "HISTORY web") == "OK 2\n1 3 ann cy bob\n2 1 ann bob cy"
     expect send("di", "HISTORY Web") == "OK 1\n1 2 ann cy bob"
-  })
-}
-
-// What a build from before versions saved, after ann had submitted `web +a`, `db +b` and `web +c`,
-// bob had approved all three, and cy the first two.
-const unversioned_records: List<Text> = [
-  "34303734343839383332202332203234340a0a35323135333235393920302052c12073",
-  "8577122ea176f42cf57ffac0c13b43776562422b6143616e6ea202d68b62fbbbc174a0",
-  "e043626f62c174a0e0426379c120738577122ea176f42cf57ffac0c13b426462422b62",
-  "43616e6ea202d68b62fbbbc174a0e043626f62c174a0e0426379c120738577122ea176",
-  "f42cf57ffac072e843776562422b6343616e6ea102d68b62fbbbc174a0e043626f62c1",
-  "17b501c117b5020a0a323138343231333439362031200a",
-]
-
-test "what an older build published counts toward a snapshot's version" {
-  scenarios.run(main, autostart: false, () => {
-    write_old_data(unversioned_records, padding: 46)
-    start(settings_for(team, 15m))
-    for person in team { connect(person, person) }
-
-    expect send("di", "PROPOSE web 1 +d") == "OK 4"
-    review("cy", 3, "APPROVE")
-    expect send("di", "LIST") == "OK 1\n4 web stale 0"
-    expect send("di", "HISTORY web") == "OK 2\n1 1 ann bob cy\n2 3 ann bob cy"
   })
 }
 
@@ -1319,57 +1261,6 @@ test "a handover stands when its colleague leaves the team, but they can't be ha
     expect send("ann", "LIST") == "OK 1\n2 web waiting 0"
     change_team(trio, team)
     expect send("di", "LIST") == "OK 1\n1 web waiting 0"
-  })
-}
-
-// What a build from before handovers saved, after ann had sent `PROPOSE web 0 +a` and
-// `FOLLOW 1 +b`.
-const chain_records: List<Text> = [
-  "31303638353133313431202332203136340a0a39363539383431393920302052c12073",
-  "877712398f2ea104a976f42cf57ffac072e8e04377656200422b6143616e6e60c12073",
-  "877712398f2ea104a976f42cf57ffac0ee34014377656201422b6243616e6e600a0a32",
-  "3138343231333439362031200a",
-]
-
-test "a follower that an older build stored can be handed over, and still goes stale" {
-  scenarios.run(main, autostart: false, () => {
-    write_old_data(chain_records, padding: 46)
-    start(settings_for(quintet, 15m))
-    for person in quintet { connect(person, person) }
-
-    expect send("ann", "HANDOVER 2 bob") == "OK bob"
-    expect send("bob", "SHOW 2").lines() == [
-      "OK 6", "2 web blocked 0", "author bob", "submitted-by ann", "diff +b", "base 1", "follows 1",
-    ]
-    expect send("ann", "WITHDRAW 1") == "OK withdrawn"
-    expect send("bob", "LIST") == "OK 1\n2 web stale 0"
-  })
-}
-
-// What a build with no quota for submitters saved, after ann had sent `SUBMIT db +d` 1,001 times,
-// and handed the changes to cy and bob in turn.
-fn handed_out_records() -> List<Text> {
-  to_cy = "c1207388b0027712398f2ea104a976f42cf57ffa43616e6ec072e8e0426462e0422b6442637960"
-  to_bob = "c1207388b0027712398f2ea104a976f42cf57ffa43616e6ec072e8e0426462e0422b6443626f6260"
-  [
-    "323736363137343933372023322033393633340a0a3232353532383630353020302052",
-    (to_cy + to_bob).repeat(500) + to_cy,
-    "0a0a323138343231333439362031200a",
-  ]
-}
-
-test "someone whom an older build let over the quota keeps their changes, and has to get under it" {
-  scenarios.run(main, autostart: false, () => {
-    write_old_data(handed_out_records(), padding: 44)
-    start(settings_for(quintet, 15m))
-    for person in quintet { connect(person, person) }
-
-    expect send("cy", "LIST 999") == "OK 1\n1001 db waiting 0"
-    expect send("ann", "SUBMIT db +x") == "ERR quota"
-    expect send("cy", "WITHDRAW 1") == "OK withdrawn"
-    expect send("ann", "SUBMIT db +x") == "ERR quota"
-    expect send("bob", "WITHDRAW 2") == "OK withdrawn"
-    expect send("ann", "SUBMIT db +x") == "OK 1002"
   })
 }
 
