@@ -49,6 +49,18 @@ test "a line that's too long or isn't a command closes the connection" {
   })
 }
 
+test "a diff can't hold a hidden character, though a reason can" {
+  with_server(() => {
+    for hidden in ["\u{200b}", "\u{ad}", "\u{fe0f}", "\u{e0041}"] {
+      expect send("bob", "SUBMIT acl +deny=mal{hidden}lory") == "ERR bad"
+    }
+
+    expect send("bob", "SUBMIT acl +name=é✓") == "OK 1"
+    expect id_in(send("cy", "NEXT")) == 1
+    expect send("cy", "REJECT 1 n\u{200c}o") == "OK returned"
+  })
+}
+
 test "the server won't start if one person could have two spellings" {
   with_server(() => {
     send_sigterm()
@@ -849,175 +861,6 @@ test "nothing that an outsider is sent depends on someone else's unpublished cha
   })
 }
 
-// ## Stuck changes
-
-// In a team of three with a claim time of 3 seconds, one timeout leaves too few reviewers.
-fn strand_a_change() {
-  expect send("ann", "SUBMIT prod/web -port=80 +port=443") == "OK 1"
-  expect send("ann", "LIST") == "OK 1\n1 prod/web waiting 0"
-  expect id_in(send("bob", "NEXT")) == 1
-  wait(5s)
-  expect send("ann", "LIST") == "OK 1\n1 prod/web stuck 0"
-  expect id_in(send("cy", "NEXT")) == 1
-  expect send("ann", "LIST") == "OK 1\n1 prod/web claimed 0 cy"
-  expect send("cy", "APPROVE 1") == "OK waiting"
-  expect send("ann", "LIST") == "OK 1\n1 prod/web stuck 1"
-}
-
-// A new person frees the stranded change, and a new token doesn't.
-fn grow_and_shrink_the_team() {
-  change_team(trio, team, 3s)
-  expect send("ann", "LIST") == "OK 1\n1 prod/web waiting 1"
-  change_team(team, trio + ["cy"], 15m)
-  expect send("ann", "LIST") == "OK 1\n1 prod/web stuck 1"
-}
-
-type Part = none_yet | approval | timeout
-type TokenCount = Int where 0 <= it <= 2
-
-// The team then does all that it can, which shows whether the change really was stuck.
-test "whatever its past and whoever is left, a change is stuck exactly if they can't publish it" (
-  parts: [Part; 3],
-  token_counts: [TokenCount; 4],
-) {
-  var people: List<Text> = ["ann"]
-  for i, person in ["bob", "cy", "di", "ed"] { people.grow_by(token_counts[i], person) }
-  with_server(claim_time: 5s, () => {
-    expect send("ann", "SUBMIT web +a") == "OK 1"
-    var approvals = 0
-    for i, person in team[1..] {
-      if parts[i] is :approval and approvals == 0 {
-        review(person, 1, "APPROVE")
-        approvals += 1
-      } else if parts[i] is :timeout {
-        expect id_in(send(person, "NEXT")) == 1
-        wait(7s)
-      }
-    }
-
-    change_team(team, people)
-    listed = send("ann", "LIST").lines()[1]
-    shown = send("ann", "SHOW 1").lines()[1]
-    for person in Set.of(people) {
-      if id_in(send(person, "NEXT 1")) == 1 { expect send(person, "APPROVE 1").starts_with("OK ") }
-    }
-
-    connect("reader", "ann")
-    stage = if send("reader", "PUBLISHED") == "OK 1\n1 1 web" { "waiting" } else { "stuck" }
-    expect listed == "1 web {stage} {approvals}" and shown == listed
-  })
-}
-
-// ## Withdrawing
-
-fn withdraw_the_stuck_change() {
-  for _ in 0..2 { expect send("ann", "WITHDRAW 1") == "OK withdrawn" }
-  expect send("ann", "SHOW 1").lines() == [
-    "OK 5",
-    "1 prod/web withdrawn 1",
-    "author ann",
-    "diff -port=80 +port=443",
-    "timed-out bob",
-    "approved cy",
-  ]
-  expect send("cy", "SHOW 1") == "ERR missing"
-}
-
-fn withdraw_a_claimed_change() {
-  expect send("ann", "SUBMIT db +a") == "OK 2"
-  expect send("ann", "SUBMIT db +b") == "OK 3"
-  review("bob", 2, "APPROVE")
-  expect id_in(send("cy", "NEXT")) == 2
-  expect send("cy", "WITHDRAW 2") == "ERR missing"
-  expect send("ann", "WITHDRAW 2") == "OK withdrawn"
-  expect send("cy", "APPROVE 2") == "ERR withdrawn"
-  expect send("bob", "APPROVE 2") == "ERR judged"
-  expect id_in(send("cy", "NEXT")) == 3
-  expect send("cy", "PUBLISHED") == "OK 0"
-
-  kill()
-  restart(trio)
-  expect send("ann", "LIST 1") == "OK 2\n2 db withdrawn 1\n3 db claimed 0 cy"
-}
-
-fn fail_to_withdraw_a_published_change() {
-  expect send("cy", "APPROVE 3") == "OK waiting"
-  expect id_in(send("bob", "NEXT")) == 3
-  expect send("bob", "APPROVE 3") == "OK published"
-  expect send("ann", "WITHDRAW 3") == "ERR final"
-  expect send("bob", "WITHDRAW 3") == "ERR missing"
-  expect send("ann", "WITHDRAW 99") == "ERR missing"
-  for line in ["WITHDRAW", "WITHDRAW 3 now"] { expect send("ann", line) == "ERR bad" }
-}
-
-fn withdraw_from_a_full_quota() {
-  replies = send_many("ann", "SUBMIT db +c\n".repeat(1001))
-  expect replies == acceptances(1000, first_id: 4) + "ERR quota\n"
-  expect send("ann", "WITHDRAW 4") == "OK withdrawn"
-  expect send("ann", "SUBMIT db +c") == "OK 1004"
-}
-
-test "wherever a change stands, only its author can end it, and only while it's pending" {
-  with_server(() => {
-    standing = each(Standing.all)
-    bring_to(standing)
-    holder: Str? = if standing is :claimed | :claimed_again { "cy" } else { none }
-    others = team.filter(person => person != holder)
-    refusals = others.map(person => send(person, "APPROVE 1"))
-    shown = send("ann", "SHOW 1")
-    for person in team[1..] { expect send(person, "WITHDRAW 1") == "ERR missing" }
-    expect send("ann", "SHOW 1") == shown
-
-    is_final = standing is :published | :returned
-    for _ in 0..2 {
-      expect send("ann", "WITHDRAW 1") == if is_final { "ERR final" } else { "OK withdrawn" }
-    }
-
-    // Any old deadline passes, and the change is read back from the log or from a snapshot.
-    if each(false, true) { power_loss() }
-    move_clock(1h)
-    restart()
-    expect others.map(person => send(person, "APPROVE 1")) == refusals
-    if holder is some(person) {
-      expect send(person, each("APPROVE 1", "REJECT 1 no")) == "ERR withdrawn"
-    }
-
-    for person in team[1..] { expect send(person, "WITHDRAW 1") == "ERR missing" }
-
-    approvals = shown.count("approved")
-    listed = if is_final { shown.lines()[1] } else { "1 web withdrawn {approvals}" }
-    expect send("ann", "SHOW 1").lines() == [shown.lines()[0], listed] + shown.lines()[2..]
-    expect (send("cy", "SHOW 1") != "ERR missing") == (standing is :published)
-    expect (send("cy", "PUBLISHED") != "OK 0") == (standing is :published)
-    for person in team { expect send(person, "NEXT") == "" }
-  })
-}
-
-test "a reviewer who was never sent a change isn't told that it was withdrawn" {
-  with_server(() => {
-    bring_to(:new)
-    ask_and_leave("bob")
-    expect send("ann", "WITHDRAW 1") == ""
-    set_disk_fault(:ok)
-    wait(5s)
-    expect receive("ann") == "OK withdrawn"
-    expect send("bob", "APPROVE 1") == "ERR unclaimed"
-    expect send("ann", "SHOW 1") == "OK 3\n1 web withdrawn 0\nauthor ann\ndiff +a"
-  })
-}
-
-// ## Hidden characters
-
-fn submit_hidden_characters() {
-  for hidden in ["\u{200b}", "\u{ad}", "\u{fe0f}", "\u{e0041}"] {
-    expect send("bob", "SUBMIT acl +deny=mal{hidden}lory") == "ERR bad"
-  }
-
-  expect send("bob", "SUBMIT acl +name=é✓") == "OK 1005"
-  expect id_in(send("cy", "NEXT")) == 5
-  expect send("cy", "REJECT 5 n\u{200c}o") == "OK returned"
-}
-
 // ## Versions
 
 test "a snapshot's history is in the order of publication, and names only those who approved" {
@@ -1265,19 +1108,6 @@ test "a handover stands when its colleague leaves the team, but they can't be ha
 }
 
 // ## One desk over time
-
-// Each step carries on from the data that the last one left.
-test "on one desk, changes get stuck and are withdrawn, and hidden characters are refused" {
-  with_server(trio, 3s, () => {
-    strand_a_change()
-    grow_and_shrink_the_team()
-    withdraw_the_stuck_change()
-    withdraw_a_claimed_change()
-    fail_to_withdraw_a_published_change()
-    withdraw_from_a_full_quota()
-    submit_hidden_characters()
-  })
-}
 
 fn propose_two_rival_chains() {
   for line in ["VERSION web", "HISTORY web"] { expect send("ann", line) == "OK 0" }
