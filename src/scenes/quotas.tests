@@ -1,6 +1,9 @@
 // Nobody may have, or have first submitted, more than 1,000 pending changes.
-import server/scenarios
-import ./helpers { acceptances, id_in, review, send, send_many, set_up_rivals, with_server }
+import server/scenarios { kill }
+import ./helpers {
+  acceptances, hand_out, id_in, quintet, restart, review, send, send_many, set_up_rivals,
+  submit_many, with_server,
+}
 
 with scenarios
 
@@ -24,5 +27,28 @@ test "only pending changes count toward a quota, so a withdrawal makes room" {
     expect send("ann", "SUBMIT db +c") == "OK 1005"
     expect send("bob", "SUBMIT db +c") == "OK 1006"
     expect id_in(send("cy", "NEXT")) == 6
+  })
+}
+
+test "a change that's handed over counts against its submitter until it ends" {
+  with_server(quintet, 15m, () => {
+    expect send("ann", "PROPOSE web 0 +a") == "OK 1"
+    expect send("ann", "HANDOVER 1 bob") == "OK bob"
+    expect send("bob", "WITHDRAW 1") == "OK withdrawn"
+
+    submit_many("ann", 1000, first_id: 2)
+    hand_out(first_id: 2, count: 1000)
+    expect send("ann", "LIST") == "OK 0"
+    for line in ["SUBMIT db +x", "PROPOSE web 0 +x"] { expect send("ann", line) == "ERR quota" }
+    expect send("ann", "PROPOSE web 7 +x") == "ERR stale"
+    expect send("bob", "PROPOSE web 0 +y") == "OK 1002"
+    expect send("bob", "HANDOVER 1002 ann") == "OK ann"
+
+    kill()
+    restart(quintet)
+    expect send("ann", "FOLLOW 1002 +z") == "ERR quota"
+    expect send("cy", "WITHDRAW 3") == "OK withdrawn"
+    expect send("ann", "FOLLOW 1002 +z") == "OK 1003"
+    expect send("ann", "SUBMIT db +x") == "ERR quota"
   })
 }
