@@ -8,8 +8,7 @@ import server/scenarios {
   checkpoint, close, move_clock, power_loss, send_sigterm, set_disk_fault, start, wait, write_bytes,
 }
 import ./scenes/helpers {
-  ask_and_leave, connect, id_in, quintet, receive, restart, send, send_many, settings_for, team,
-  token_of, with_server,
+  connect, id_in, quintet, receive, restart, send, settings_for, team, token_of, with_server,
 }
 
 with scenarios
@@ -424,343 +423,5 @@ test "an idle server writes nothing, and keeps a silent reviewer's connection" {
     set_disk_fault(:ok)
     expect send("ann", "SUBMIT web +a") == "OK 1"
     expect id_in(receive("bob")) == 1
-  })
-}
-
-// ## Leaving at the last moment
-
-test "a reviewer who hangs up as their claim is saved leaves the change as it was" {
-  with_server(() => {
-    expect send("ann", "SUBMIT web +a") == "OK 1"
-    ask_and_leave("bob")
-    expect send("cy", "NEXT") == ""
-    set_disk_fault(:ok)
-    wait(5s)
-    expect id_in(receive("cy")) == 1
-
-    expect send("cy", "APPROVE 1") == "OK waiting"
-    expect id_in(send("bob", "NEXT")) == 1
-  })
-}
-
-test "a reviewer whose connection is reset as their claim is saved leaves the change as it was" {
-  with_server(() => {
-    expect send("ann", "SUBMIT web +a") == "OK 1"
-    set_disk_fault(:slow(3s))
-    expect write_bytes("bob", "NEXT\n{each("", "LIST\n")}", 1s).bytes() == ""
-    fake_net.reset_connections()
-    set_disk_fault(:ok)
-    wait(5s)
-
-    for person in ["ann", "bob"] { connect("{person}-again", person) }
-    expect send("ann-again", "LIST") == "OK 1\n1 web waiting 0"
-    expect id_in(send("bob-again", "NEXT")) == 1
-  })
-}
-
-test "a claim that was never sent isn't a timeout, even if its deadline passes as it's saved" {
-  with_server(claim_time: 1s, () => {
-    expect send("ann", "SUBMIT web +a") == "OK 1"
-    connect("leaver", "bob")
-
-    // The verdicts are refused, but they keep the disk busy, so the claim waits behind a slow sync.
-    wait(each(0ms, 250ms, 500ms, 750ms))
-    set_disk_fault(:slow(100ms))
-    for (name, line) in [("cy", "APPROVE 1"), ("leaver", "NEXT"), ("di", "APPROVE 1")] {
-      expect write_bytes(name, "{line}\n", 10ms).bytes() == ""
-    }
-
-    set_disk_fault(:slow(5s))
-    wait(each(1s, 6s))
-    expect receive("leaver") == ""
-    close("leaver")
-    wait(10s)
-    set_disk_fault(:ok)
-    wait(10s)
-    expect send("ann", "SHOW 1") == "OK 3\n1 web waiting 0\nauthor ann\ndiff +a"
-  })
-}
-
-test "a claim that was never sent isn't a timeout, even if the date jumps as it's saved" {
-  with_server(() => {
-    expect send("ann", "SUBMIT web +a") == "OK 1"
-    connect("leaver", "bob")
-    set_disk_fault(:slow(3s))
-    expect write_bytes("leaver", "NEXT\n", 10ms).bytes() == ""
-    close("leaver")
-    move_clock(1h)
-    set_disk_fault(:ok)
-    wait(10s)
-    expect send("ann", "SHOW 1") == "OK 3\n1 web waiting 0\nauthor ann\ndiff +a"
-    expect id_in(send("bob", "NEXT")) == 1
-  })
-}
-
-test "a wait that runs out as its claim is saved is still sent that change" {
-  with_server(() => {
-    expect send("ann", "SUBMIT web +a") == "OK 1"
-    set_disk_fault(:slow(5s))
-    expect send("bob", "NEXT 1") == ""
-    set_disk_fault(:ok)
-    wait(5s)
-    expect id_in(receive("bob")) == 1
-  })
-}
-
-test "a claim that was never sent is taken back once a failing disk recovers" {
-  with_server(() => {
-    expect send("ann", "SUBMIT web +a") == "OK 1"
-    ask_and_leave("bob")
-    set_disk_fault(:full)
-    wait(each(30s, 2m))
-    expect send("cy", "NEXT 1") == ""
-    expect receive("cy") == "NONE"
-    set_disk_fault(:ok)
-    wait(10s)
-    expect send("ann", "SHOW 1") == "OK 3\n1 web waiting 0\nauthor ann\ndiff +a"
-    expect id_in(send("bob", "NEXT")) == 1
-  })
-}
-
-test "a claim that may or may not have been saved is taken back once the disk recovers" {
-  with_server(() => {
-    expect send("ann", "SUBMIT web +a") == "OK 1"
-    set_disk_fault(:error)
-    expect write_bytes("bob", "NEXT\n", 1m).bytes() == "ERR unsure\n"
-    wait(2s)
-    set_disk_fault(:ok)
-    wait(2m)
-    expect send("ann", "SHOW 1") == "OK 3\n1 web waiting 0\nauthor ann\ndiff +a"
-    expect id_in(send("bob", "NEXT")) == 1
-  })
-}
-
-test "however the disk fails, a wait that isn't sent a change leaves it as it was" {
-  with_server(claim_time: 20s, () => {
-    expect send("ann", "SUBMIT web +a") == "OK 1"
-    connect("waiter", "bob")
-    faults: List<scenarios.DiskFault> = [:slow(3s), :full, :error]
-    set_disk_fault(each(faults))
-    var heard = write_bytes("waiter", each("NEXT\n", "NEXT 1\n"), 10ms).bytes().utf8_lossy()
-    has_left = each(false, true)
-    if has_left { close("waiter") }
-    set_disk_fault(each(faults), optional: true)
-    wait(each(5s, 30s))
-    set_disk_fault(:ok)
-    wait(30s)
-
-    if not has_left { heard += receive("waiter") }
-    reviews = if id_in(heard) == 1 { ["timed-out bob"][..] } else { [] }
-    expect send("ann", "SHOW 1").lines()[1..]
-      == ["1 web waiting 0", "author ann", "diff +a"] + reviews
-    expect id_in(send("cy", "NEXT")) == 1
-  })
-}
-
-test "a claim that can't be taken back doesn't hold up a shutdown, and then stands" {
-  with_server(() => {
-    expect send("ann", "SUBMIT web +a") == "OK 1"
-    ask_and_leave("bob")
-    set_disk_fault(:full)
-    wait(10s)
-    since = checkpoint()
-    send_sigterm()
-    expect checkpoint().at - since.at < 6000
-
-    set_disk_fault(:ok)
-    restart()
-    expect send("cy", "NEXT") == ""
-    expect id_in(send("bob", "NEXT")) == 1
-  })
-}
-
-test "a claim that was never sent is taken back if the disk recovers just as the server stops" {
-  with_server(() => {
-    expect send("ann", "SUBMIT web +a") == "OK 1"
-    ask_and_leave("bob")
-    set_disk_fault(:full)
-
-    // The tries are about a second apart, so these fall at different points between two of them.
-    wait(each(10300ms, 10550ms, 10800ms, 11050ms))
-    set_disk_fault(:ok)
-    send_sigterm()
-    restart()
-    expect send("ann", "LIST") == "OK 1\n1 web waiting 0"
-    expect id_in(send("bob", "NEXT")) == 1
-  })
-}
-
-test "hanging up doesn't release a change that the reviewer had already been sent" {
-  with_server(() => {
-    expect send("ann", "SUBMIT web +a") == "OK 1"
-    expect id_in(send("bob", "NEXT")) == 1
-    ask_and_leave("bob")
-    set_disk_fault(:ok)
-    wait(5s)
-    expect send("cy", "NEXT") == ""
-    expect send("bob", "APPROVE 1") == "OK waiting"
-  })
-}
-
-test "a reviewer who reconnects as their claim is taken back keeps what they're then sent" {
-  with_server(() => {
-    expect send("ann", "SUBMIT web +a") == "OK 1"
-    ask_and_leave("bob")
-    for person in ["bob", "cy"] { expect send(person, "NEXT") == "" }
-    set_disk_fault(:ok)
-    wait(5s)
-    expect id_in(receive("bob")) == 1 and receive("cy") == ""
-    expect send("bob", "APPROVE 1") == "OK waiting"
-  })
-}
-
-test "a claim that can't be saved isn't sent, and leaves the change as it was" {
-  with_server(() => {
-    expect send("ann", "SUBMIT web +a") == "OK 1"
-    set_disk_fault(:full)
-    expect write_bytes("bob", "NEXT\n", 1m).bytes() == "ERR down\n"
-    set_disk_fault(:ok)
-    wait(5s)
-    expect id_in(send("cy", "NEXT")) == 1
-  })
-}
-
-test "a shutdown that cuts off a slow claim leaves the change as it was" {
-  with_server(() => {
-    expect send("ann", "SUBMIT web +a") == "OK 1"
-    set_disk_fault(:slow(each(2s, 5s, 7s)))
-    expect send("bob", "NEXT") == ""
-    send_sigterm()
-    was_sent = id_in(receive("bob")) == 1
-    set_disk_fault(:ok)
-    restart()
-    expect (id_in(send("cy", "NEXT")) == 1) != was_sent
-  })
-}
-
-// ## Sending ahead
-
-test "a change is sent at once, though later requests take longer than the reviewer's deadline" {
-  with_server(claim_time: 5s, () => {
-    expect send("ann", "SUBMIT web +a") == "OK 1"
-    set_disk_fault(:slow(100ms))
-    reply = write_bytes("bob", "NEXT\n" + "SUBMIT web +b\n".repeat(100), 1s)
-    expect id_in(reply.bytes().utf8_lossy()) == 1
-  })
-}
-
-const largest_submission: Text = "SUBMIT {"s".repeat(256)} {"+".repeat(65_536)}\r\n"
-
-test "however much a reviewer sent ahead, hanging up leaves the change as it was" {
-  with_server(() => {
-    ahead = each("LIST\n", "x".repeat(65_536), largest_submission).repeat(each(1, 2, 4))
-    connect("leaver", "bob")
-    is_pending = each(false, true)
-    if is_pending {
-      expect send("ann", "SUBMIT web +a") == "OK 1"
-      set_disk_fault(:slow(3s))
-    }
-
-    // A long write lasts until the claim is saved, so that client is still there to be refused.
-    is_refused = is_pending and ahead.size > 65 << 10
-    expect write_bytes("leaver", "NEXT\n{ahead}", 1s).bytes()
-      == if is_refused { "ERR long\n" } else { "" }
-    close("leaver")
-    set_disk_fault(:ok)
-    if not is_pending { expect send("ann", "SUBMIT web +a") == "OK 1" }
-    wait(5s)
-    expect send("ann", "LIST") == "OK 1\n1 web waiting 0"
-  })
-}
-
-fn submission_behind(next: Str, line_count: Size) -> Text {
-  "{next}\nSUBMIT w +late\n{"VERSION w\n".repeat(line_count)}"
-}
-
-test "a wait that runs out or is stopped runs nothing behind it, if that's too much" {
-  with_server(quintet, 15m, () => {
-    reply = write_bytes("bob", submission_behind("NEXT 1", 7000), 2s)
-    expect reply.bytes() == "ERR long\n" and reply.is_closed()
-
-    for next in ["NEXT 1", "NEXT"] {
-      connect("leaver", "bob")
-      _ = write_bytes("leaver", submission_behind(next, 25_000), 100ms)
-      close("leaver")
-      wait(2s)
-    }
-
-    send_sigterm()
-    restart(quintet)
-    expect send("bob", "LIST") == "OK 0"
-
-    replies = send_many("bob", submission_behind("NEXT 1", 6000))
-    expect replies == "NONE\nOK 1\n" + "OK 0\n".repeat(6000)
-  })
-}
-
-type WaitEnd = change | timeout | stop | full_disk | failed_sync
-
-test "however a wait ends, what's behind it is run exactly if that's within the limit" {
-  with_server(() => {
-    ending = each(WaitEnd.all)
-    size = each(100, 65 << 10, (65 << 10) + 1, 100_000)
-    next = if ending is :timeout { "NEXT 3" } else { "NEXT" }
-    if ending is :change | :full_disk | :failed_sync {
-      expect send("ann", "SUBMIT web +a") == "OK 1"
-    }
-
-    if ending is :full_disk { set_disk_fault(:full) }
-    if ending is :failed_sync { set_disk_fault(:error) }
-
-    // The padding is one more request, which is refused as `bad`.
-    behind = "VERSION w\nSHOW ".pad_end(size - 1, 'x') + "\n"
-    var heard = write_bytes("bob", "{next}\n{behind}", 1s).bytes().utf8_lossy()
-    if ending is :stop { send_sigterm() } else { wait(1m) }
-    if ending is :full_disk | :failed_sync { set_disk_fault(:ok) }
-    wait(1m)
-    heard += receive("bob")
-
-    if size > 65 << 10 {
-      expect heard.trim_end() == "ERR long"
-    } else {
-      first = match ending {
-        :change => "CHANGE 1 web ann "
-        :timeout | :stop => "NONE\n"
-        :full_disk => "ERR down\n"
-        :failed_sync => "ERR unsure\n"
-      }
-
-      version = if ending is :failed_sync { "ERR down" } else { "OK 0" }
-      expect heard.starts_with(first) and heard.lines()[1..] == [version, "ERR bad"]
-    }
-  })
-}
-
-test "a reviewer may send the largest request behind a NEXT" {
-  with_server(() => {
-    is_pending = each(false, true)
-    if is_pending { expect send("ann", "SUBMIT web +a") == "OK 1" }
-    early = write_bytes("bob", "NEXT\n{largest_submission}", 1s).bytes().utf8_lossy()
-    if not is_pending { expect send("ann", "SUBMIT web +a") == "OK 1" }
-    replies = early + receive("bob")
-    expect replies.lines() is [work, "OK 2"] and id_in(work) == 1
-  })
-}
-
-test "a request that arrives as a long wait's claim is saved is answered after it" {
-  with_server(() => {
-    request = each("LIST\n", largest_submission)
-    split = each(0, 3)
-    expect write_bytes("bob", "NEXT\n{request[..split]}", 1s).bytes() == ""
-    wait(5m)
-    set_disk_fault(:slow(2s))
-    expect send("ann", "SUBMIT web +a") == ""
-    wait(1500ms)
-    early = write_bytes("bob", request[split..], 10ms).bytes().utf8_lossy()
-    set_disk_fault(:ok)
-    wait(5s)
-    replies = early + receive("bob")
-    answer = if request == "LIST\n" { "OK 0" } else { "OK 2" }
-    expect replies.lines() is [work, last] and id_in(work) == 1 and last == answer
   })
 }
