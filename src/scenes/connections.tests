@@ -19,6 +19,26 @@ test "nothing is run for a client without a valid token" {
   })
 }
 
+test "a token that's too long can't sign in, but its owner is still one of the team" {
+  scenarios.run(main.main, autostart: false, () => {
+    longest = "b".repeat(1019)
+    too_long = "c".repeat(1100)
+    start([
+      "TOKENS=ann:{token_of("ann")},bob:{longest},cy:{too_long}",
+      "--listen",
+      "127.0.0.1:8090",
+    ])
+    expect send("bob", "AUTH {longest}") == "OK bob"
+    reply = write_bytes("cy", "AUTH {too_long}\n", 1s)
+    expect reply.bytes() == "ERR long\n" and reply.is_closed()
+
+    // Without cy, this would be stuck.
+    connect("ann", "ann")
+    expect send("ann", "SUBMIT web +a") == "OK 1"
+    expect send("ann", "LIST") == "OK 1\n1 web waiting 0"
+  })
+}
+
 // ## The minute to sign in
 
 // Waits until this long after `since`.

@@ -1,6 +1,7 @@
 // Data that older builds saved still opens.
 import codec
-import server/scenarios { power_loss, start }
+import time
+import server/scenarios { checkpoint, move_clock, power_loss, start }
 import ../main
 import ./helpers { connect, id_in, quintet, restart, review, send, settings_for, team, trio }
 
@@ -9,6 +10,9 @@ with scenarios
 // Each of the log's two files begins with a header of this many bytes. In the file that's in use,
 // that's line breaks and then the first line of its records.
 const header_size = 64
+
+// A scene's date is moved back to this, so that a claim in the old data still has time to run.
+const upgraded_at = "2027-01-07T19:21:00Z"
 
 // Like `with_server`, but starts on the data folder that an older build left. `records` is its log
 // in hex, without the line breaks that pad the header.
@@ -19,6 +23,8 @@ fn with_old_data(records: [Text], people: [Text], claim_time: Duration = 15m, sc
   scenarios.run(main.main, autostart: false, () => {
     scenarios.write_file("data/state_machine.0", "\n{"-".repeat(header_size - 2)}\n")
     scenarios.write_file("data/state_machine.1", concat([padding, saved]))
+    date = time.parse(upgraded_at) else panic("that's a date")
+    move_clock(date - Moment.from_ms(checkpoint().at))
     start(settings_for(people, claim_time))
     for person in people { connect(person, person) }
     scenario()
@@ -107,5 +113,33 @@ test "someone whom an older build let over the quota keeps their changes, and ha
     expect send("ann", "SUBMIT db +x") == "ERR quota"
     expect send("bob", "WITHDRAW 2") == "OK withdrawn"
     expect send("ann", "SUBMIT db +x") == "OK 1002"
+  })
+}
+
+// What a build with all of these requests saved, after ann had sent `PROPOSE web 0 +a`,
+// `FOLLOW 1 +b`, `FOLLOW 2 +c` and `HANDOVER 2 di`, bob and cy had published change 1, and bob had
+// taken change 2.
+const claimed_follower_records: List<Text> = [
+  "33323134343131383332202332203234380a0a3338343336393132383320302052c120",
+  "7388b0027712398f2ea104a976f42cf57ffae0c0c13be04377656200422b6143616e6e",
+  "a202d68b62fbbbc174a0e043626f62c174a0e0426379c1207388b0027712398f2ea104",
+  "a976f42cf57ffa43616e6ec296bc43626f621e64c438f17f6406014377656201422b62",
+  "42646960c1207388b0027712398f2ea104a976f42cf57ffae0c0ee3402437765620242",
+  "2b6343616e6e60c117b5010a0a323138343231333439362031200a",
+]
+
+test "a reviewer keeps their claim through an upgrade, with the same deadline" {
+  with_old_data(claimed_follower_records, team, () => {
+    expect send("bob", "NEXT") == "CHANGE 2 web di 2027-01-07T19:35:30.917476Z +b"
+    expect send("bob", "SHOW 2").lines() == [
+      "OK 6",
+      "2 web claimed 0 bob",
+      "author di",
+      "submitted-by ann",
+      "diff +b",
+      "base 1",
+      "follows 1",
+    ]
+    expect send("ann", "LIST") == "OK 2\n1 web published 2\n3 web blocked 0"
   })
 }

@@ -4,7 +4,9 @@ import time
 import server/scenarios {
   checkpoint, close, move_clock, power_loss, send_sigterm, set_disk_fault, wait, write_bytes,
 }
-import ./helpers { connect, id_in, receive, restart, send, team, with_server }
+import ./helpers {
+  bring_to, change_team, connect, id_in, receive, restart, send, send_many, team, with_server,
+}
 
 with scenarios
 
@@ -200,5 +202,38 @@ test "an idle server writes nothing, and keeps a silent reviewer's connection" {
     set_disk_fault(:ok)
     expect send("ann", "SUBMIT web +a") == "OK 1"
     expect id_in(receive("bob")) == 1
+  })
+}
+
+// ## When the team changes
+
+test "someone who's renamed is a new person, who may review their old change" {
+  with_server(claim_time: 15m, () => {
+    bring_to(:approved)
+    change_team(team, ["anne", "cy", "di"], 15m)
+    expect send("anne", "LIST") == "OK 0"
+    expect send("anne", "WITHDRAW 1") == "ERR missing"
+    expect id_in(send("anne", "NEXT")) == 1
+    expect send("anne", "APPROVE 1") == "OK published"
+    expect send("anne", "HISTORY web") == "OK 1\n1 1 ann bob anne"
+  })
+}
+
+test "a claim stands when its reviewer is removed, and a shorter claim time doesn't end it" {
+  with_server(claim_time: 15m, () => {
+    bring_to(:new)
+    expect id_in(send("bob", "NEXT")) == 1
+    change_team(team, ["ann", "cy", "di"], 1s)
+    expect send_many("cy", "NEXT 3\n") == "NONE\n"
+    expect send("ann", "LIST") == "OK 1\n1 web claimed 0 bob"
+  })
+}
+
+test "a reviewer can reject the change of an author who has been removed" {
+  with_server(() => {
+    bring_to(:new)
+    change_team(team, ["bob", "cy", "di"])
+    expect id_in(send("bob", "NEXT")) == 1
+    expect send("bob", "REJECT 1 ann has left") == "OK returned"
   })
 }

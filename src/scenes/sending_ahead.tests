@@ -1,6 +1,9 @@
 // Requests that a client sends behind a NEXT.
+import server/listener
 import server/scenarios { close, send_sigterm, set_disk_fault, wait, write_bytes }
-import ./helpers { connect, id_in, quintet, receive, restart, send, send_many, with_server }
+import ./helpers {
+  connect, id_in, quintet, receive, restart, send, send_many, token_of, with_server,
+}
 
 with scenarios
 
@@ -126,5 +129,24 @@ test "a request that arrives as a long wait's claim is saved is answered after i
     replies = early + receive("bob")
     answer = if request == "LIST\n" { "OK 0" } else { "OK 2" }
     expect replies.lines() is [work, last] and id_in(work) == 1 and last == answer
+  })
+}
+
+test "a client that closes only its sending side has hung up, so nothing behind its wait is run" {
+  with_server(claim_time: 15m, () => {
+    :ok(socket) = Net.connect("127.0.0.1", scenarios.port) else panic("it's listening")
+    var leaver = listener.wrap_outgoing(socket.id(), 5s)
+    leaver.send("AUTH {token_of("bob")}\n")
+    expect leaver.read_line(100) == "OK bob"
+    leaver.send("NEXT\nSUBMIT db +late\n")
+    leaver.flush()
+    Net.shutdown(socket)
+    expect leaver.read_some(100) fails :closed
+
+    expect send("ann", "SUBMIT web +a") == "OK 1"
+    expect send("ann", "LIST") == "OK 1\n1 web waiting 0"
+    connect("bob-again", "bob")
+    expect send("bob-again", "LIST") == "OK 0"
+    expect id_in(send("bob-again", "NEXT")) == 1
   })
 }

@@ -1,6 +1,6 @@
 // A change is stuck when the team has too few people left to approve it.
-import server/scenarios { wait }
-import ./helpers { change_team, connect, id_in, review, send, team, trio, with_server }
+import server/scenarios { send_sigterm, wait }
+import ./helpers { change_team, connect, id_in, restart, review, send, team, trio, with_server }
 
 with scenarios
 
@@ -33,6 +33,24 @@ test "a stuck change is still given out, waits again for a new person, and can b
       "approved cy",
     ]
     expect send("cy", "SHOW 1") == "ERR missing"
+  })
+}
+
+test "a deadline that passes during an outage leaves a change stuck in a team of three" {
+  with_server(trio, 3s, () => {
+    expect send("ann", "PROPOSE web 0 +a") == "OK 1"
+    expect send("ann", "FOLLOW 1 +b") == "OK 2"
+    expect id_in(send("bob", "NEXT")) == 1
+    send_sigterm()
+    wait(5s)
+    restart(trio)
+    wait(2s)
+    expect send("ann", "LIST") == "OK 2\n1 web stuck 0\n2 web blocked 0"
+
+    expect send("ann", "WITHDRAW 1") == "OK withdrawn"
+    expect send("ann", "LIST") == "OK 2\n1 web withdrawn 0\n2 web stale 0"
+    expect send("ann", "PROPOSE web 0 +a") == "OK 3"
+    expect id_in(send("bob", "NEXT")) == 3
   })
 }
 
