@@ -179,10 +179,6 @@ fn mark_stale(edit model: List<Entry>, id: Id) {
   }
 }
 
-fn history_in(model: [Entry], published: [Id], snapshot: Snapshot) -> List<Id> {
-  published.filter(id => model[id - 1].snapshot == snapshot)
-}
-
 fn Entry.expect_matches(self, actual: Change, model: [Entry], now: Moment) {
   stage: change.Stage = if @holder is some(person) {
     :claimed(person.name, now + 1s * @seconds_left)
@@ -207,31 +203,148 @@ fn Entry.expect_matches(self, actual: Change, model: [Entry], now: Moment) {
   expect actual.snapshot == @snapshot and actual.base == @base and actual.follows == @follows
 }
 
-fn hand_over_in_both(
-  edit desk: Desk,
-  edit model: List<Entry>,
-  person: Person,
-  id: Id,
-  colleague: Person,
-) {
-  if colleague == person {
-    expect desk.hand_over(person.name, id, colleague.name) fails :bad
-  } else if model.get(id - 1)?.author != person {
-    expect desk.hand_over(person.name, id, colleague.name) fails :missing
-  } else if not model[id - 1].is_pending() {
-    expect desk.hand_over(person.name, id, colleague.name) fails :final
-  } else if model[id - 1].holder == colleague or model[id - 1].approvers.has(colleague) {
-    expect desk.hand_over(person.name, id, colleague.name) fails :reviewer
-  } else {
-    desk.hand_over(person.name, id, colleague.name)
-    model[id - 1].author = colleague
+// A desk and its model. Each action below is taken in both, and expects them to answer alike.
+type Trial {
+  desk: Desk = Desk.new(),
+  model: List<Entry> = [],
+  published: List<Id> = [],  // According to the model.
+  now: Moment = start,
+}
+
+fn Trial.history(self, snapshot: Snapshot) -> List<Id> {
+  @published.filter(id => @model[id - 1].snapshot == snapshot)
+}
+
+fn Trial.index_held_by(self, person: Person) -> Int? {
+  @model.find_where(entry => entry.holder == person)
+}
+
+fn Trial.submit(edit self, person: Person, snapshot: Snapshot) {
+  @model.push(Entry { author: person, submitter: person, snapshot })
+  expect @desk.submit(person.name, snapshot, "+a") == @model.size
+}
+
+fn Trial.propose(edit self, person: Person, snapshot: Snapshot) {
+  version = @history(snapshot).size
+  for base in 0..=version + 1 {
+    if base != version {
+      expect @desk.propose(person.name, snapshot, base, "+a") fails :stale
+    }
   }
+
+  @model.push(Entry { author: person, submitter: person, snapshot, base: version })
+  expect @desk.propose(person.name, snapshot, version, "+a") == @model.size
+}
+
+// If the change isn't this person's, its author tries after them.
+fn Trial.follow(edit self, person: Person, id: Id) {
+  if @model.get(id - 1)?.author != person {
+    expect @desk.follow(person.name, id, "+a") fails :missing
+  }
+
+  followed = copy (@model.get(id - 1) else return)
+  author = followed.author
+  if followed.base is not some(base) {
+    expect @desk.follow(author.name, id, "+a") fails :unversioned
+  } else if followed.is_pending() or @history(followed.snapshot).last() == id {
+    snapshot = followed.snapshot
+    @model.push(Entry { author, submitter: author, snapshot, base: base + 1, follows: id })
+    expect @desk.follow(author.name, id, "+a") == @model.size
+  } else {
+    expect @desk.follow(author.name, id, "+a") fails :stale
+  }
+}
+
+fn Trial.ask(edit self, person: Person) {
+  held = @index_held_by(person)
+  found = held else @model.find_where(entry => entry.is_open_to(person, @model))
+  expect @desk.ask(person.name, @now) == found.map(index => Id(index + 1))
+  if held is none and found is some(index) {
+    @model[index].holder = person
+    @model[index].seen_by.push(person)
+    @model[index].seconds_left = 10
+  }
+}
+
+// This mustn't leave a trace, so the model does nothing.
+fn Trial.ask_and_leave(edit self, person: Person) {
+  if @index_held_by(person) is none and @desk.ask(person.name, @now) is some(id) {
+    @desk.take_back(person.name, id)
+  }
+}
+
+// Tries the verdict on every change, and only the one that they have takes it.
+fn Trial.judge(edit self, person: Person, verdict: Verdict) {
+  held = @index_held_by(person)
+  for index, entry in @model {
+    if index == held { continue }
+    expect @desk.judge(person.name, index + 1, verdict, @now) fails refusal
+      and (refusal is :withdrawn) == (entry.taken_from == person and entry.is_withdrawn)
+      and (refusal is :stale) == (entry.taken_from == person and entry.is_stale)
+  }
+
+  index = held else return
+  @desk.judge(person.name, index + 1, verdict, @now)
+  edit entry = @model[index]
+  entry.holder = none
+  if verdict is :approved(_) { entry.approvers.push(person) } else { entry.is_rejected = true }
+  if entry.approvers.size == 2 { @published.push(index + 1) }
+  if not entry.is_pending() { mark_stale(edit @model, index + 1) }
+}
+
+fn Trial.withdraw(edit self, person: Person, id: Id) {
+  if @model.get(id - 1)?.author != person {
+    expect @desk.withdraw(person.name, id) fails :missing
+    return
+  }
+
+  edit entry = @model[id - 1]
+  if entry.is_rejected or entry.approvers.size == 2 or entry.is_stale {
+    expect @desk.withdraw(person.name, id) fails :final
+  } else {
+    @desk.withdraw(person.name, id)
+    entry.is_withdrawn = true
+    if entry.holder.take() is some(holder) { entry.taken_from = holder }
+    mark_stale(edit @model, id)
+  }
+}
+
+fn Trial.hand_over(edit self, person: Person, id: Id, colleague: Person) {
+  if colleague == person {
+    expect @desk.hand_over(person.name, id, colleague.name) fails :bad
+  } else if @model.get(id - 1)?.author != person {
+    expect @desk.hand_over(person.name, id, colleague.name) fails :missing
+  } else if not @model[id - 1].is_pending() {
+    expect @desk.hand_over(person.name, id, colleague.name) fails :final
+  } else if @model[id - 1].holder == colleague or @model[id - 1].approvers.has(colleague) {
+    expect @desk.hand_over(person.name, id, colleague.name) fails :reviewer
+  } else {
+    @desk.hand_over(person.name, id, colleague.name)
+    @model[id - 1].author = colleague
+  }
+}
+
+fn Trial.wait(edit self) {
+  @now += 5s
+  @desk.expire_claims(@now)
+  for edit entry in @model {
+    entry.seconds_left -= 5
+    if entry.seconds_left == 0 { entry.holder = none }
+  }
+}
+
+// Compares every change, the published list, this person's list and this snapshot's history.
+fn Trial.expect_agreement(self, person: Person, snapshot: Snapshot) {
+  for index, entry in @model { entry.expect_matches(@desk.at(index + 1), @model, @now) }
+  expect @desk.changes_by(person.name, 0, @model.size)
+    == List.filled_by(@model.size, i => Id(i + 1)).filter(id => @model[id - 1].author == person)
+  expect @desk.published == @published
+  expect @desk.history(snapshot) == @history(snapshot)
 }
 
 // Each step is taken by one person, and asking and approving are the likeliest.
 test "the desk agrees with the model" (seed: u64) {
-  var rng = random.new(seed), desk = Desk.new(), model = List<Entry>(), now = start
-  var published = List<Id>()
+  var rng = random.new(seed), trial = Trial {}
   actions = Action.all.map(action => action)
     + [:follow, :follow]
     + List.filled(6, Action.ask)
@@ -239,113 +352,24 @@ test "the desk agrees with the model" (seed: u64) {
   for _ in 0..265 {
     person = Person.all[rng.below(Person.all.size)]
     snapshot = snapshots[rng.below(snapshots.size)]
-    held = model.find_where(entry => entry.holder == person)
-    action = actions[rng.below(actions.size)]
-    match action {
-      :submit => {
-        model.push(Entry { author: person, submitter: person, snapshot })
-        expect desk.submit(person.name, snapshot, "+a") == model.size
+    unused_id = trial.model.size + 1  // This is tried as well as those that are in use.
+    match actions[rng.below(actions.size)] {
+      :submit => trial.submit(person, snapshot)
+      :propose => trial.propose(person, snapshot)
+      :follow => trial.follow(person, 1 + rng.below(unused_id))
+      :ask => trial.ask(person)
+      :ask_and_leave => trial.ask_and_leave(person)
+      :approve => trial.judge(person, :approved(none))
+      :reject => trial.judge(person, :rejected("no"))
+      :withdraw => trial.withdraw(person, 1 + rng.below(unused_id))
+      :hand_over => for id in 1..=unused_id {
+        trial.hand_over(person, id, Person.all[rng.below(Person.all.size)])
       }
-      :propose => {
-        version = history_in(model, published, snapshot).size
-        for base in 0..=version + 1 {
-          if base != version {
-            expect desk.propose(person.name, snapshot, base, "+a") fails :stale
-          }
-        }
-
-        model.push(Entry { author: person, submitter: person, snapshot, base: version })
-        expect desk.propose(person.name, snapshot, version, "+a") == model.size
-      }
-      :follow => {
-        id = 1 + rng.below(model.size + 1)
-        if model.get(id - 1)?.author != person {
-          expect desk.follow(person.name, id, "+a") fails :missing
-        }
-
-        followed = copy (model.get(id - 1) else continue)
-        author = followed.author
-        if followed.base is not some(base) {
-          expect desk.follow(author.name, id, "+a") fails :unversioned
-        } else if followed.is_pending()
-            or history_in(model, published, followed.snapshot).last() == id {
-          model.push(Entry {
-            author,
-            submitter: author,
-            snapshot: followed.snapshot,
-            base: base + 1,
-            follows: id,
-          })
-
-          expect desk.follow(author.name, id, "+a") == model.size
-        } else {
-          expect desk.follow(author.name, id, "+a") fails :stale
-        }
-      }
-      :ask => {
-        found = held else model.find_where(entry => entry.is_open_to(person, model))
-        expect desk.ask(person.name, now) == found.map(index => Id(index + 1))
-        if held is none and found is some(index) {
-          model[index].holder = person
-          model[index].seen_by.push(person)
-          model[index].seconds_left = 10
-        }
-      }
-      :ask_and_leave => if held is none and desk.ask(person.name, now) is some(id) {
-        desk.take_back(person.name, id)
-      }
-      :approve | :reject => {
-        verdict: Verdict = if action is :approve { :approved(none) } else { :rejected("no") }
-        for index, entry in model {
-          if index == held { continue }
-          expect desk.judge(person.name, index + 1, verdict, now) fails refusal
-            and (refusal is :withdrawn) == (entry.taken_from == person and entry.is_withdrawn)
-            and (refusal is :stale) == (entry.taken_from == person and entry.is_stale)
-        }
-
-        if held is some(index) {
-          desk.judge(person.name, index + 1, verdict, now)
-          edit entry = model[index]
-          entry.holder = none
-          if action is :approve { entry.approvers.push(person) } else { entry.is_rejected = true }
-          if entry.approvers.size == 2 { published.push(index + 1) }
-          if not entry.is_pending() { mark_stale(edit model, index + 1) }
-        }
-      }
-      :withdraw => {
-        index = rng.below(model.size + 1)
-        if model.get(index)?.author != person {
-          expect desk.withdraw(person.name, index + 1) fails :missing
-        } else if model[index].is_rejected
-            or model[index].approvers.size == 2
-            or model[index].is_stale {
-          expect desk.withdraw(person.name, index + 1) fails :final
-        } else {
-          desk.withdraw(person.name, index + 1)
-          model[index].is_withdrawn = true
-          if model[index].holder.take() is some(holder) { model[index].taken_from = holder }
-          mark_stale(edit model, index + 1)
-        }
-      }
-      :hand_over => for id in 1..=model.size + 1 {
-        hand_over_in_both(edit desk, edit model, person, id, Person.all[rng.below(Person.all.size)])
-      }
-      :wait => {
-        now += 5s
-        desk.expire_claims(now)
-        for edit entry in model {
-          entry.seconds_left -= 5
-          if entry.seconds_left == 0 { entry.holder = none }
-        }
-      }
-      :reload => desk = desk.reloaded()
+      :wait => trial.wait()
+      :reload => trial.desk = trial.desk.reloaded()
     }
 
-    for index, entry in model { entry.expect_matches(desk.at(index + 1), model, now) }
-    expect desk.changes_by(person.name, 0, model.size)
-      == List.filled_by(model.size, i => Id(i + 1)).filter(id => model[id - 1].author == person)
-    expect desk.published == published
-    expect desk.history(snapshot) == history_in(model, published, snapshot)
+    trial.expect_agreement(person, snapshot)
   }
 }
 
