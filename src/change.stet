@@ -78,7 +78,7 @@ fn Review.is_approval(self) -> Bool {
 // What any one step leaves alone.
 pub spec fn can_become(before: Change, after: Change) -> Bool {
   // What's published is what the reviewers saw, and no review is forgotten.
-  is_same_text = after.submitter() == before.submitter()
+  keeps_submission = after.submitter() == before.submitter()
     and after.snapshot == before.snapshot
     and after.diff == before.diff
     and after.base == before.base
@@ -86,7 +86,7 @@ pub spec fn can_become(before: Change, after: Change) -> Bool {
   keeps_reviews = before.reviews.size <= after.reviews.size
     and every i in 0..before.reviews.size { after.reviews[i] == before.reviews[i] }
 
-  is_same_text and keeps_reviews and match before.stage {
+  keeps_submission and keeps_reviews and match before.stage {
     :blocked => after.reviews.size == before.reviews.size and after.stage is not :claimed(_, _)
     :waiting => after.reviews.size == before.reviews.size and after.stage is not :blocked
     // Only its holder can add a review, and nobody can take it from them.
@@ -229,13 +229,14 @@ pub spec fn Change.was_given_to(self, reviewer: Name) -> Bool {
   @is_with(reviewer) or @stage == :withdrawn(reviewer) or @stage == :stale(reviewer)
 }
 
+// A claim is overdue from the very moment of its deadline.
 pub fn Change.is_overdue(self, now: Moment) -> Bool {
   @stage is :claimed(_, deadline) and now >= deadline
 }
 
 // Whether the change is with this reviewer, and they still have time.
 pub fn Change.is_held_by(self, reviewer: Name, now: Moment) -> Bool {
-  @stage is :claimed(holder, deadline) and holder == reviewer and now < deadline
+  @stage is :claimed(holder, _) and holder == reviewer and not @is_overdue(now)
 }
 
 // Whether the change could be given to this reviewer now.
@@ -310,11 +311,8 @@ pub fn Change.take_back(edit self, reviewer: Name) {
 
 // Fails unless the change is with this reviewer, and they still have time.
 pub fn Change.check_held_by(self, reviewer: Name, now: Moment) {
-  if @stage is :claimed(holder, deadline) and holder == reviewer {
-    if now >= deadline { fail Refusal.expired }
-    return
-  }
-
+  if @is_held_by(reviewer, now) { return }
+  if @stage is :claimed(holder, _) and holder == reviewer { fail Refusal.expired }
   if @stage == :withdrawn(reviewer) { fail Refusal.withdrawn }
   if @stage == :stale(reviewer) { fail Refusal.stale }
   review = @reviews.first_where(review => review.reviewer == reviewer) else fail Refusal.unclaimed
@@ -341,7 +339,7 @@ pub fn Change.judge(edit self, reviewer: Name, verdict: Verdict, now: Moment) {
 pub fn Change.expire(edit self, now: Moment) {
   claim is_expiry_at(now, old self, self)
 
-  if @stage is :claimed(reviewer, deadline) and now >= deadline {
+  if @stage is :claimed(reviewer, _) and @is_overdue(now) {
     @reviews.push(Review { reviewer, verdict: none })
     @stage = :waiting
   }
@@ -361,8 +359,8 @@ pub fn Change.withdraw(edit self, person: Name) {
   }
 }
 
-// Whether this person has the change, or has given a verdict on it.
-pub fn Change.is_reviewed_by(self, person: Name) -> Bool {
+// An overdue claim counts until its timeout is recorded, and a timeout isn't a verdict.
+pub fn Change.is_claimed_or_judged_by(self, person: Name) -> Bool {
   (@stage is :claimed(holder, _) and holder == person)
     or @reviews.any(review => review.reviewer == person and review.verdict is not none)
 }
@@ -370,11 +368,11 @@ pub fn Change.is_reviewed_by(self, person: Name) -> Bool {
 pub fn Change.hand_over(edit self, colleague: Name) {
   require @is_pending()
 
-  claim succeeds == not (old self).is_reviewed_by(colleague)
+  claim succeeds == not (old self).is_claimed_or_judged_by(colleague)
   claim if succeeds { is_handover(colleague, old self, self) } else { self == old self }
 
   // They'd keep their claim or their approval, and so be a reviewer of their own change.
-  if @is_reviewed_by(colleague) { fail Refusal.reviewer }
+  if @is_claimed_or_judged_by(colleague) { fail Refusal.reviewer }
   submitter = copy @submitter()
   @submitted_by = if submitter == colleague { none } else { submitter }
   @author = colleague
