@@ -11,9 +11,11 @@ import server/state_machine
 import server/waiters
 import ./desk { Offer }
 import ./engine { Engine }
-import ./protocol
 import ./refusal { Refusal }
 import ./words { Name }
+
+// How much a client may send behind a NEXT. It's enough for the largest request.
+const max_bytes_behind_next = 65 << 10
 
 const line_changed = tasks.Notify.new()
 
@@ -33,7 +35,7 @@ pub shared port Line = State {
   offer,
   answer,
   unsent,
-  settle,
+  clear_unsent,
 }
 
 pub type State {
@@ -43,7 +45,7 @@ pub type State {
   unsent: Offer? = none,  // A new claim that may have been saved, and that its reviewer hasn't had.
   waiting: waiters.Waiters = waiters.Waiters.new(),
 }
-  claim every method except [give_turn, settle] { @unsent == old @unsent }
+  claim every method except [give_turn, clear_unsent] { @unsent == old @unsent }
 
 pub fn new() -> State { State {} }
 
@@ -99,8 +101,9 @@ fn State.unsent(self) -> Offer? {
   @unsent
 }
 
-// Notes that there's nothing to take back.
-fn State.settle(edit self) {
+// Notes that there's nothing to take back, since the claim is being sent, was never saved or is
+// gone.
+fn State.clear_unsent(edit self) {
   claim @unsent is none
 
   @unsent = none
@@ -161,8 +164,8 @@ fn take_back_unsent() {
   }
 
   // It only stops trying once the claim is gone.
-  claim if succeeds { Line.unsent returned none or Line.settle called }
-  claim before Line.settle() {
+  claim if succeeds { Line.unsent returned none or Line.clear_unsent called }
+  claim before Line.clear_unsent() {
     engine.execute returned _ or engine.execute failed Refusal(_)
   }
 
@@ -175,7 +178,7 @@ fn take_back_unsent() {
     }
   }
 
-  Line.settle()
+  Line.clear_unsent()
 }
 
 // Releases the changes of reviewers who have gone quiet. A late verdict is refused whether or not
@@ -218,11 +221,11 @@ pub fn wait_for_change(
 ) -> Text? {
   // A wait that gets a change keeps it. One that gets none has claimed nothing, or leaves its claim
   // for the usher to take back.
-  claim if succeeds and result is not none { Line.settle called }
-  claim if succeeds and result is not none { check_still_waiting returned _ }
+  claim if succeeds and result is not none { Line.clear_unsent called }
+  claim if succeeds and result is not none { check_still_connected returned _ }
   claim if succeeds and result is none { engine.execute never returned _ }
   claim succeeds
-    or Line.settle never called
+    or Line.clear_unsent never called
     or (last use_turn returned some(:failed(failure)) and failure.had_no_effect())
 
   // However the wait ends, the connection only goes on if it was still open, with all of its input
@@ -242,11 +245,12 @@ pub fn wait_for_change(
     _ => use_turn(visit.ticket, claim_time),
   )
 
-  if attempt is some(:failed(failure)) and failure.had_no_effect() { Line.settle() }
-  check_still_waiting(edit connection)
+  // This comes before any outcome is used. If it fails, a new claim is still marked as unsent and
+  // so is taken back, and the connection ends without running the requests behind this one.
+  check_still_connected(edit connection)
   match try attempt {
     :claimed(reply) => {
-      Line.settle()
+      Line.clear_unsent()
       reply
     }
     :failed(failure) => fail failure
@@ -265,7 +269,12 @@ fn use_turn(ticket: Ticket, claim_time: Duration) -> Attempt? {
   offer = try Line.offer(ticket)
   now = Clock.now()
   reply = engine.execute(:give(offer.reviewer, offer.id, now, now + claim_time)) catch e {
-    if e is error.Error(failure) { return :failed(failure) }
+    if e is error.Error(failure) {
+      // Otherwise the usher would hold everyone up, to take back a claim that was never saved.
+      if failure.had_no_effect() { Line.clear_unsent() }
+      return :failed(failure)
+    }
+
     Line.end_turn(ticket)
     return none
   }
@@ -275,11 +284,11 @@ fn use_turn(ticket: Ticket, claim_time: Duration) -> Attempt? {
 
 // Fails if the reviewer has left, during the wait or as their claim was saved. A hang-up only
 // arrives after all that they've sent, so this also fails if that's too much to read.
-fn check_still_waiting(edit connection: listener.Connection) {
+fn check_still_connected(edit connection: listener.Connection) {
   // It only returns on seeing that the connection is open, with nothing left to read.
   claim if succeeds { last Net.peek returned :quiet }
 
-  while connection.buffered_size() <= protocol.max_line_size {
+  while connection.buffered_size() <= max_bytes_behind_next {
     match Net.peek(connection.socket) {
       :quiet => return
       :has_input => {
