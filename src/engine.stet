@@ -38,7 +38,8 @@ pub type Query =
   | ask(person: Name, question: Question, now: Moment)
   | first_offer(reviewers: List<Name>, now: Moment)
 
-pub type Finding = reply(Text) | offer(Offer?)
+// The engine's look-ups can't fail, so a refusal comes back as a finding.
+pub type Finding = reply(Text) | refused(Refusal) | offer(Offer?)
 
 pub shared port Engine = state_machine.Machine<Desk, Command, Query, Text, Refusal, Finding>
 
@@ -73,9 +74,11 @@ pub fn ask(person: Name, question: Question, now: Moment) -> Text {
     query == :ask(person, question, now)
   }
 
-  :reply(reply) =
-    state_machine.look_up(Engine, :ask(person, question, now)) else panic("a question gets a reply")
-  reply
+  match state_machine.look_up(Engine, :ask(person, question, now)) {
+    :reply(reply) => reply
+    :refused(refusal) => fail refusal
+    :offer(_) => panic("a question is answered or refused")
+  }
 }
 
 pub fn first_offer(reviewers: List<Name>, now: Moment) -> Offer? {
@@ -84,11 +87,13 @@ pub fn first_offer(reviewers: List<Name>, now: Moment) -> Offer? {
   offer
 }
 
-// Keeps a round with nothing due out of the log.
+// Keeps a round with nothing due out of the log, since a command that's refused here isn't saved.
 fn precheck(state: Desk, command: Command) fails Refusal {
   claim fails == (command is :expire_claims(now) and not state.has_overdue_claim(now))
 
-  if command is :expire_claims(now) and not state.has_overdue_claim(now) { fail Refusal.missing }
+  if command is :expire_claims(now) and not state.has_overdue_claim(now) {
+    fail Refusal.nothing_due
+  }
 }
 
 // Every edit of a running desk is made here, so these claims cover any command that's added.
@@ -220,7 +225,9 @@ spec fn carries_out(command: Command, before: [Change], after: [Change]) -> Bool
 pub fn find(state: Desk, team: Team, query: Query) -> Finding {
   match query {
     :ask(person, :list(after), _) => :reply(replies.list(state, team, person, after))
-    :ask(person, :show(id), now) => :reply(replies.show(state, team, person, id, now))
+    :ask(person, :show(id), now) => {
+      :reply(replies.show(state, team, person, id, now) catch refusal { return :refused(refusal) })
+    }
     :ask(_, :published(after), _) => :reply(replies.published(state, after))
     :ask(_, :version(snapshot), _) => :reply("OK {state.version(snapshot)}")
     :ask(_, :history(snapshot, after), _) => :reply(replies.history(state, snapshot, after))

@@ -9,7 +9,7 @@ import server/listener
 import server/state_machine
 import ./engine { Engine }
 import ./line { Line }
-import ./privacy
+import ./privacy  // Nothing calls it, but without this, proving just this program would skip it.
 import ./seats { Seats }
 import ./talk
 import ./words { Name, Team }

@@ -1,6 +1,7 @@
 // Writes the replies that describe changes. README.md describes the protocol.
 import ./change { Change, Id, Review, Stage }
 import ./desk { Cursor, Desk }
+import ./refusal { Refusal }
 import ./words { Name, Snapshot, Team }
 
 pub const page_size = 100
@@ -57,14 +58,15 @@ pub fn show(state: Desk, team: Team, person: Name, id: Id, now: Moment) -> Text 
       and (found.author == person
         or found.stage is :published
         or state.can_judge(person, id, now)) {
-    result == details(id, found, team)
+    succeeds and result == details(id, found, team)
   } else {
-    result == "ERR missing"
+    fails Refusal.missing
   }
 
-  shown = state.changes.get(id - 1) else return "ERR missing"
+  shown = state.at(id)
   may_see = shown.author == person or shown.stage is :published or shown.is_held_by(person, now)
-  if may_see { details(id, shown, team) } else { "ERR missing" }
+  if not may_see { fail Refusal.missing }
+  details(id, shown, team)
 }
 
 fn details(id: Id, shown: Change, team: Team) -> Text {
