@@ -1,6 +1,6 @@
 // All the changes that were ever submitted, and who gets which. Nothing here waits or reads the
 // clock.
-part desk_lemmas
+part desk/lemmas, desk/theorems
 
 import bytes { Bytes }
 import sorted { SortedMap }
@@ -173,13 +173,6 @@ pub fn Desk.new() -> Desk {
 
 // True unless the desk is partway through a restore.
 pub spec fn Desk.is_whole(self) -> Bool { @unlisted.is_empty() }
-
-pub proof fn lists_what_is_published(desk: Desk, id: Id) {
-  require desk.is_whole()
-
-  claim desk.published.count(listed => listed == id)
-    == Int(desk.changes.get(id - 1)?.stage is some(:published))
-}
 
 pub fn Desk.at(self, id: Id) -> read Change fails Refusal {
   @changes.get(id - 1) else fail Refusal.missing
@@ -395,14 +388,6 @@ pub fn Desk.changes_by(self, author: Name, after: Cursor, limit: Size) -> List<I
   ids
 }
 
-// A change is in its author's list, and in nobody else's.
-pub proof fn lists_each_change_once(desk: Desk, id: Id, person: Name, limit: Size) {
-  require id <= desk.changes.size and limit >= 1
-
-  claim (desk.changes_by(person, id - 1, limit).first() == id)
-    == (desk.changes[id - 1].author == person)
-}
-
 // ## Reviewing
 
 pub spec fn Desk.is_free(self, reviewer: Name) -> Bool {
@@ -524,46 +509,6 @@ pub fn Desk.take_back(edit self, reviewer: Name, id: Id) {
   @check_exists(id)
   @changes[id - 1].take_back(reviewer)
   if @held.get(reviewer) == id { @held.swap_remove(reviewer) }
-}
-
-// A new claim can always be taken back, and every change is then exactly as it was. This is only
-// here to be proved.
-pub fn taking_back_undoes_giving(
-  desk: Desk,
-  reviewer: Name,
-  id: Id,
-  now: Moment,
-  deadline: Moment,
-) -> Bool {
-  claim succeeds and result
-
-  if desk.held.has(reviewer) { return true }
-  var later = copy desk
-  later.give(reviewer, id, now, deadline) catch _ { return later.changes == desk.changes }
-  later.take_back(reviewer, id)
-  later.changes == desk.changes and later.published == desk.published
-}
-
-// Nor does the claim leave a trace if the change is withdrawn before it's taken back.
-pub fn taking_back_undoes_giving_after_withdrawal(
-  desk: Desk,
-  reviewer: Name,
-  id: Id,
-  now: Moment,
-  deadline: Moment,
-) -> Bool {
-  claim succeeds and result
-
-  if desk.held.has(reviewer) { return true }
-  var given = copy desk, never_given = copy desk
-  given.give(reviewer, id, now, deadline) catch _ { return true }
-  author = desk.changes[id - 1].author
-  spec claimed = given
-  given.withdraw(author, id)
-  never_given.withdraw(author, id)
-  proof reassessing_is_exact(id, claimed, given, desk, never_given, desk.changes.size)
-  given.take_back(reviewer, id)
-  given.changes == never_given.changes
 }
 
 pub fn Desk.judge(edit self, reviewer: Name, id: Id, verdict: Verdict, now: Moment) {
@@ -840,50 +785,4 @@ fn Desk.restore_publication(edit self, id: Id) {
   if @unlisted.is_empty() { @unlisted = Set() }  // This frees its room.
   @published.push(id)
   @histories.get_or_insert(@changes[id - 1].snapshot, []).push(id)
-}
-
-// Restoring a desk's rows gives the same desk, since its indexes follow from its changes. This is
-// only here to be proved and tested.
-pub fn Desk.reloaded(self) -> Desk {
-  require @changes.size < 4_000_000_000  // A Map or a Set holds few more.
-
-  claim if @is_whole() {
-    result.is_whole() and result.changes == @changes and result.published == @published
-  }
-
-  claim if @is_whole() and @is_in_order() { result.is_in_order() }
-  claim never panics
-
-  var loaded = Desk.new()
-  spec var rows = 0
-  @each_row(row => {
-    invariant if rows <= @changes.size {
-      loaded.changes == @changes[..rows] and loaded.published.is_empty()
-    } else {
-      loaded.changes == @changes and loaded.published == @published[..rows - @changes.size]
-    }
-
-    invariant loaded.pending.size <= loaded.changes.size
-      and loaded.unblocked.size <= loaded.changes.size
-      and loaded.held.size <= loaded.changes.size
-      and loaded.unlisted.size <= loaded.changes.size
-
-    prove if row is :change(saved) { rows < @changes.size and saved == @changes[rows] }
-    prove if row is :change(saved) and saved.follows is some(followed) { followed <= rows }
-    prove if row is :change(saved) and saved.stage is :claimed(reviewer, _) {
-      @held.get(reviewer) == rows + 1 and not loaded.held.has(reviewer)
-    }
-
-    prove if row is :publication(id) {
-      rows >= @changes.size
-        and id == @published[rows - @changes.size]
-        and not loaded.published.has(id)
-        and loaded.unlisted.has(id)
-    }
-
-    loaded.restore(row)
-    spec rows += 1
-  })
-
-  loaded
 }

@@ -1,4 +1,4 @@
-// Facts that the proofs in desk.stet use.
+// Facts that the desk's proofs use.
 part of desk
 
 spec fn count_owned(changes: [Change], index: [sorted.Entry<Id, ()>], person: Name) -> Int {
