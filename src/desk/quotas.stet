@@ -1,0 +1,53 @@
+// Counts each person's pending changes against their quota.
+part of desk
+
+// So that a script that keeps submitting can't fill the server, or bury everyone else's changes. It
+// limits the changes that a person has, and also those that they first submitted.
+const max_pending_per_person = 1000
+
+pub spec fn Desk.can_own_more(self, author: Name) -> Bool {
+  @changes.count(each => each.is_pending() and each.author == author) < 1000
+}
+
+pub spec fn Desk.can_submit(self, author: Name) -> Bool {
+  @can_own_more(author)
+    and @changes.count(each => each.is_pending() and each.submitter() == author) < 1000
+}
+
+pub spec fn is_within_quota(changes: [Change]) -> Bool {
+  every author: Name {
+    changes.count(each => each.is_pending() and each.author == author) <= 1000
+  }
+}
+
+// However changes are passed around, one person's submissions can't take up more than one quota.
+// An older build may have let them take more, and then they take no more than they did.
+pub spec fn limits_submitters(before: [Change], after: [Change]) -> Bool {
+  every person: Name {
+    after.count(each => each.is_pending() and each.submitter() == person)
+      <= max(1000, before.count(each => each.is_pending() and each.submitter() == person))
+  }
+}
+
+// How many pending changes a person has, and how many they first submitted.
+data QuotaUsage { owned: Int, submitted: Int }
+
+fn Desk.quota_usage(self, person: Name) -> QuotaUsage {
+  claim result.owned == @changes.count(each => each.is_pending() and each.author == person)
+  claim result.submitted == @changes.count(each => each.is_pending() and each.submitter() == person)
+
+  var owned = 0, submitted = 0
+  for entry in @pending.iter() {
+    invariant owned + count_owned(@changes, _rest.entries(), person)
+      == count_owned(@changes, @pending.entries(), person)
+    invariant submitted + count_submitted(@changes, _rest.entries(), person)
+      == count_submitted(@changes, @pending.entries(), person)
+
+    counted = @changes[entry.key - 1]
+    if counted.author == person { owned += 1 }
+    if counted.submitter() == person { submitted += 1 }
+  }
+
+  proof index_counts_alike(@changes, @pending.entries(), person)
+  QuotaUsage { owned, submitted }
+}
