@@ -2,14 +2,14 @@
 // rules that it always keeps, and each of its jobs is a part in desk/. Nothing here waits or reads
 // the clock.
 part desk/authoring, desk/quotas, desk/listing, desk/reviewing, desk/conflicts, desk/saving
-part desk/lemmas, desk/theorems
+part desk/pending_index, desk/lemmas, desk/theorems
 
 import bytes { Bytes }
 import sorted { SortedMap }
 import server/state_machine
 import ./change {
-  Change, Id, Review, Verdict, Version, can_become, is_expiry_at, is_going_stale, is_handover,
-  is_new_follower, is_taking_back, is_unblocking, is_withdrawal, remembers_holder,
+  Change, Id, Review, Stage, Verdict, Version, can_become, is_expiry_at, is_going_stale,
+  is_handover, is_new_follower, is_taking_back, is_unblocking, is_withdrawal, remembers_holder,
 }
 import ./refusal { Refusal }
 import ./words { Diff, Name, Snapshot }
@@ -17,13 +17,9 @@ import ./words { Diff, Name, Snapshot }
 pub type Desk {
   pub readonly changes: List<Change> = [],
   pub readonly published: List<Id> = [],  // In the order of their second approvals.
-  // These are indexes of the lists above, and aren't saved. SortedSets would do for the first two,
-  // but proofs can't use them.
-  pending: SortedMap<Id, ()> = SortedMap.new(),
-  unblocked: SortedMap<Id, ()> = SortedMap.new(),  // So that long chains don't slow every search.
-  held: Map<Name, Id> = Map(),
+  // These are indexes of the lists above, and aren't saved.
+  pending: PendingIndex = PendingIndex {},
   histories: Map<Snapshot, List<Id>> = Map(),
-  versioned: Map<Snapshot, List<Id>> = Map(),  // The pending changes with a base, oldest first.
   // Empty, except during a restore: the published changes whose `publication` row is still to come.
   unlisted: Set<Id> = Set(),
 }
@@ -44,31 +40,33 @@ pub type Desk {
     identical(@unlisted, old @unlisted)
   }
 
-  // `pending` has exactly the changes that are blocked, waiting or claimed.
-  claim @pending.is_valid()
-  claim every entry in @pending.entries() {
+  // `pending.ids` has exactly the changes that are blocked, waiting or claimed.
+  claim @pending.ids.is_valid()
+  claim every entry in @pending.ids.entries() {
     entry.key <= @changes.size
       and @changes[entry.key - 1].stage is :blocked | :waiting | :claimed(_, _)
   }
 
   claim every i in 0..@changes.size {
-    if @changes[i].stage is :blocked | :waiting | :claimed(_, _) { @pending.has(i + 1) }
+    if @changes[i].stage is :blocked | :waiting | :claimed(_, _) { @pending.ids.has(i + 1) }
   }
 
   // `unblocked` has exactly those that are waiting or claimed.
-  claim @unblocked.is_valid()
-  claim every entry in @unblocked.entries() {
+  claim @pending.unblocked.is_valid()
+  claim every entry in @pending.unblocked.entries() {
     entry.key <= @changes.size and @changes[entry.key - 1].stage is :waiting | :claimed(_, _)
   }
 
   claim every i in 0..@changes.size {
-    if @changes[i].stage is :waiting | :claimed(_, _) { @unblocked.has(i + 1) }
+    if @changes[i].stage is :waiting | :claimed(_, _) { @pending.unblocked.has(i + 1) }
   }
 
   // `held` has exactly the claims, so nobody has two changes at once.
-  claim every reviewer, id in @held { id <= @changes.size and @changes[id - 1].is_with(reviewer) }
+  claim every reviewer, id in @pending.held {
+    id <= @changes.size and @changes[id - 1].is_with(reviewer)
+  }
   claim every i in 0..@changes.size {
-    if @changes[i].stage is :claimed(holder, _) { @held.get(holder) == i + 1 }
+    if @changes[i].stage is :claimed(holder, _) { @pending.held.get(holder) == i + 1 }
   }
 
   // A snapshot's history is its part of the published list.
@@ -79,12 +77,12 @@ pub type Desk {
   // `versioned` misses no pending change that has a base, and keeps them in order.
   claim every i in 0..@changes.size {
     if @changes[i].is_pending() and @changes[i].base is not none {
-      ids_for(@versioned, @changes[i].snapshot).has(i + 1)
+      ids_for(@pending.versioned, @changes[i].snapshot).has(i + 1)
     }
   }
 
   claim every snapshot: Snapshot {
-    are_ascending_ids_to(ids_for(@versioned, snapshot), snapshot, @changes)
+    are_ascending_ids_to(ids_for(@pending.versioned, snapshot), snapshot, @changes)
   }
 
   // A follower is newer than the change that it follows.

@@ -67,10 +67,8 @@ fn Desk.add(edit self, take added: Change) -> Id {
   usage = @quota_usage(added.author)
   if max(usage.owned, usage.submitted) >= max_pending_per_person { fail Refusal.quota }
   id = @changes.size + 1
-  if added.base is not none { @versioned.get_or_insert(added.snapshot, []).push(id) }
-  if added.stage is :waiting { _ = @unblocked.put(id, ()) }
+  @pending.add(id, added)
   @changes.push(added)
-  _ = @pending.put(id, ())
   id
 }
 
@@ -96,9 +94,7 @@ pub fn Desk.withdraw(edit self, person: Name, id: Id) {
   @check_exists(id)
   stage = copy @changes[id - 1].stage
   @changes[id - 1].withdraw(person)
-  if stage is :claimed(holder, _) { @held.swap_remove(holder) }
-  _ = @pending.remove(id)
-  _ = @unblocked.remove(id)
+  @pending.remove(id, stage)
   @reassess(@changes[id - 1].snapshot)
 }
 

@@ -108,10 +108,10 @@ fn Desk.reassess(edit self, snapshot: Snapshot) {
     is_reassessed(i, snapshot, @version(snapshot), old @changes, @changes)
   }
 
-  ids = copy ids_for(@versioned, snapshot)
+  ids = copy ids_for(@pending.versioned, snapshot)
   for place, id in ids {
     invariant @published == old @published and identical(@histories, old @histories)
-    invariant identical(@versioned, old @versioned)
+    invariant identical(@pending.versioned, old @pending.versioned)
     invariant @changes.size == old @changes.size and every i in 0..@changes.size {
       if place == ids.size or i + 1 < ids[place] {
         is_reassessed(i, snapshot, @version(snapshot), old @changes, @changes)
@@ -125,9 +125,9 @@ fn Desk.reassess(edit self, snapshot: Snapshot) {
 
   remaining = ids.filter(id => @changes[id - 1].is_pending())
   if remaining.is_empty() {
-    @versioned.swap_remove(snapshot)
+    @pending.versioned.swap_remove(snapshot)
   } else {
-    @versioned[snapshot] = remaining
+    @pending.versioned[snapshot] = remaining
   }
 }
 
@@ -136,20 +136,19 @@ fn Desk.reassess_change(edit self, id: Id) {
 
   spec snapshot = (old @changes)[id - 1].snapshot
   claim @published == old @published and identical(@histories, old @histories)
-  claim identical(@versioned, old @versioned) and differs_only_at(id, old @changes, @changes)
+  claim identical(@pending.versioned, old @pending.versioned)
+    and differs_only_at(id, old @changes, @changes)
   claim is_reassessed(id - 1, snapshot, @version(snapshot), old @changes, @changes)
 
   assessed = @changes[id - 1]
   if not assessed.is_pending() { return }
   if @is_ruled_out(assessed) {
-    if assessed.stage is :claimed(holder, _) { @held.swap_remove(holder) }
-    _ = @pending.remove(id)
-    _ = @unblocked.remove(id)
+    @pending.remove(id, assessed.stage)
     @changes[id - 1].go_stale()
   } else if assessed.stage is :blocked
       and assessed.follows is some(followed)
       and @changes[followed - 1].stage is :published {
-    _ = @unblocked.put(id, ())
+    _ = @pending.unblocked.put(id, ())
     @changes[id - 1].unblock()
   }
 }

@@ -37,17 +37,17 @@ fn Desk.quota_usage(self, person: Name) -> QuotaUsage {
   claim result.submitted == @changes.count(each => each.is_pending() and each.submitter() == person)
 
   var owned = 0, submitted = 0
-  for entry in @pending.iter() {
+  for entry in @pending.ids.iter() {
     invariant owned + count_owned(@changes, _rest.entries(), person)
-      == count_owned(@changes, @pending.entries(), person)
+      == count_owned(@changes, @pending.ids.entries(), person)
     invariant submitted + count_submitted(@changes, _rest.entries(), person)
-      == count_submitted(@changes, @pending.entries(), person)
+      == count_submitted(@changes, @pending.ids.entries(), person)
 
     counted = @changes[entry.key - 1]
     if counted.author == person { owned += 1 }
     if counted.submitter() == person { submitted += 1 }
   }
 
-  proof index_counts_alike(@changes, @pending.entries(), person)
+  proof index_counts_alike(@changes, @pending.ids.entries(), person)
   QuotaUsage { owned, submitted }
 }

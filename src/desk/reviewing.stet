@@ -52,7 +52,7 @@ pub fn Desk.first_offer(self, reviewers: [Name], now: Moment) -> Offer? {
 
   for reviewer in reviewers {
     if @work_for(reviewer, now) is some(id) {
-      return Offer { reviewer, id, is_new: not @held.has(reviewer) }
+      return Offer { reviewer, id, is_new: not @pending.held.has(reviewer) }
     }
   }
 
@@ -64,19 +64,21 @@ fn Desk.work_for(self, reviewer: Name, now: Moment) -> Id? {
   claim if result is some(id) { @is_oldest_for(reviewer, id, now) }
   claim (result is not none) == @has_work_for(reviewer, now)
 
-  if @held.get(reviewer) is some(id) {
+  if @pending.held.get(reviewer) is some(id) {
     return if @changes[id - 1].is_overdue(now) { none } else { id }
   }
 
   // The index is in the order of ids, so the first change that needs them is the oldest.
-  proof @unblocked.is_ascending_when_valid()
+  proof @pending.unblocked.is_ascending_when_valid()
   spec var done = 0
-  for entry in @unblocked.iter() {
-    invariant 0 <= done <= @unblocked.entries().size
-      and identical(_rest.entries(), @unblocked.entries()[done..])
+  for entry in @pending.unblocked.iter() {
+    invariant 0 <= done <= @pending.unblocked.entries().size
+      and identical(_rest.entries(), @pending.unblocked.entries()[done..])
 
     // None of the older changes needs them.
-    invariant every k in 0..done { not @can_give(reviewer, @unblocked.entries()[k].key, now) }
+    invariant every k in 0..done {
+      not @can_give(reviewer, @pending.unblocked.entries()[k].key, now)
+    }
 
     spec done += 1
     if @changes[entry.key - 1].needs(reviewer) { return entry.key }
@@ -100,9 +102,9 @@ pub fn Desk.give(edit self, reviewer: Name, id: Id, now: Moment, deadline: Momen
   }
 
   @check_exists(id)
-  if @held.has(reviewer) { return @changes[id - 1].check_held_by(reviewer, now) }
+  if @pending.held.has(reviewer) { return @changes[id - 1].check_held_by(reviewer, now) }
   @changes[id - 1].give_to(reviewer, deadline)
-  @held[reviewer] = id
+  @pending.held[reviewer] = id
 }
 
 pub fn Desk.take_back(edit self, reviewer: Name, id: Id) {
@@ -116,7 +118,7 @@ pub fn Desk.take_back(edit self, reviewer: Name, id: Id) {
 
   @check_exists(id)
   @changes[id - 1].take_back(reviewer)
-  if @held.get(reviewer) == id { @held.swap_remove(reviewer) }
+  if @pending.held.get(reviewer) == id { @pending.held.swap_remove(reviewer) }
 }
 
 pub fn Desk.judge(edit self, reviewer: Name, id: Id, verdict: Verdict, now: Moment) {
@@ -130,12 +132,14 @@ pub fn Desk.judge(edit self, reviewer: Name, id: Id, verdict: Verdict, now: Mome
   claim if fails { identical(self, old self) }
 
   @check_exists(id)
+  stage = copy @changes[id - 1].stage
   @changes[id - 1].judge(reviewer, verdict, now)
-  @held.swap_remove(reviewer)
-  if @changes[id - 1].is_pending() { return }
+  if @changes[id - 1].is_pending() {
+    @pending.held.swap_remove(reviewer)
+    return
+  }
 
-  _ = @pending.remove(id)
-  _ = @unblocked.remove(id)
+  @pending.remove(id, stage)
   if @changes[id - 1].stage is :published {
     @published.push(id)
     @histories.get_or_insert(@changes[id - 1].snapshot, []).push(id)
@@ -149,14 +153,14 @@ pub fn Desk.judge(edit self, reviewer: Name, id: Id, verdict: Verdict, now: Mome
 pub fn Desk.has_overdue_claim(self, now: Moment) -> Bool {
   claim result == any each in @changes { each.stage is :claimed(_, deadline) and now >= deadline }
 
-  @held.any((_, id) => @changes[id - 1].is_overdue(now))
+  @pending.held.any((_, id) => @changes[id - 1].is_overdue(now))
 }
 
 pub fn Desk.expire_claims(edit self, now: Moment) {
   claim @changes.size == old @changes.size
     and every i in 0..@changes.size { is_expiry_at(now, (old @changes)[i], @changes[i]) }
 
-  holders = copy @held
+  holders = copy @pending.held
   for reviewer, id in holders {
     // The proof is slow without this: a change is untouched until its holder is reached.
     invariant @changes.size == old @changes.size and every i in 0..@changes.size {
@@ -169,7 +173,7 @@ pub fn Desk.expire_claims(edit self, now: Moment) {
 
     if @changes[id - 1].is_overdue(now) {
       @changes[id - 1].expire(now)
-      @held.swap_remove(reviewer)
+      @pending.held.swap_remove(reviewer)
     }
   }
 }

@@ -21,25 +21,21 @@ pub Desk is state_machine.InRows {
 }
 
 fn Desk.restore_change(edit self, saved: Change) {
-  require saved.stage is not :claimed(reviewer, _) or not @held.has(reviewer),
+  require saved.stage is not :claimed(reviewer, _) or not @pending.held.has(reviewer),
     "a reviewer has only one change"
   require saved.follows is not some(followed) or followed <= @changes.size,
     "a follower is saved after the change that it follows"
-  require max(@pending.size, @unblocked.size) < (1 << 48) - 1  // A SortedMap holds no more.
+
+  // A SortedMap holds no more.
+  require max(@pending.ids.size, @pending.unblocked.size) < (1 << 48) - 1
 
   claim never panics
   claim @changes == old @changes + [saved] and @published == old @published
   claim identical(@histories, old @histories)
 
   @changes.push(saved)
-  if saved.is_pending() { _ = @pending.put(@changes.size, ()) }
-  if saved.stage is :waiting | :claimed(_, _) { _ = @unblocked.put(@changes.size, ()) }
-  if saved.is_pending() and saved.base is not none {
-    @versioned.get_or_insert(saved.snapshot, []).push(@changes.size)
-  }
-
+  if saved.is_pending() { @pending.add(@changes.size, saved) }
   if saved.stage is :published { @unlisted.add(@changes.size) }
-  if saved.stage is :claimed(reviewer, _) { @held[reviewer] = @changes.size }
 }
 
 fn Desk.restore_publication(edit self, id: Id) {

@@ -28,7 +28,7 @@ pub fn taking_back_undoes_giving(
 ) -> Bool {
   claim succeeds and result
 
-  if desk.held.has(reviewer) { return true }
+  if desk.pending.held.has(reviewer) { return true }
   var later = copy desk
   later.give(reviewer, id, now, deadline) catch _ { return later.changes == desk.changes }
   later.take_back(reviewer, id)
@@ -45,7 +45,7 @@ pub fn taking_back_undoes_giving_after_withdrawal(
 ) -> Bool {
   claim succeeds and result
 
-  if desk.held.has(reviewer) { return true }
+  if desk.pending.held.has(reviewer) { return true }
   var given = copy desk, never_given = copy desk
   given.give(reviewer, id, now, deadline) catch _ { return true }
   author = desk.changes[id - 1].author
@@ -78,15 +78,15 @@ pub fn Desk.reloaded(self) -> Desk {
       loaded.changes == @changes and loaded.published == @published[..rows - @changes.size]
     }
 
-    invariant loaded.pending.size <= loaded.changes.size
-      and loaded.unblocked.size <= loaded.changes.size
-      and loaded.held.size <= loaded.changes.size
+    invariant loaded.pending.ids.size <= loaded.changes.size
+      and loaded.pending.unblocked.size <= loaded.changes.size
+      and loaded.pending.held.size <= loaded.changes.size
       and loaded.unlisted.size <= loaded.changes.size
 
     prove if row is :change(saved) { rows < @changes.size and saved == @changes[rows] }
     prove if row is :change(saved) and saved.follows is some(followed) { followed <= rows }
     prove if row is :change(saved) and saved.stage is :claimed(reviewer, _) {
-      @held.get(reviewer) == rows + 1 and not loaded.held.has(reviewer)
+      @pending.held.get(reviewer) == rows + 1 and not loaded.pending.held.has(reviewer)
     }
 
     prove if row is :publication(id) {
