@@ -1,11 +1,15 @@
 // Facts that the desk's proofs use.
 part of desk
 
-spec fn count_owned(changes: [Change], index: [sorted.Entry<Id, ()>], person: Name) -> Int {
+spec fn indexed_owned_by(person: Name, changes: [Change], index: [sorted.Entry<Id, ()>]) -> Int {
   index.count(entry => changes.get(entry.key - 1)?.author == person)
 }
 
-spec fn count_submitted(changes: [Change], index: [sorted.Entry<Id, ()>], person: Name) -> Int {
+spec fn indexed_submitted_by(
+  person: Name,
+  changes: [Change],
+  index: [sorted.Entry<Id, ()>],
+) -> Int {
   index.count(entry => changes.get(entry.key - 1) is some(found) and found.submitter() == person)
 }
 
@@ -22,10 +26,8 @@ proof fn index_counts_alike(changes: [Change], index: [sorted.Entry<Id, ()>], pe
     }
   }
 
-  claim count_owned(changes, index, person)
-    == changes.count(each => each.is_pending() and each.author == person)
-  claim count_submitted(changes, index, person)
-    == changes.count(each => each.is_pending() and each.submitter() == person)
+  claim indexed_owned_by(person, changes, index) == pending_owned_by(person, changes)
+  claim indexed_submitted_by(person, changes, index) == pending_submitted_by(person, changes)
 
   if changes.last() is some(last) {
     earlier = changes[..changes.size - 1]

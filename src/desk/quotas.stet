@@ -5,27 +5,31 @@ part of desk
 // limits the changes that a person has, and also those that they first submitted.
 const max_pending_per_person = 1000
 
+spec fn pending_owned_by(person: Name, changes: [Change]) -> Int {
+  changes.count(each => each.is_pending() and each.author == person)
+}
+
+spec fn pending_submitted_by(person: Name, changes: [Change]) -> Int {
+  changes.count(each => each.is_pending() and each.submitter() == person)
+}
+
 pub spec fn Desk.can_own_more(self, author: Name) -> Bool {
-  @changes.count(each => each.is_pending() and each.author == author) < 1000
+  pending_owned_by(author, @changes) < 1000
 }
 
 pub spec fn Desk.can_submit(self, author: Name) -> Bool {
-  @can_own_more(author)
-    and @changes.count(each => each.is_pending() and each.submitter() == author) < 1000
+  @can_own_more(author) and pending_submitted_by(author, @changes) < 1000
 }
 
 pub spec fn is_within_quota(changes: [Change]) -> Bool {
-  every author: Name {
-    changes.count(each => each.is_pending() and each.author == author) <= 1000
-  }
+  every author: Name { pending_owned_by(author, changes) <= 1000 }
 }
 
 // However changes are passed around, one person's submissions can't take up more than one quota.
 // An older build may have let them take more, and then they take no more than they did.
 pub spec fn limits_submitters(before: [Change], after: [Change]) -> Bool {
   every person: Name {
-    after.count(each => each.is_pending() and each.submitter() == person)
-      <= max(1000, before.count(each => each.is_pending() and each.submitter() == person))
+    pending_submitted_by(person, after) <= max(1000, pending_submitted_by(person, before))
   }
 }
 
@@ -33,15 +37,15 @@ pub spec fn limits_submitters(before: [Change], after: [Change]) -> Bool {
 data QuotaUsage { owned: Int, submitted: Int }
 
 fn Desk.quota_usage(self, person: Name) -> QuotaUsage {
-  claim result.owned == @changes.count(each => each.is_pending() and each.author == person)
-  claim result.submitted == @changes.count(each => each.is_pending() and each.submitter() == person)
+  claim result.owned == pending_owned_by(person, @changes)
+  claim result.submitted == pending_submitted_by(person, @changes)
 
   var owned = 0, submitted = 0
   for entry in @pending.ids.iter() {
-    invariant owned + count_owned(@changes, _rest.entries(), person)
-      == count_owned(@changes, @pending.ids.entries(), person)
-    invariant submitted + count_submitted(@changes, _rest.entries(), person)
-      == count_submitted(@changes, @pending.ids.entries(), person)
+    invariant owned + indexed_owned_by(person, @changes, _rest.entries())
+      == indexed_owned_by(person, @changes, @pending.ids.entries())
+    invariant submitted + indexed_submitted_by(person, @changes, _rest.entries())
+      == indexed_submitted_by(person, @changes, @pending.ids.entries())
 
     counted = @changes[entry.key - 1]
     if counted.author == person { owned += 1 }
