@@ -97,10 +97,6 @@ pub fn Desk.give(edit self, reviewer: Name, id: Id, now: Moment, deadline: Momen
     identical(self, old self)
   }
 
-  claim if succeeds {
-    id <= @changes.size and @changes[id - 1].stage is :claimed(holder, _) and holder == reviewer
-  }
-
   @check_exists(id)
   if @pending.held.has(reviewer) { return @changes[id - 1].check_held_by(reviewer, now) }
   @changes[id - 1].give_to(reviewer, deadline)
