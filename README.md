@@ -1,47 +1,75 @@
 # Two Reviewer Snapshot Desk
 
-A TCP server where two people check each change to a configuration snapshot before it's published.
+The desk is a TCP server for a team that shares configuration snapshots, and wants two people to
+check each change before it goes live.
+
 Authors submit changes, and reviewers block until one needs them. A second approval publishes a
 change, a rejection returns it to its author, and a reviewer who goes quiet loses it to another.
 Until a change is decided, its author can withdraw it or hand it over to a colleague. An author who
 says which version a diff was written against is protected from conflicting changes.
 
+## Try it
+
+Paste this into a shell at the top of the project. It needs `stet` and `bash`, and port 7000 has to
+be free. It starts a desk on an empty folder, where ann proposes a change and bob and cy approve it.
+
+```sh
+stet build && bash <<'EOF'
+folder=$(mktemp -d)
+export TOKENS=ann:ann-0123456789abcdef,bob:bob-0123456789abcdef,cy:cy-0123456789abcdef
+tmp/main --listen 127.0.0.1:7000 --data "$folder" 2>tmp/example.log &
+sleep 1
+
+# Connects, signs in as $1, sends the request $2, and prints its reply.
+ask() {
+  exec 3<>/dev/tcp/127.0.0.1/7000
+  printf '%s\n' "AUTH $1-0123456789abcdef" "$2" >&3
+  read -r signed_in <&3 && read -r reply <&3
+  printf '%s\n' "$1> $2" "$reply"
+  exec 3>&-
+}
+
+ask ann 'PROPOSE prod/web 0 -port=80 +port=443'
+ask bob 'NEXT'
+ask bob 'APPROVE 1'
+ask cy 'NEXT'
+ask cy 'APPROVE 1 checked the certificate'
+ask ann 'VERSION prod/web'
+
+kill $! && wait
+rm -r "$folder"
+EOF
+```
+
+After the build's messages it prints this, with your own times for the reviewers' deadlines:
+
+```text
+listening on 127.0.0.1:7000
+ann> PROPOSE prod/web 0 -port=80 +port=443
+OK 1
+bob> NEXT
+CHANGE 1 prod/web ann 2027-01-07T10:15:00.250113Z -port=80 +port=443
+bob> APPROVE 1
+OK waiting
+cy> NEXT
+CHANGE 1 prod/web ann 2027-01-07T10:15:00.261504Z -port=80 +port=443
+cy> APPROVE 1 checked the certificate
+OK published
+ann> VERSION prod/web
+OK 1
+```
+
 ## Running it
 
-    stet build
-    TOKENS=ann:ann-0123456789abcdef,bob:bob-0123456789abcdef,cy:cy-0123456789abcdef \
-      tmp/main --listen 127.0.0.1:7000 --data data --claim-time 15m
+`stet build` writes the server to tmp/main. It runs until it gets SIGTERM, and logs to standard
+error. You can talk to it by hand with a tool such as `nc`. It takes these settings:
 
-`TOKENS` gives each person's name and token, and everyone may both submit and review. For real use,
-make each token from 16 random bytes. There's no TLS, so listen only on a network that you trust.
-`--claim-time` is how long a reviewer has to judge a change. `--data` and `--claim-time` are shown
-with their defaults. Stop the server with SIGTERM before you start a newer build on its data.
-Builds from before `HANDOVER` can't open data once this one has run on it, so copy the folder first
-if you might go back.
-
-Here are three connections, made with a tool such as `nc 127.0.0.1 7000`:
-
-    ann> AUTH ann-0123456789abcdef
-         OK ann
-    bob> AUTH bob-0123456789abcdef
-         OK bob
-     cy> AUTH cy-0123456789abcdef
-         OK cy
-    ann> PROPOSE prod/web 0 -port=80 +port=443
-         OK 1
-    bob> NEXT
-         CHANGE 1 prod/web ann 2027-01-07T10:15:00.250113Z -port=80 +port=443
-    bob> APPROVE 1
-         OK waiting
-     cy> NEXT
-         CHANGE 1 prod/web ann 2027-01-07T10:15:09.881504Z -port=80 +port=443
-     cy> APPROVE 1 checked the certificate
-         OK published
-    ann> LIST
-         OK 1
-         1 prod/web published 2
-    ann> VERSION prod/web
-         OK 1
+| Setting | Meaning |
+|-|-|
+| `TOKENS=name:token,…` | This environment variable lists the team. Everyone on it may both submit and review. For real use, make each token from 16 random bytes. |
+| `--listen HOST:PORT` | Clients connect here. There's no TLS, so listen only on a network that you trust. |
+| `--data DIR` | The changes are kept in this folder, which is `data` by default. |
+| `--claim-time 15m` | A reviewer has this long to judge a change. It may be from a second to a year, and is 15 minutes by default. |
 
 ## The protocol
 
@@ -132,6 +160,9 @@ as before. Look-alike characters, such as a Cyrillic `а` for a Latin `a`, aren'
 
 ## Limits
 
+- Stop the server with SIGTERM before you start a newer build on its data.
+- Builds from before `HANDOVER` can't open data once this one has run on it, so copy the folder
+  first if you might go back.
 - Reviewers don't acknowledge a change. If a reply is lost, or the server can't take an unsent claim
   back before it crashes or stops, the claim stands. Reconnect and send `NEXT` again before the
   deadline to get that change, or it counts as your timeout.
