@@ -73,77 +73,129 @@ error. You can talk to it by hand with a tool such as `nc`. It takes these setti
 
 ## The protocol
 
-A request is one line of UTF-8, with single spaces between its parts. A listing is `OK n` and then
-n lines. You may send requests ahead of their replies, but no more than 65 KiB behind a `NEXT`, since
-more could hide a hang-up.
-
-You may have 100 signed-in connections at once, across all your tokens. A further `AUTH` gets
-`ERR busy`, which doesn't count as a wrong token or disturb your other connections.
+A request is one line of UTF-8, with single spaces between its parts. A reply is one line too, except
+that a listing is `OK n` and then n lines.
 
 | Request | Reply |
 |-|-|
 | `AUTH token` | `OK name`. This has to be the first line. |
-| `SUBMIT snapshot diff` | `OK id`, for a change with no base. It isn't protected from conflicts. |
-| `PROPOSE snapshot version diff` | `OK id`, for a change whose *base* is that version. It has to be the present one. |
-| `FOLLOW id diff` | `OK id`, for a change on top of one of yours, to the same snapshot. Its base is that change's base plus one. |
-| `WITHDRAW id` | `OK withdrawn`, for a change of yours that's pending or already withdrawn. |
-| `HANDOVER id name` | `OK name`. That person is now the author of a pending change that was yours. |
+| `SUBMIT snapshot diff` | `OK id`, for a new change with no base. |
+| `PROPOSE snapshot version diff` | `OK id`, for a new change that was written against that version. |
+| `FOLLOW id diff` | `OK id`, for a new change on top of one of yours. |
+| `WITHDRAW id` | `OK withdrawn` |
+| `HANDOVER id name` | `OK name`. That person is now the change's author. |
 | `NEXT [seconds]` | Blocks, and then `CHANGE id snapshot author deadline diff`. It's `NONE` if the seconds (1 or more) run out, or the server stops. |
-| `APPROVE id [reason]` | `OK waiting` or `OK published` |
+| `APPROVE id [reason]` | `OK published` for the second approval, and otherwise `OK waiting`. |
 | `REJECT id reason` | `OK returned` |
-| `LIST [after-id]` | Lists up to 100 of your changes, as `id snapshot stage approvals`. The stage is `blocked`, `waiting`, `stuck`, `claimed`, `published`, `returned`, `withdrawn` or `stale`. A claimed one adds its reviewer, and a returned one its reviewer and reason. |
-| `SHOW id` | For a change that's yours, published or with you for review, lists its `LIST` line, `author name`, `submitted-by name` if someone else first submitted it, `diff text`, `base n` and `follows id` if it has them, and then each review as `approved name [reason]`, `rejected name reason` or `timed-out name`. |
+| `LIST [after-id]` | Lists up to 100 of your changes, as `id snapshot stage approvals`. A claimed one adds its reviewer, and a returned one its reviewer and reason. |
+| `SHOW id` | Lists the change's `LIST` line, `author name`, `submitted-by name` if someone else first submitted it, `diff text`, `base n` and `follows id` if it has them, and then each review as `approved name [reason]`, `rejected name reason` or `timed-out name`. |
 | `PUBLISHED [after-position]` | Lists up to 100 changes in the order that they were published, as `position id snapshot`. |
-| `VERSION snapshot` | `OK n`, where n is how many changes to that snapshot have been published. Names have to match exactly. |
+| `VERSION snapshot` | `OK n`, where n is how many changes to that snapshot have been published. |
 | `HISTORY snapshot [after-version]` | Lists up to 100 versions, oldest first, as `version id author first-approver second-approver`. |
 
-`LIST` and `SHOW` say `stuck` in place of `waiting` when a change's approvals, plus the people in
-`TOKENS` who may still be given it, come to fewer than two. It's still given out, and it's `waiting`
-again if the server is restarted with enough new people.
+### Snapshots, diffs and reasons
 
-A withdrawn change keeps its reviews, stays private, and no longer counts toward your quota. A
-reviewer who has it loses it at once, with no timeout recorded.
-
-`HANDOVER` takes the name of anyone else in `TOKENS`, who needn't be connected or agree. The change
-is then in their `LIST` and uses their quota, and it's theirs, and not yours, to show, withdraw,
-follow or hand over. `CHANGE`, `SHOW` and `HISTORY` name them as its author. Nothing else about it
-changes, and the changes before and after it in a chain stay with their authors. A handover's
-refusals come in the order `bad`, `missing`, `final`, `quota`, `reviewer`.
-
-While it's pending, a change also counts against whoever first submitted it, so handing yours over
-doesn't let you submit more. If an older build let you submit more than 1,000, they all stay, and you
-can submit again once fewer than 1,000 of them are pending.
-
-`CHANGE` names only the author, so use `SHOW` before you judge a change, to see who first submitted
-it, its base and its earlier reviews. Once it's no longer with you, it's hidden until it's published.
-
-Nobody reviews their own change, so you can't hand one to someone who has it or has approved it.
-**Whoever submitted a change is never given it,** even after handing it over. So a handover can leave
-one reviewer fewer, and in a team of three the change is `stuck` until it's handed back.
-
-A change with a base is only published as the version just after that base. `FOLLOW` takes a change
-of yours that has a base, and is pending or is its snapshot's latest publication. Several changes
-may follow one. A follower is `blocked` while the change that it follows is pending, even if that
-one is stuck. It uses quota and can be withdrawn, but it's given to nobody until that change is
-published.
-
-A pending change with a base goes `stale` as soon as its snapshot has a change published that it
-doesn't follow, directly or through others, or the change that it follows is returned, withdrawn or
-stale. That's final, and is otherwise like a withdrawal. Propose it again on the new version.
-
-A change made by `SUBMIT` is never blocked or stale, so **it isn't protected from conflicts**.
-Publishing it raises the version, and makes that snapshot's pending changes with a base stale.
-
-A snapshot's name is up to 256 visible ASCII characters, a diff is up to 64 KiB, and a reason is up
-to 1 KiB. A diff is opaque, so escape its line breaks however your team likes. Diffs and reasons
-can't hold control characters other than tab, or marks that change the direction of text.
+A snapshot's name is up to 256 visible ASCII characters, and has to match exactly. A diff is up to
+64 KiB, and a reason is up to 1 KiB. A diff is opaque, so escape its line breaks however your team
+likes. Diffs and reasons can't hold control characters other than tab, or marks that change the
+direction of text.
 
 A new diff can't hold any of Unicode's default-ignorable characters either, since reviewers couldn't
 see them. They include zero-width spaces and joiners, soft hyphens, variation selectors and tags, so
-escape them, as in some emoji, if you need them. Changes that an older build stored with one go on
-as before. Look-alike characters, such as a Cyrillic `а` for a Latin `a`, aren't caught.
+escape them, as in some emoji, if you need them. Changes that an older build stored with one can
+still be reviewed and published.
 
-| `ERR` | Meaning |
+### Stages
+
+A change is *pending* in the first four of these stages. The other four are final.
+
+| Stage | Meaning |
+|-|-|
+| `blocked` | The change that it follows is still pending, so it's given to nobody yet. |
+| `waiting` | It needs a reviewer. |
+| `stuck` | It's waiting, but its approvals, plus the people in `TOKENS` who may still be given it, come to fewer than two. It's still given out, and it's `waiting` again if the server is restarted with enough new people. Only `LIST` and `SHOW` use this word. |
+| `claimed` | A reviewer has it. |
+| `published` | Two people approved it. |
+| `returned` | A reviewer rejected it. One rejection is enough, even after an approval. |
+| `withdrawn` | Its author withdrew it. |
+| `stale` | It can no longer be published on top of its base. |
+
+### Reviewing
+
+`NEXT` gives you the oldest change that needs you, and reviewers who are waiting are served in the
+order that they asked. You're never given a change that you're the author of, that you first
+submitted, or that you've already judged or timed out on.
+
+You have one change at a time. While it's with you, `NEXT` on any of your connections gives you that
+change again, with the same deadline, and hanging up doesn't release it. If the deadline passes, you
+have *timed out*, and the change goes to someone else.
+
+### Who can see a change
+
+You can `SHOW` a change that's yours, is published or is with you for review. `CHANGE` names only the
+author, so use `SHOW` before you judge a change, to see who first submitted it, its base and its
+earlier reviews.
+
+### Versions and conflicts
+
+A change's *base* is the version of its snapshot that it was written against, and the change is only
+published as the version just after that. `PROPOSE` has to give the present version.
+
+`FOLLOW` takes a change of yours that has a base, and is pending or is its snapshot's latest
+publication. The new change is to the same snapshot, and its base is that change's base plus one.
+Several changes may follow one.
+
+A pending change with a base goes `stale` as soon as its snapshot has a change published that it
+doesn't follow, directly or through others, or the change that it follows is returned, withdrawn or
+stale. Propose it again on the new version.
+
+A change made by `SUBMIT` is never blocked or stale, so **it isn't protected from conflicts**.
+Publishing it still raises the version.
+
+### Withdrawing
+
+You can withdraw a pending change of yours, and withdrawing it again gets the same reply. A change
+that's withdrawn or goes stale keeps its reviews. A reviewer who has it loses it at once, with no
+timeout recorded.
+
+### Handing over
+
+You can hand a pending change of yours to anyone else in `TOKENS`, who needn't be connected or agree.
+Nobody reviews their own change, so you can't hand one to someone who has it or has approved it.
+
+The change is then in their `LIST`, and it's theirs, and not yours, to show, withdraw, follow or hand
+over. `CHANGE`, `SHOW` and `HISTORY` name them as its author. Nothing else about it changes, and the
+changes before and after it in a chain stay with their authors.
+
+Neither its submitter nor its new author can review it, so **a handover can leave one reviewer
+fewer**. In a team of three, the change is `stuck` until it's handed back.
+
+### Quotas
+
+You may have 1,000 pending changes, including those that you were handed. You can't add a change, or
+be handed one, while you have that many.
+
+Nor can you add one while 1,000 that you first submitted are pending, so handing yours over doesn't
+let you submit more. If an older build let you submit more than that, they all stay.
+
+### Connections
+
+You may have 100 signed-in connections at once, across all your tokens. A further `AUTH` gets
+`ERR busy`, which doesn't count as a wrong token or disturb your other connections. A connection
+keeps its place until the server sees it end, and the server doesn't look while a request waits for
+the disk.
+
+You may send requests ahead of their replies, but no more than 65 KiB behind a `NEXT`, since more
+could hide a hang-up until that wait ends. If you do send more, you get `ERR long` however the wait
+ends. Neither then nor after a hang-up are the requests behind that `NEXT` run.
+
+### Errors
+
+A request that fails gets `ERR` and one of these words. A new change is only refused for `quota` if
+nothing else is wrong with it. A handover's refusals come in the order `bad`, `missing`, `final`,
+`quota`, `reviewer`.
+
+| Word | Meaning |
 |-|-|
 | `bad` | The arguments aren't valid, or the name to hand a change to is yours or isn't in `TOKENS`. |
 | `missing` | There's no such change, or it isn't yours to see, follow, withdraw or hand over. |
@@ -151,12 +203,12 @@ as before. Look-alike characters, such as a Cyrillic `а` for a Latin `a`, aren'
 | `unclaimed`, `judged`, `expired` | The change isn't with you, you've already judged it, or your deadline has passed. |
 | `withdrawn` | Its author withdrew the change while you had it. |
 | `stale` | The version isn't the present one, the change to follow is neither pending nor the latest, or the change went stale while you had it. |
-| `final` | Your change is published, returned or stale, so it can't be withdrawn or handed over. Nor can a withdrawn one be handed over. |
-| `quota` | You already have 1,000 pending changes, or first submitted 1,000 that are still pending. For a handover, your colleague has 1,000. The refusals above come first. |
+| `final` | Your change is no longer pending, so it can't be withdrawn or handed over. |
+| `quota` | Your quota is full, or for a handover, your colleague's is. |
 | `reviewer` | Your colleague has the change for review, or has approved it. |
 | `down` | The disk is failing, or it or memory is full. Nothing was done. |
 | `unsure` | The request may or may not have been saved. Check `LIST` before you submit or hand over again. `NEXT`, `WITHDRAW` and verdicts are safe to repeat. |
-| `auth`, `unknown`, `long`, `busy` | The token is wrong, the line isn't a command or is too long, too much was sent behind a `NEXT`, or there are too many connections or wrong tokens. The server then closes the connection. |
+| `auth`, `unknown`, `long`, `busy` | The token is wrong, the line isn't a command, you sent too much, or there are too many connections or wrong tokens. The server then closes the connection. |
 
 ## Limits
 
@@ -179,12 +231,8 @@ as before. Look-alike characters, such as a Cyrillic `а` for a Latin `a`, aren'
   If you hand a change over, you can't withdraw it to make room for another of your own.
 - A team can fill the server unless it has room for 100 connections each. A limit of 1,024 files
   leaves room for 704, and each 100 need about 51 MiB of the memory limit.
-- A connection keeps its place until the server sees it end. It doesn't look while a request waits
-  for the disk, and may not see past more than 65 KiB behind a `NEXT` until that wait ends.
 - The desk doesn't apply or interpret diffs, so it takes an author's word for their base. Two
   changes with one base are rivals even if they touch different settings.
-- A client that has sent more than 65 KiB behind a `NEXT` gets `ERR long` when that wait ends,
-  however it does, and nothing behind it is run.
 
 ## What's proved
 
@@ -274,8 +322,8 @@ the request, passing it on and writing its reply are only tested, except as "Con
 - It checks for overdue claims before each search for work, so having one doesn't cost a reviewer
   their place.
 
-The proofs are in src/change.stet, src/desk.stet and src/engine.stet, and for connections, in
-src/talk.stet, src/seats.stet, src/line.stet, src/replies.stet and src/privacy.stet.
+The proofs are in src/change.stet, src/desk.stet, src/desk/ and src/engine.stet, and for connections,
+in src/talk.stet, src/seats.stet, src/line.stet, src/replies.stet and src/privacy.stet.
 
 ### Only tested
 These are tested against a model, with racing clients, under simulated crashes and disk faults, and
