@@ -212,29 +212,50 @@ nothing else is wrong with it. A handover's refusals come in the order `bad`, `m
 
 ## Limits
 
-- Stop the server with SIGTERM before you start a newer build on its data.
-- Builds from before `HANDOVER` can't open data once this one has run on it, so copy the folder
-  first if you might go back.
+### Diffs
+- A raw line break ends a diff. The part before it is accepted, and can be published.
+- Look-alike characters, such as a Cyrillic `а` for a Latin `a`, aren't caught.
+- The desk doesn't apply or interpret diffs, so it takes an author's word for their base. Two
+  changes with one base are rivals even if they touch different settings.
+
+### People
+- A name is a person. Someone who's renamed can review their old changes, and a removed person's
+  approvals and claim stand. Nobody can withdraw a removed author's change, but a reviewer can
+  reject it.
+- The number of changes isn't private within a team, since ids are consecutive. `HANDOVER` tells
+  whether a colleague's quota is full, and a follower's stage tells whether the change before it has
+  ended, even if that's now someone else's.
+- Anyone can fill a colleague's quota by handing them changes. The colleague can withdraw those.
+  If you hand a change over, you can't withdraw it to make room for another of your own.
+
+### Lost replies and outages
 - Reviewers don't acknowledge a change. If a reply is lost, or the server can't take an unsent claim
   back before it crashes or stops, the claim stands. Reconnect and send `NEXT` again before the
   deadline to get that change, or it counts as your timeout.
+- A deadline that passes during an outage is a timeout, which leaves a change stuck in a team of
+  three.
+
+### Memory and files
 - Every change is kept, in memory as well as on disk. When memory is short, new changes are refused
   and reviews go on, but no memory is set aside for reviews. Their reasons take up to about 2 KiB
   for each pending change. If that uses up the rest, connections are dropped until the server is
   restarted with more.
 - Withdrawn and stale changes aren't limited, so a runaway script can fill memory with them. To stop
   it, remove its token from `TOKENS` and restart the server.
-- The number of changes isn't private within a team, since ids are consecutive. `HANDOVER` tells
-  whether a colleague's quota is full, and a follower's stage tells whether the change before it has
-  ended, even if that's now someone else's.
-- Anyone can fill a colleague's quota by handing them changes. The colleague can withdraw those.
-  If you hand a change over, you can't withdraw it to make room for another of your own.
 - A team can fill the server unless it has room for 100 connections each. A limit of 1,024 files
   leaves room for 704, and each 100 need about 51 MiB of the memory limit.
-- The desk doesn't apply or interpret diffs, so it takes an author's word for their base. Two
-  changes with one base are rivals even if they touch different settings.
+
+### Backups and upgrades
+- Stop the server before putting a backup back.
+- Before an upgrade, stop the server with SIGTERM, and look in its log for a stop that ran out of
+  time. If a newer build refuses a folder, start and stop the older build on it first.
+- Builds from before `HANDOVER` can't open data once this one has run on it, so copy the folder
+  first if you might go back.
 
 ## What's proved
+
+`stet prove` checks that these rules hold for every input, and `stet test --scripts` runs the tests.
+What isn't proved is listed under "Only tested".
 
 A reviewer *claims* a change when `NEXT` picks it for them. The server saves the claim and then
 sends the change. If it can't be sent, the server *takes the claim back*. A change's *author* is
