@@ -66,7 +66,7 @@ error. You can talk to it by hand with a tool such as `nc`. It takes these setti
 
 | Setting | Meaning |
 |-|-|
-| `TOKENS=name:token,…` | This environment variable lists the team. Everyone on it may both submit and review. For real use, make each token from 16 random bytes. |
+| `TOKENS=name:token,…` | This environment variable lists the team. Everyone on it may both submit and review, and one name may have several tokens. For real use, make each token from 16 random bytes. |
 | `--listen HOST:PORT` | Clients connect here. There's no TLS, so listen only on a network that you trust. |
 | `--data DIR` | The changes are kept in this folder, which is `data` by default. |
 | `--claim-time 15m` | A reviewer has this long to judge a change. It may be from a second to a year, and is 15 minutes by default. |
