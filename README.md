@@ -203,7 +203,7 @@ nothing else is wrong with it. A handover's refusals come in the order `bad`, `m
 | `unclaimed`, `judged`, `expired` | The change isn't with you, you've already judged it, or your deadline has passed. |
 | `withdrawn` | Its author withdrew the change while you had it. |
 | `stale` | The version isn't the present one, the change to follow is neither pending nor the latest, or the change went stale while you had it. |
-| `final` | Your change is no longer pending, so it can't be withdrawn or handed over. |
+| `final` | Your change is published, returned or stale, so it can't be withdrawn or handed over. Nor can a withdrawn one be handed over. |
 | `quota` | Your quota is full, or for a handover, your colleague's is. |
 | `reviewer` | Your colleague has the change for review, or has approved it. |
 | `down` | The disk is failing, or it or memory is full. Nothing was done. |
